@@ -1,0 +1,18 @@
+const tagged: Pattern = Pattern.top().child("port").entries().child("tagged").entries()
+
+expect tagged.name() == "port/tagged" and tagged.key_count() == 2
+expect tagged.fill(["Gi1/0/1", "20"]) == "port[Gi1/0/1]/tagged[20]"
+expect Pattern.top().child("port").entries().child("mode").fill(["1", "20"]) == "port[1]/mode"
+
+expect split("system/hostname") == SplitPath { name: "system/hostname", keys: [] }
+expect split("port[1") is none
+
+test "a path splits into the name and keys that it was made from" (port: Text, vlan: Text) {
+  if is_key(port) and is_key(vlan) {
+    expect split(tagged.fill([port, vlan])) == SplitPath { name: "port/tagged", keys: [port, vlan] }
+  }
+}
+
+expect is_name("access-vlan") and is_key("Gi1/0/1")
+expect not is_name(each("", "a/b", "a[", "a b"))
+expect not is_key(each("", "1]/tagged[20"))
