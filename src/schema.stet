@@ -12,6 +12,8 @@ pub data Definition {
   is_list: Bool,
   // The type of the setting's value, or of the list's keys.
   type: Type,
+  // The type of each key in its path.
+  key_types: List<Type>,
   // The name of the nearest list around it.
   parent: Text?,
   is_required: Bool,
@@ -31,7 +33,7 @@ pub type Schema { pub readonly definitions: Map<Text, Definition> }
 // Checks a schema, which is given as the nodes at the top of its tree. It keeps its own copy.
 export fn Schema.new(nodes: [Node]) -> Schema fails BadSchema {
   var drafts = Drafts()
-  flatten(edit drafts, nodes, Scope { pattern: Pattern.top(), parent: none, conditions: [] })
+  flatten(edit drafts, nodes, Scope { pattern: Pattern.top() })
 
   var definitions = Map<Text, Definition>()
   for name, draft in drafts {
@@ -49,7 +51,12 @@ type Drafts = Map<Text, Draft>
 
 // What a node inherits from the nodes above it. `conditions` are those of the groups between it and
 // its parent list.
-data Scope { pattern: Pattern, parent: Text?, conditions: List<Condition> }
+data Scope {
+  pattern: Pattern,
+  key_types: List<Type> = [],
+  parent: Text? = none,
+  conditions: List<Condition> = [],
+}
 
 fn flatten(edit drafts: Drafts, nodes: [Node], scope: Scope) fails BadSchema {
   var names = Set<Text>()
@@ -62,19 +69,22 @@ fn flatten(edit drafts: Drafts, nodes: [Node], scope: Scope) fails BadSchema {
     parent = copy scope.parent
     conditions = scope.conditions + node.needs
     match node.shape {
-      :group(children) => flatten(edit drafts, children, Scope { pattern, parent, conditions })
+      :group(children) =>
+        flatten(edit drafts, children, Scope { ..copy scope, pattern, conditions })
       :list(list) => {
+        key_types = scope.key_types + [list.key]
         definition = Definition {
           pattern: pattern.entries(),
           id: node.id,
           is_list: true,
           type: list.key,
+          key_types,
           parent,
           is_required: false,
         }
 
         drafts[name] = Draft { definition, conditions, refers_to: list.refers_to }
-        inside = Scope { pattern: pattern.entries(), parent: name, conditions: [] }
+        inside = Scope { pattern: pattern.entries(), key_types, parent: name }
         flatten(edit drafts, list.children, inside)
       }
       :setting(leaf) => {
@@ -83,6 +93,7 @@ fn flatten(edit drafts: Drafts, nodes: [Node], scope: Scope) fails BadSchema {
           id: node.id,
           is_list: false,
           type: leaf.type,
+          key_types: copy scope.key_types,
           parent,
           is_required: leaf.is_required,
         }

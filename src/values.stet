@@ -42,7 +42,7 @@ pub fn Type.read(self, word: [u8]) -> Value? {
   }
 }
 
-fn is_printable(text: Str) -> Bool {
+pub fn is_printable(text: Str) -> Bool {
   for char in text.chars {
     if char.is_unsafe_to_print() { return false }
   }

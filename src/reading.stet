@@ -1,0 +1,90 @@
+// Reads what a daemon passes in, against its schema.
+
+import ./complaints { Complaint, Problem }
+import ./paths
+import ./schema { Definition, Schema }
+import ./settings { Item, Items, Need, Settings }
+import ./values { Value }
+
+// A setting and its value as they're typed or saved, or a list's entry with an empty value. These
+// are bytes, so that even broken UTF-8 gets a complaint, and doesn't stop the daemon.
+pub data Setting { path: [u8], value: [u8] = "" }
+
+// Each of these has at least one complaint.
+pub type Refusal = bad_running(List<Complaint>) | bad_proposal(List<Complaint>)
+
+// A path that fits the schema.
+pub data Location {
+  path: Text,
+  definition: read Definition,
+  key_words: List<Text>,
+  keys: List<Value>,
+}
+
+pub fn locate(schema: Schema, given: [u8]) -> Location fails Problem {
+  path = given.utf8() else fail Problem.unknown
+  split = paths.split(path) else fail Problem.unknown
+  definition = schema.definitions.get(split.name) else fail Problem.unknown
+
+  pattern = definition.pattern
+  is_well_formed = split.keys.size == pattern.key_count()
+    and split.keys.all(key => paths.is_key(key))
+    and pattern.fill(split.keys) == path
+  if not is_well_formed {
+    fail Problem.wrong_form(pattern.fill(List.filled(pattern.key_count(), "KEY")))
+  }
+
+  var keys = List<Value>()
+  for at, kind in definition.key_types {
+    keys.push(kind.read(split.keys[at]) else fail Problem.bad_key(kind))
+  }
+
+  Location { path, definition, key_words: split.keys, keys }
+}
+
+// Returns what's here once it's given the value that `word` spells.
+pub fn Location.item(self, word: [u8]) -> Item fails Problem {
+  value = @read_value(word)
+  var needs = @conditions()
+  if not @definition.targets.is_empty() {
+    key = if @definition.is_list { @key_words[@key_words.size - 1] } else { value.word() }
+    if not paths.is_key(key) { fail Problem.not_a_key }
+
+    // The list that it refers to is in the entries around this one.
+    target_keys = @key_words[..@definition.targets[0].key_count() - 1] + [key]
+    for target in @definition.targets { needs.push(Need { path: target.fill(target_keys) }) }
+  }
+
+  Item { value, needs }
+}
+
+fn Location.conditions(self) -> List<Need> {
+  @definition.needs.map(need => Need { path: need.pattern.fill(@key_words), one_of: need.one_of })
+}
+
+fn Location.read_value(self, word: [u8]) -> Value fails Problem {
+  if @definition.is_list {
+    return if word.is_empty() { :entry } else { fail Problem.entry_has_value }
+  }
+
+  @definition.type.read(word) else fail Problem.bad_value(@definition.type)
+}
+
+// A required setting may be missing here, so that she can mend what a failed rollback has left.
+pub fn read_running(schema: Schema, running: [Setting]) -> Settings fails Refusal {
+  var items = Items(), found = List<Complaint>()
+  for setting in running {
+    {
+      location = locate(schema, setting.path)
+      if items.has(location.path) { fail Problem.repeated }
+      items[location.path] = location.item(setting.value)
+    } catch problem {
+      found.push(Complaint.about(setting.path, problem))
+    }
+  }
+
+  if not found.is_empty() { fail Refusal.bad_running(found) }
+  Settings.of(items) catch unworkable {
+    fail Refusal.bad_running(unworkable.lacks.map(lack => Complaint.of_lack(lack)))
+  }
+}

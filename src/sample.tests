@@ -1,0 +1,71 @@
+// A small switch for the tests.
+
+import ./nodes { Condition, Entries, Leaf, Node }
+import ./reading { Setting }
+import ./schema { Schema }
+import ./values { Range, Type }
+
+const vlan_id: Type = :number(Range { min: 1, max: 4094 })
+const label: Type = :text(Range { min: 1, max: 32 })
+
+fn setting(name: Str, leaf: Leaf, needs: [Condition] = []) -> Node {
+  Node { name, shape: :setting(leaf), needs }
+}
+
+fn when_mode_is(mode: Str) -> List<Condition> {
+  [Condition { setting: "port/mode", one_of: [mode] }]
+}
+
+pub fn switch_schema() -> Schema {
+  tagged = Node {
+    name: "tagged",
+    id: 7,
+    shape: :list(Entries { key: vlan_id, refers_to: "vlan" }),
+    needs: when_mode_is("trunk"),
+  }
+
+  port: List<Node> = [
+    setting("mode", Leaf { type: :choice(["access", "trunk"]) }),
+    setting(
+      "vlan",
+      Leaf { type: vlan_id, refers_to: "vlan", is_required: true },
+      when_mode_is("access"),
+    ),
+    setting("filter", Leaf { type: label, refers_to: "acl" }),
+    tagged,
+  ]
+
+  vlan: List<Node> = [setting("name", Leaf { type: label })]
+  acl: List<Node> = [setting("permit", Leaf { type: :flag, is_required: true })]
+  Schema.new([
+    Node {
+      name: "system",
+      shape: :group([setting("hostname", Leaf { type: label, is_required: true })]),
+    },
+    Node { name: "port", shape: :list(Entries { key: label, children: port }) },
+    Node { name: "vlan", shape: :list(Entries { key: vlan_id, children: vlan }) },
+    Node { name: "acl", shape: :list(Entries { key: label, children: acl }) },
+  ]) catch e {
+    panic("{e.message()}")
+  }
+}
+
+pub const office: Str = """
+  system/hostname annex
+  vlan[10]
+  vlan[10]/name staff
+  port[1/1]
+  port[1/1]/mode access
+  port[1/1]/vlan 10
+  port[1/2]
+  port[1/2]/mode trunk
+  port[1/2]/tagged[10]
+  """
+
+// Reads a line that has a path, and perhaps a space and a value.
+pub fn setting_of(line: Str) -> Setting {
+  (path, value) = line.cut(' ')
+  Setting { path, value: value else "" }
+}
+
+pub fn settings_of(text: Str) -> List<Setting> { text.lines().map(line => setting_of(line)) }
