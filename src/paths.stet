@@ -27,6 +27,16 @@ pub fn split(path: Str) -> SplitPath? {
   SplitPath { name: name + rest, keys }
 }
 
+// Returns the entries that a path is inside, such as port[1] for port[1]/mode.
+pub fn entries_around(path: Str) -> List<Str> {
+  var entries = List<Str>()
+  for at in 0..path.size - 1 {
+    if path[at] == ']' { entries.push(path[..at + 1]) }
+  }
+
+  entries
+}
+
 // A path with gaps for its keys, such as port[]/tagged[].
 pub type Pattern { text: Text = "" }
 

@@ -7,6 +7,9 @@ expect Pattern.top().child("port").entries().child("mode").fill(["1", "20"]) == 
 expect split("system/hostname") == SplitPath { name: "system/hostname", keys: [] }
 expect split("port[1") is none
 
+expect entries_around("port[1/1]/tagged[20]") == ["port[1/1]"]
+expect entries_around("port[1]/queue[2]/weight") == ["port[1]", "port[1]/queue[2]"]
+
 test "a path splits into the name and keys that it was made from" (port: Text, vlan: Text) {
   if is_key(port) and is_key(vlan) {
     expect split(tagged.fill([port, vlan])) == SplitPath { name: "port/tagged", keys: [port, vlan] }

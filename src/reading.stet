@@ -45,7 +45,7 @@ pub fn locate(schema: Schema, given: [u8]) -> Location fails Problem {
 // Returns what's here once it's given the value that `word` spells.
 pub fn Location.item(self, word: [u8]) -> Item fails Problem {
   value = @read_value(word)
-  var needs = @conditions()
+  var needs = @definition.needs_at(@key_words)
   if not @definition.targets.is_empty() {
     key = if @definition.is_list { @key_words[@key_words.size - 1] } else { value.word() }
     if not paths.is_key(key) { fail Problem.not_a_key }
@@ -56,10 +56,6 @@ pub fn Location.item(self, word: [u8]) -> Item fails Problem {
   }
 
   Item { value, needs }
-}
-
-fn Location.conditions(self) -> List<Need> {
-  @definition.needs.map(need => Need { path: need.pattern.fill(@key_words), one_of: need.one_of })
 }
 
 fn Location.read_value(self, word: [u8]) -> Value fails Problem {

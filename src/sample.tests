@@ -1,6 +1,7 @@
 // A small switch for the tests.
 
 import ./nodes { Condition, Entries, Leaf, Node }
+import ./proposal { Edit }
 import ./reading { Setting }
 import ./schema { Schema }
 import ./values { Range, Type }
@@ -69,3 +70,14 @@ pub fn setting_of(line: Str) -> Setting {
 }
 
 pub fn settings_of(text: Str) -> List<Setting> { text.lines().map(line => setting_of(line)) }
+
+// Reads a line for each edit. One that begins with "no " is a removal.
+pub fn edits_of(text: Str) -> List<Edit> {
+  text.lines().map(line => {
+    if line.strip_prefix("no ") is some(path) {
+      Edit.remove(path)
+    } else {
+      Edit.set(setting_of(line))
+    }
+  })
+}

@@ -3,6 +3,7 @@
 import graph
 import ./nodes { BadSchema, Condition, Mistake, Node }
 import ./paths { Pattern }
+import ./settings { Need }
 import ./values { Type, Value }
 
 // What the schema says of one list or setting.
@@ -26,6 +27,11 @@ pub data Definition {
 
 // Something that has to exist, and to have one of these values if any are given.
 pub data Dependency { pattern: Pattern, one_of: List<Value> = [] }
+
+// Returns what it needs in the entries that have these keys, whatever its value is.
+pub fn Definition.needs_at(self, keys: [Text]) -> List<Need> {
+  @needs.map(need => Need { path: need.pattern.fill(keys), one_of: need.one_of })
+}
 
 // A schema that has been checked.
 pub type Schema { pub readonly definitions: Map<Text, Definition> }

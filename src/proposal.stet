@@ -1,0 +1,99 @@
+// Works out the settings that a batch of edits asks for, and checks those as a whole.
+
+import ./complaints { Complaint }
+import ./paths
+import ./reading { Refusal, Setting }
+import ./schema { Definition, Schema }
+import ./settings { Item, Items, Settings }
+
+pub type Edit =
+  // Gives a setting a value, or creates a list's entry if it isn't there.
+  | set(Setting)
+  // Unsets a setting, or removes an entry and all that's in it. It needn't be there.
+  | remove([u8])
+
+// Edits that each fit the schema. For each path, only the last of each kind matters.
+pub type Batch { sets: Map<Text, NumberedItem>, removals: Map<Text, Size> }
+
+data NumberedItem { edit_number: Size, item: Item }
+
+pub fn Batch.read(schema: Schema, edits: [Edit]) -> Batch fails Refusal {
+  var batch = Batch { sets: Map(), removals: Map() }, found = List<Complaint>()
+  for edit_number, change in edits {
+    match change {
+      :set(setting) => {
+        location = reading.locate(schema, setting.path)
+        batch.sets[location.path] = NumberedItem { edit_number, item: location.item(setting.value) }
+      }
+      :remove(path) => batch.removals[reading.locate(schema, path).path] = edit_number
+    } catch problem {
+      found.push(Complaint.about(change.path(), problem))
+    }
+  }
+
+  if not found.is_empty() { fail Refusal.bad_proposal(found) }
+  batch
+}
+
+fn Edit.path(self) -> [u8] {
+  match self {
+    :set(setting) => setting.path
+    :remove(path) => path
+  }
+}
+
+// Returns the number of the last edit that removes this path, or an entry around it.
+fn Batch.last_removal(self, path: Str) -> Size? {
+  (paths.entries_around(path) + [path]).filter_map(removed => @removals.get(removed)).max()
+}
+
+// Returns the settings that making these edits in turn would give. They're only checked at the end,
+// so she may put a port in a virtual network first, and create that afterward.
+pub fn Batch.propose(self, schema: Schema, running: Settings) -> Settings fails Refusal {
+  var items = running.items.filter((path, _) => @last_removal(path) is none)
+  for path, set in @sets {
+    is_removed_later = @last_removal(path) is some(removal) and removal > set.edit_number
+    if not is_removed_later { items[path] = set.item }
+  }
+
+  missing = find_missing(schema, items)
+  var found = missing.map(path => Complaint { path, problem: :missing })
+  proposed = Settings.of(items) catch unworkable {
+    // A setting that's only waiting for a required one isn't at fault.
+    for lack in unworkable.lacks {
+      if not missing.has(lack.need.path) { found.push(Complaint.of_lack(lack)) }
+    }
+
+    fail Refusal.bad_proposal(found)
+  }
+
+  if not found.is_empty() { fail Refusal.bad_proposal(found) }
+  proposed
+}
+
+// Returns the paths of the required settings that aren't set.
+fn find_missing(schema: Schema, items: Items) -> Set<Text> {
+  required = schema.definitions.values().filter(definition => definition.is_required)
+  var missing = Set.of(missing_in(none, [], required, items))
+  for path, item in items {
+    if item.value is not :entry { continue }
+    entry = paths.split(path) else panic("a path that was read is well formed")
+    missing.extend(missing_in(entry.name, entry.keys, required, items))
+  }
+
+  missing
+}
+
+// The same for one entry of a list, or with no list, for the settings that are outside them all.
+fn missing_in(list: Str?, keys: [Text], required: [Definition], items: Items) -> List<Text> {
+  var missing = List<Text>()
+  for definition in required {
+    if definition.parent != list { continue }
+    path = definition.pattern.fill(keys)
+    if not items.has(path) and definition.needs_at(keys).all(need => need.is_met_in(items)) {
+      missing.push(path)
+    }
+  }
+
+  missing
+}
