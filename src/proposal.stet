@@ -47,6 +47,11 @@ fn Batch.last_removal(self, path: Str) -> Size? {
   (paths.entries_around(path) + [path]).filter_map(removed => @removals.get(removed)).max()
 }
 
+// Returns the number of the last edit that sets or removes this path.
+pub fn Batch.last_edit(self, path: Str) -> Size? {
+  [@sets.get(path)?.edit_number, @last_removal(path)].filter_map(number => number).max()
+}
+
 // Returns the settings that making these edits in turn would give. They're only checked at the end,
 // so she may put a port in a virtual network first, and create that afterward.
 pub fn Batch.propose(self, schema: Schema, running: Settings) -> Settings fails Refusal {

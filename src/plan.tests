@@ -1,0 +1,63 @@
+import ./sample { edits_of, office, settings_of, switch_schema }
+
+fn plan_for(edits: Str, running: Str = office) -> Plan fails Refusal {
+  Plan.new(switch_schema(), settings_of(running), edits_of(edits))
+}
+
+fn steps_for(edits: Str, running: Str = office) -> List<Text> fails Refusal {
+  plan_for(edits, running).planned_steps().map(step => step.description())
+}
+
+test "a virtual network exists before a port joins it, and is empty before it's deleted" {
+  expect steps_for("no vlan[10]\nport[1/1]/vlan 20\nno port[1/2]/tagged[10]\nvlan[20]") == [
+    "unset vlan[10]/name, which was staff",
+    "create vlan[20]",
+    "change port[1/1]/vlan from 10 to 20",
+    "delete port[1/2]/tagged[10]",
+    "delete vlan[10]",
+  ]
+}
+
+test "a port changes its mode between losing the old mode's settings and gaining the new one's" {
+  expect steps_for("port[1/1]/tagged[10]\nport[1/1]/mode trunk\nno port[1/1]/vlan") == [
+    "unset port[1/1]/vlan, which was 10",
+    "change port[1/1]/mode from access to trunk",
+    "create port[1/1]/tagged[10]",
+  ]
+}
+
+test "an entry is complete for as long as anything refers to it" {
+  running = "{office}\nacl[old]\nacl[old]/permit false\nport[1/1]/filter old"
+  expect steps_for("no acl[old]\nport[1/1]/filter new\nacl[new]\nacl[new]/permit true", running)
+    == [
+      "create acl[new]",
+      "set acl[new]/permit to true",
+      "change port[1/1]/filter from old to new",
+      "unset acl[old]/permit, which was false",
+      "delete acl[old]",
+    ]
+}
+
+test "steps that don't depend on each other keep the order of her edits" {
+  expect steps_for("vlan[30]\nno vlan[10]/name\nvlan[20]")
+    == ["create vlan[30]", "unset vlan[10]/name, which was staff", "create vlan[20]"]
+}
+
+test "a setting that ends up as it was isn't touched" {
+  expect steps_for("system/hostname annex\nno vlan[10]\nvlan[10]\nvlan[10]/name staff") == []
+  expect steps_for("vlan[20]\nno vlan[20]") == []
+}
+
+test "a step has its node's id, typed keys and what it waits for" {
+  expect plan_for("port[1/2]/tagged[20]\nvlan[20]").steps[1] == Step {
+    target: Target { path: "port[1/2]/tagged[20]", id: 7, keys: [:text("1/2"), :number(20)] },
+    before: none,
+    after: :entry,
+    waits_for: [0],
+  }
+}
+
+test "a refusal says whether the running settings or the edits are at fault" {
+  expect plan_for("vlan[20]", running: "port[1]/mode trunk") fails :bad_running(_)
+  expect plan_for("no vlan[10]") fails :bad_proposal(_)
+}
