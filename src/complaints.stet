@@ -23,6 +23,9 @@ pub type Problem =
   | missing
   | needs(Need)
 
+// This has at least one complaint.
+pub data Refusal { complaints: List<Complaint> }
+
 pub fn Complaint.about(path: [u8], take problem: Problem) -> Complaint {
   Complaint { path: printable(path), problem }
 }
@@ -31,7 +34,7 @@ pub fn Complaint.of_lack(lack: Lack) -> Complaint {
   Complaint { path: lack.path, problem: :needs(lack.need) }
 }
 
-pub fn printable(path: [u8]) -> Text {
+fn printable(path: [u8]) -> Text {
   if path.utf8() is some(text) and values.is_printable(text) {
     text
   } else {

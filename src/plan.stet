@@ -1,8 +1,9 @@
 // The steps that lead from the running settings to the proposed ones.
 
+import ./complaints { Refusal }
 import ./ordering
 import ./proposal { Batch, Edit }
-import ./reading { Refusal, Setting }
+import ./reading { Running }
 import ./schema { Schema }
 import ./settings { Items, Settings }
 import ./values { Value }
@@ -43,10 +44,10 @@ pub type Plan { pub readonly before: Settings, pub readonly steps: List<Step> }
 
 // Checks the edits against the schema and the running settings, and plans their steps. It doesn't
 // touch the hardware, and the plan borrows nothing.
-export fn Plan.new(schema: Schema, running: [Setting], edits: [Edit]) -> Plan fails Refusal {
-  before = reading.read_running(schema, running)
-  batch = Batch.read(schema, edits)
-  after = batch.propose(schema, before)
+export fn Plan.new(running: Running, edits: [Edit]) -> Plan fails Refusal {
+  batch = Batch.read(running.schema, edits)
+  before = running.settings
+  after = batch.propose(running)
 
   var changed = ordering.changed_paths(before.items, after.items)
   changed.sort_by_int(path => batch.last_edit(path) else panic("only an edit changes a setting"))
@@ -54,7 +55,7 @@ export fn Plan.new(schema: Schema, running: [Setting], edits: [Edit]) -> Plan fa
 
   waits_for = ordering.prerequisites(changed, before, after)
   steps = List.filled_by(changed.size, at => Step {
-    target: target_at(schema, changed[at]),
+    target: target_at(running.schema, changed[at]),
     before: value_at(before.items, changed[at]),
     after: value_at(after.items, changed[at]),
     waits_for: waits_for[at],

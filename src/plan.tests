@@ -1,7 +1,7 @@
-import ./sample { edits_of, office, settings_of, switch_schema }
+import ./sample { edits_of, office, running_of }
 
 fn plan_for(edits: Str, running: Str = office) -> Plan fails Refusal {
-  Plan.new(switch_schema(), settings_of(running), edits_of(edits))
+  Plan.new(running_of(running), edits_of(edits))
 }
 
 fn steps_for(edits: Str, running: Str = office) -> List<Text> fails Refusal {
@@ -57,7 +57,6 @@ test "a step has its node's id, typed keys and what it waits for" {
   }
 }
 
-test "a refusal says whether the running settings or the edits are at fault" {
-  expect plan_for("vlan[20]", running: "port[1]/mode trunk") fails :bad_running(_)
-  expect plan_for("no vlan[10]") fails :bad_proposal(_)
+test "an invalid proposal gets no plan" {
+  expect plan_for(each("no vlan[10]", "vlan[0]", "no system/hostname")) fails Refusal { .. }
 }

@@ -1,8 +1,8 @@
 // Works out the settings that a batch of edits asks for, and checks those as a whole.
 
-import ./complaints { Complaint }
+import ./complaints { Complaint, Refusal }
 import ./paths
-import ./reading { Refusal, Setting }
+import ./reading { Running, Setting }
 import ./schema { Definition, Schema }
 import ./settings { Item, Items, Settings }
 
@@ -31,7 +31,7 @@ pub fn Batch.read(schema: Schema, edits: [Edit]) -> Batch fails Refusal {
     }
   }
 
-  if not found.is_empty() { fail Refusal.bad_proposal(found) }
+  if not found.is_empty() { fail Refusal { complaints: found } }
   batch
 }
 
@@ -54,14 +54,14 @@ pub fn Batch.last_edit(self, path: Str) -> Size? {
 
 // Returns the settings that making these edits in turn would give. They're only checked at the end,
 // so she may put a port in a virtual network first, and create that afterward.
-pub fn Batch.propose(self, schema: Schema, running: Settings) -> Settings fails Refusal {
-  var items = running.items.filter((path, _) => @last_removal(path) is none)
+pub fn Batch.propose(self, running: Running) -> Settings fails Refusal {
+  var items = running.settings.items.filter((path, _) => @last_removal(path) is none)
   for path, set in @sets {
     is_removed_later = @last_removal(path) is some(removal) and removal > set.edit_number
     if not is_removed_later { items[path] = set.item }
   }
 
-  missing = find_missing(schema, items)
+  missing = find_missing(running.schema, items)
   var found = missing.map(path => Complaint { path, problem: :missing })
   proposed = Settings.of(items) catch unworkable {
     // A setting that's only waiting for a required one isn't at fault.
@@ -69,10 +69,10 @@ pub fn Batch.propose(self, schema: Schema, running: Settings) -> Settings fails 
       if not missing.has(lack.need.path) { found.push(Complaint.of_lack(lack)) }
     }
 
-    fail Refusal.bad_proposal(found)
+    fail Refusal { complaints: found }
   }
 
-  if not found.is_empty() { fail Refusal.bad_proposal(found) }
+  if not found.is_empty() { fail Refusal { complaints: found } }
   proposed
 }
 

@@ -1,15 +1,12 @@
-import ./sample { edits_of, office, settings_of, switch_schema }
+import ./sample { edits_of, office, running_of, switch_schema }
 
 fn propose(edits: Str, running: Str = office) -> Settings fails Refusal {
-  schema = switch_schema()
-  batch = Batch.read(schema, edits_of(edits))
-  batch.propose(schema, reading.read_running(schema, settings_of(running)))
+  Batch.read(switch_schema(), edits_of(edits)).propose(running_of(running))
 }
 
 fn complaints_about(edits: Str, running: Str = office) -> List<Text> {
   _ = propose(edits, running) catch refusal {
-    :bad_proposal(found) = refusal else panic("the running settings are valid")
-    return found.map(complaint => complaint.message())
+    return refusal.complaints.map(complaint => complaint.message())
   }
 
   []

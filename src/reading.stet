@@ -1,6 +1,6 @@
 // Reads what a daemon passes in, against its schema.
 
-import ./complaints { Complaint, Problem }
+import ./complaints { Complaint, Problem, Refusal }
 import ./paths
 import ./schema { Definition, Schema }
 import ./settings { Item, Items, Need, Settings }
@@ -9,9 +9,6 @@ import ./values { Value }
 // A setting and its value as they're typed or saved, or a list's entry with an empty value. These
 // are bytes, so that even broken UTF-8 gets a complaint, and doesn't stop the daemon.
 pub data Setting { path: [u8], value: [u8] = "" }
-
-// Each of these has at least one complaint.
-pub type Refusal = bad_running(List<Complaint>) | bad_proposal(List<Complaint>)
 
 // A path that fits the schema.
 pub data Location {
@@ -66,10 +63,14 @@ fn Location.read_value(self, word: [u8]) -> Value fails Problem {
   @definition.type.read(word) else fail Problem.bad_value(@definition.type)
 }
 
-// A required setting may be missing here, so that she can mend what a failed rollback has left.
-pub fn read_running(schema: Schema, running: [Setting]) -> Settings fails Refusal {
+// The settings that a switch had at one moment, and the schema that they fit.
+pub type Running { pub readonly schema: Schema, pub readonly settings: Settings }
+
+// Checks and copies the running settings, which may come in any order. A required one may be
+// missing, so that she can mend what a failed rollback has left.
+export fn Running.new(schema: Schema, given: [Setting]) -> Running fails Refusal {
   var items = Items(), found = List<Complaint>()
-  for setting in running {
+  for setting in given {
     {
       location = locate(schema, setting.path)
       if items.has(location.path) { fail Problem.repeated }
@@ -79,8 +80,10 @@ pub fn read_running(schema: Schema, running: [Setting]) -> Settings fails Refusa
     }
   }
 
-  if not found.is_empty() { fail Refusal.bad_running(found) }
-  Settings.of(items) catch unworkable {
-    fail Refusal.bad_running(unworkable.lacks.map(lack => Complaint.of_lack(lack)))
+  if not found.is_empty() { fail Refusal { complaints: found } }
+  checked = Settings.of(items) catch unworkable {
+    fail Refusal { complaints: unworkable.lacks.map(lack => Complaint.of_lack(lack)) }
   }
+
+  Running { schema, settings: checked }
 }

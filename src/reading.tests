@@ -2,16 +2,15 @@ import ./sample { office, settings_of, switch_schema }
 
 // Returns the complaints about the office's settings with some more lines.
 fn complaints_with(lines: Str) -> List<Text> {
-  _ = read_running(switch_schema(), settings_of("{office}\n{lines}")) catch refusal {
-    :bad_running(found) = refusal else panic("there was no proposal")
-    return found.map(complaint => complaint.message())
+  _ = Running.new(switch_schema(), settings_of("{office}\n{lines}")) catch refusal {
+    return refusal.complaints.map(complaint => complaint.message())
   }
 
   []
 }
 
 test "running settings are read in any order, with their types and what they need" {
-  items = read_running(switch_schema(), settings_of(office).reversed()).items
+  items = Running.new(switch_schema(), settings_of(office).reversed()).settings.items
   expect items.size == 9
   expect items["vlan[10]"] == Item { value: :entry }
   expect items["port[1/1]/vlan"] == Item {
@@ -49,10 +48,7 @@ test "a required setting may be missing from the running settings" {
 }
 
 test "a path that isn't safe to print is escaped" {
-  _ = read_running(switch_schema(), [Setting { path: ['a', 0xff, '\n'] }]) catch refusal {
-    expect refusal == :bad_running([Complaint { path: `a\xff\n`, problem: :unknown }])
-    return
+  expect Running.new(switch_schema(), [Setting { path: ['a', 0xff, '\n'] }]) fails Refusal {
+    complaints: [Complaint { path: `a\xff\n`, problem: :unknown }],
   }
-
-  expect false
 }

@@ -2,7 +2,7 @@
 
 import ./nodes { Condition, Entries, Leaf, Node }
 import ./proposal { Edit }
-import ./reading { Setting }
+import ./reading { Running, Setting }
 import ./schema { Schema }
 import ./values { Range, Type }
 
@@ -70,6 +70,10 @@ pub fn setting_of(line: Str) -> Setting {
 }
 
 pub fn settings_of(text: Str) -> List<Setting> { text.lines().map(line => setting_of(line)) }
+
+pub fn running_of(text: Str) -> Running {
+  Running.new(switch_schema(), settings_of(text)) catch e { panic("{e.complaints[0].message()}") }
+}
 
 // Reads a line for each edit. One that begins with "no " is a removal.
 pub fn edits_of(text: Str) -> List<Edit> {
