@@ -1,0 +1,91 @@
+import ./sample { edits_of, office, running_of }
+
+// Gives the answers that it's told to, by the number of the call, and otherwise says `done`.
+type ScriptedHardware { answers: Map<Int, Answer>, log: List<Text> = [] }
+
+ScriptedHardware is Hardware {
+  fn set(edit self, target: Target, value: Value?) -> Answer {
+    answer = @answers.get(@log.size) else :done
+    @log.push(
+      if value is some(wanted) {
+        "{target.path} {wanted.word()}".trim()
+      } else {
+        "no {target.path}"
+      }
+    )
+    answer
+  }
+}
+
+const steps: List<Text> = [
+  "vlan[20]",
+  "system/hostname lab",
+  "port[1/1]/vlan 20",
+  "port[1/2]/tagged[20]",
+]
+
+data Run { outcome: Outcome, calls: List<Text> }
+
+fn commit_with(answers: [(Int, Answer)], now: Str = office) -> Run {
+  planned = Plan.new(running_of(office), edits_of(steps.join("\n")))
+  var hardware = ScriptedHardware { answers: Map.of_pairs(answers) }
+  outcome = with Hardware = edit hardware { commit(planned, running_of(now)) }
+  Run { outcome, calls: hardware.log }
+}
+
+fn stuck_at(step: Size, leftovers: [(Size, Reason)]) -> Outcome {
+  :stuck(Stuck {
+    failure: Failure { step, code: 5 },
+    leftovers: leftovers.map(((at, reason)) => Leftover { step: at, reason }),
+  })
+}
+
+test "a commit makes each step once, in order" {
+  expect commit_with([]) == Run { outcome: :committed, calls: steps }
+}
+
+test "if the first step is refused, there's nothing to undo" {
+  expect commit_with([(0, :refused(5))])
+    == Run { outcome: :rolled_back(Failure { step: 0, code: 5 }), calls: ["vlan[20]"] }
+}
+
+test "the steps before a refused one are undone, latest first" {
+  run = commit_with([(3, :refused(5))])
+  expect run.outcome == :rolled_back(Failure { step: 3, code: 5 })
+  expect run.calls == steps + ["port[1/1]/vlan 10", "system/hostname annex", "no vlan[20]"]
+}
+
+test "a step that's in doubt is undone too" {
+  run = commit_with([(1, :unsure(5))])
+  expect run.outcome == :rolled_back(Failure { step: 1, code: 5 })
+  expect run.calls == steps[..2] + ["system/hostname annex", "no vlan[20]"]
+}
+
+test "a virtual network is kept for a port that's stuck in it, and the rest is undone" {
+  run = commit_with([(3, :refused(5)), (4, :refused(16))])
+  expect run.outcome == stuck_at(3, [(2, :undo_refused(16)), (0, :needed_by(2))])
+  expect run.calls == steps + ["port[1/1]/vlan 10", "system/hostname annex"]
+}
+
+test "it's kept for a port that only may be in it" {
+  expect commit_with([(3, :refused(5)), (4, :unsure(110))]).outcome
+    == stuck_at(3, [(2, :unknown(110)), (0, :needed_by(2))])
+}
+
+test "a step in doubt is still in doubt if its undo is refused" {
+  expect commit_with([(3, :unsure(5)), (4, :refused(16))]).outcome
+    == stuck_at(3, [(3, :unknown(16)), (0, :needed_by(3))])
+}
+
+test "a plan isn't committed once a setting has been added, changed or removed" {
+  expect commit_with([], now: "{office}\nvlan[30]")
+    == Run { outcome: :stale("vlan[30]"), calls: [] }
+  expect commit_with([], now: office.replace("staff", "sales"))
+    == Run { outcome: :stale("vlan[10]/name"), calls: [] }
+  expect commit_with([], now: office.replace("\nport[1/2]/tagged[10]", ""))
+    == Run { outcome: :stale("port[1/2]/tagged[10]"), calls: [] }
+}
+
+test "the order of the running settings doesn't make a plan stale" {
+  expect commit_with([], now: office.lines().reversed().join("\n")).outcome == :committed
+}
