@@ -1,0 +1,233 @@
+// A small switch daemon that calls the library. It reads commands from standard input, after it has
+// applied the saved file that its argument names. It exits with 1 if any command failed.
+#define _GNU_SOURCE
+#include <errno.h>
+#include <stdlib.h>
+#include <string.h>
+#include <unistd.h>
+#include "hardware.h"
+#include "schema.h"
+
+static const char help[] =
+  "The commands are: set PATH [VALUE], delete PATH, plan, commit, discard, show, save FILE,\n"
+  "and to make the Nth hardware call of the next commit go wrong, refuse N or timeout N.";
+
+static switchset_Schema schema;
+
+// Her edits so far. Each one's path begins a block from malloc, which also holds its value.
+static switchset_Edit *edits;
+static size_t edit_count;
+
+// The plan that she has been shown, until she edits again.
+static switchset_Plan plan;
+static bool has_plan;
+
+static void *or_exit(void *block) {
+  if (block) return block;
+  perror("switchd");
+  exit(2);
+}
+
+// Returns the array with room for one more item. It doubles whenever the count is a power of two.
+static void *with_room(void *array, size_t count, size_t item_size) {
+  return count & (count - 1) ? array : or_exit(reallocarray(array, 2 * count + 1, item_size));
+}
+
+static switchset_Bytes bytes(const char *data, size_t size) {
+  return (switchset_Bytes){(const uint8_t *)data, size};
+}
+
+// Splits "PATH VALUE" at its first space.
+static switchset_Setting setting_of(const char *line) {
+  size_t path_size = strcspn(line, " ");
+  const char *value = line + path_size + (line[path_size] == ' ');
+  return (switchset_Setting){bytes(line, path_size), bytes(value, strlen(value))};
+}
+
+static void print_line(switchset_Text text) {
+  fwrite(text.data, 1, text.size, stdout);
+  putchar('\n');
+  switchset_drop_Text(&text);
+}
+
+static void print_refusal(const char *heading, switchset_Refusal refusal) {
+  puts(heading);
+  for (size_t i = 0; i < refusal.complaints.size; i++) {
+    printf("  ");
+    print_line(switchset_Complaint_message(&refusal.complaints.data[i]));
+  }
+  switchset_drop_Refusal(&refusal);
+}
+
+// The running settings are read back from the hardware, so they're right even after a timeout.
+static bool read_running(switchset_Running *running) {
+  char *text;
+  size_t size, count = 0;
+  FILE *out = or_exit(open_memstream(&text, &size));
+  hardware_print(out);
+  if (fclose(out) != 0) or_exit(NULL);
+
+  switchset_Setting *settings = NULL;
+  for (char *line = strtok(text, "\n"); line; line = strtok(NULL, "\n")) {
+    settings = with_room(settings, count, sizeof *settings);
+    settings[count++] = setting_of(line);
+  }
+
+  switchset_RunningOrRefusal read = switchset_Running_new(&schema, (switchset_SettingSlice){settings, count});
+  free(settings);
+  free(text);
+  if (read.kind == switchset_RunningOrRefusal_ok) *running = read.ok;
+  else print_refusal("The running settings don't fit the schema:", read.failed);
+  return read.kind == switchset_RunningOrRefusal_ok;
+}
+
+static void forget_plan(void) {
+  if (has_plan) switchset_drop_Plan(&plan);
+  has_plan = false;
+}
+
+static bool add_edit(uint8_t kind, const char *line) {
+  char *kept = or_exit(strdup(line));
+  switchset_Edit edit = {.kind = kind};
+  if (kind == switchset_Edit_set) edit.set = setting_of(kept);
+  else edit.remove = bytes(kept, strlen(kept));
+  edits = with_room(edits, edit_count, sizeof *edits);
+  edits[edit_count++] = edit;
+  forget_plan();
+  return true;
+}
+
+static bool discard(void) {
+  while (edit_count > 0) {
+    switchset_Edit edit = edits[--edit_count];
+    free((void *)(edit.kind == switchset_Edit_set ? edit.set.path : edit.remove).data);
+  }
+  forget_plan();
+  return true;
+}
+
+static bool make_plan(void) {
+  switchset_Running running;
+  forget_plan();
+  if (!read_running(&running)) return false;
+  switchset_PlanOrRefusal made = switchset_Plan_new(&running, (switchset_EditSlice){edits, edit_count});
+  switchset_drop_Running(&running);
+
+  has_plan = made.kind == switchset_PlanOrRefusal_ok;
+  if (has_plan) plan = made.ok;
+  else print_refusal("Refused:", made.failed);
+  return has_plan;
+}
+
+static bool show_plan(void) {
+  if (!make_plan()) return false;
+  switchset_StepSlice steps = switchset_Plan_planned_steps(&plan);
+  if (steps.size == 0) puts("There's nothing to change.");
+  for (size_t i = 0; i < steps.size; i++) {
+    printf("%zu. ", i + 1);
+    print_line(switchset_Step_description(&steps.data[i]));
+  }
+  return true;
+}
+
+// After a failure her edits are kept, so that she can plan again from wherever the switch is.
+static bool commit(void) {
+  switchset_Running now;
+  if (!read_running(&now)) return false;
+  switchset_Outcome outcome = switchset_commit(&plan, &now);
+  print_line(switchset_report(&plan, &outcome));
+
+  bool is_committed = outcome.kind == switchset_Outcome_committed;
+  if (is_committed) discard();
+  forget_plan();
+  hardware_clear_faults();
+  switchset_drop_Outcome(&outcome);
+  switchset_drop_Running(&now);
+  return is_committed;
+}
+
+// The file is replaced in one step, so a crash can't leave half of it.
+static bool save(const char *path) {
+  char *draft;
+  if (asprintf(&draft, "%s.new", path) < 0) or_exit(NULL);
+  FILE *out = fopen(draft, "w");
+  if (out) hardware_print(out);
+  bool is_written = out && fflush(out) == 0 && !ferror(out) && fsync(fileno(out)) == 0;
+  bool is_saved = out && fclose(out) == 0 && is_written && rename(draft, path) == 0;
+  if (!is_saved) printf("Can't save %s: %s\n", path, strerror(errno));
+  free(draft);
+  return is_saved;
+}
+
+static bool refuse_command(const char *reason) {
+  puts(reason);
+  return false;
+}
+
+static bool add_fault(const char *number, Fault fault) {
+  char *end;
+  long call = strtol(number, &end, 10);
+  if (*end || call < 1 || call > MAX_FAULT_CALL) return refuse_command(help);
+  hardware_add_fault(call, fault);
+  return true;
+}
+
+static const char *after(const char *prefix, const char *line) {
+  return strncmp(line, prefix, strlen(prefix)) == 0 ? line + strlen(prefix) : NULL;
+}
+
+static bool run_command(const char *line) {
+  const char *rest;
+  if ((rest = after("set ", line))) return add_edit(switchset_Edit_set, rest);
+  if ((rest = after("delete ", line))) return add_edit(switchset_Edit_remove, rest);
+  if ((rest = after("save ", line))) return save(rest);
+  if ((rest = after("refuse ", line))) return add_fault(rest, REFUSE);
+  if ((rest = after("timeout ", line))) return add_fault(rest, TIME_OUT);
+  if (strcmp(line, "plan") == 0) return show_plan();
+  if (strcmp(line, "commit") == 0) return has_plan ? commit() : refuse_command("There's no plan to commit.");
+  if (strcmp(line, "discard") == 0) return discard();
+  if (strcmp(line, "show") != 0) return refuse_command(help);
+  hardware_print(stdout);
+  return true;
+}
+
+// Returns whether the whole input was read, and each line that isn't empty was handled.
+static bool each_line(FILE *in, bool (*handle)(const char *line)) {
+  char *line = NULL;
+  size_t capacity = 0;
+  bool is_ok = true;
+  while (getline(&line, &capacity, in) >= 0) {
+    line[strcspn(line, "\n")] = '\0';
+    if (*line && !handle(line)) is_ok = false;
+    fflush(stdout);
+  }
+  free(line);
+  return is_ok && !ferror(in);
+}
+
+static bool add_saved_setting(const char *line) { return add_edit(switchset_Edit_set, line); }
+
+// A saved file is one more batch of edits, to a switch that has just been turned on.
+static bool load(const char *path) {
+  FILE *in = fopen(path, "r");
+  bool is_read = in && each_line(in, add_saved_setting);
+  if (!is_read) printf("Can't read %s: %s\n", path, strerror(errno));
+  if (in) fclose(in);
+  return is_read && make_plan() && commit();
+}
+
+int main(int argc, char **argv) {
+  switchset_SchemaOrBadSchema made = switchset_Schema_new(sample_schema);
+  if (made.kind == switchset_SchemaOrBadSchema_failed) {
+    print_line(switchset_BadSchema_message(&made.failed));
+    switchset_drop_BadSchema(&made.failed);
+    return 2;
+  }
+
+  schema = made.ok;
+  bool is_ok = (argc < 2 || load(argv[1])) && each_line(stdin, run_command);
+  discard();
+  free(edits);
+  switchset_drop_Schema(&schema);
+  return is_ok ? 0 : 1;
+}
