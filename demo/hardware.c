@@ -27,12 +27,12 @@ static long call_count;
 
 // Each of these returns 0 or an errno. `value` is NULL for a removal.
 
-static int set_text(char *field, size_t capacity, const switchset_Value *value) {
+static int set_text(char *field, size_t capacity, const switchset_Wanted *value) {
   snprintf(field, capacity, "%.*s", value ? (int)value->text.size : 0, value ? value->text.data : "");
   return 0;
 }
 
-static int set_vlan(Vlan *vlan, int64_t id, const switchset_Value *value) {
+static int set_vlan(Vlan *vlan, int64_t id, const switchset_Wanted *value) {
   if (id == VLAN_NAME) return vlan->exists ? set_text(vlan->name, sizeof vlan->name, value) : ENOENT;
   if (!value && (vlan->member_count > 0 || *vlan->name)) return EBUSY;
   vlan->exists = value;
@@ -58,9 +58,9 @@ static int set_tagged(Port *port, int number, bool is_tagged) {
   return 0;
 }
 
-static int set_port(Port *port, const switchset_Target *target, const switchset_Value *value) {
-  if (target->id != PORT && !port->exists) return ENOENT;
-  switch (target->id) {
+static int set_port(Port *port, const switchset_Request *request, const switchset_Wanted *value) {
+  if (request->id != PORT && !port->exists) return ENOENT;
+  switch (request->id) {
   case PORT:
     if (!value && (*port->enabled || *port->mode)) return EBUSY;
     port->exists = value;
@@ -73,22 +73,23 @@ static int set_port(Port *port, const switchset_Target *target, const switchset_
   case PORT_VLAN:
     return set_access_vlan(port, value ? (int)value->number : 0);
   case PORT_TAGGED:
-    return set_tagged(port, (int)target->keys.data[1].number, value);
+    return set_tagged(port, (int)request->keys.data[1].number, value);
   }
   return ENOTSUP;
 }
 
 // The library has checked each key and value against the schema, so they're in range.
-static int set(const switchset_Target *target, const switchset_Value *value) {
-  if (target->id == HOSTNAME) return set_text(hostname, sizeof hostname, value);
-  int64_t key = target->keys.data[0].number;
-  if (target->id == VLAN || target->id == VLAN_NAME) return set_vlan(&vlans[key], target->id, value);
-  return set_port(&ports[key], target, value);
+static int set(const switchset_Request *request) {
+  const switchset_Wanted *value = request->wanted.kind == switchset_Wanted_removed ? NULL : &request->wanted;
+  if (request->id == HOSTNAME) return set_text(hostname, sizeof hostname, value);
+  int64_t key = request->keys.data[0].number;
+  if (request->id == VLAN || request->id == VLAN_NAME) return set_vlan(&vlans[key], request->id, value);
+  return set_port(&ports[key], request, value);
 }
 
-switchset_Answer switchset_Hardware_set(const switchset_Target *target, switchset_ValueOrNone value) {
+switchset_Answer switchset_Hardware_apply(const switchset_Request *request) {
   Fault fault = ++call_count <= MAX_FAULT_CALL ? faults[call_count] : NO_FAULT;
-  int error = fault == REFUSE ? EIO : set(target, value.is_some ? &value.value : NULL);
+  int error = fault == REFUSE ? EIO : set(request);
   if (error) return (switchset_Answer){.kind = switchset_Answer_refused, .refused = error};
   if (fault == TIME_OUT) return (switchset_Answer){.kind = switchset_Answer_unsure, .unsure = ETIMEDOUT};
   return (switchset_Answer){.kind = switchset_Answer_done};

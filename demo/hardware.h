@@ -1,4 +1,4 @@
-// A simulated switch. It also defines switchset_Hardware_set, which the library calls for each step.
+// A simulated switch. It also defines switchset_Hardware_apply, which the library calls for each step.
 #ifndef HARDWARE_H
 #define HARDWARE_H
 #include <stdio.h>

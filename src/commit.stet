@@ -1,26 +1,9 @@
 // Makes a plan's steps on the hardware, and undoes them if one fails.
 
+import ./hardware { Answer, Hardware, request_for }
 import ./ordering
-import ./plan { Plan, Target }
+import ./plan { Plan }
 import ./reading { Running }
-import ./values { Value }
-
-// The daemon provides this.
-pub port Hardware {
-  // Gives a setting this value, or with none, removes it. The value `entry` creates an entry. To
-  // undo a step, this is called with the value from before. After an answer of `unsure`, it may be
-  // asked for what's so already, and that should be `done`.
-  set(target: Target, value: Value?) -> Answer
-}
-
-// A code is the daemon's own, such as an errno. It isn't text, since text that wasn't valid UTF-8
-// would stop the commit half way.
-pub type Answer =
-  | done
-  // Nothing changed.
-  | refused(Int)
-  // The setting now has either the old value or the new one, as after a timeout.
-  | unsure(Int)
 
 pub type Outcome =
   // Every step was made.
@@ -102,9 +85,9 @@ fn roll_back(
 }
 
 fn make(plan: Plan, at: Size) -> Answer {
-  Hardware.set(plan.steps[at].target, plan.steps[at].after)
+  Hardware.apply(request_for(plan.steps[at].target, plan.steps[at].after))
 }
 
 fn undo(plan: Plan, at: Size) -> Answer {
-  Hardware.set(plan.steps[at].target, plan.steps[at].before)
+  Hardware.apply(request_for(plan.steps[at].target, plan.steps[at].before))
 }

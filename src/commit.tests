@@ -1,18 +1,20 @@
+import ./hardware { Request }
 import ./sample { edits_of, office, running_of }
 
 // Gives the answers that it's told to, by the number of the call, and otherwise says `done`.
 type ScriptedHardware { answers: Map<Int, Answer>, log: List<Text> = [] }
 
 ScriptedHardware is Hardware {
-  fn set(edit self, target: Target, value: Value?) -> Answer {
+  fn apply(edit self, request: Request) -> Answer {
     answer = @answers.get(@log.size) else :done
-    @log.push(
-      if value is some(wanted) {
-        "{target.path} {wanted.word()}".trim()
-      } else {
-        "no {target.path}"
-      }
-    )
+    @log.push(match request.wanted {
+      :removed => "no {request.path}"
+      :entry => "{request.path}"
+      :flag(is_on) => "{request.path} {is_on}"
+      :number(number) => "{request.path} {number}"
+      :text(text) => "{request.path} {text}"
+    })
+
     answer
   }
 }

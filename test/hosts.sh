@@ -26,3 +26,28 @@ done
 # What's saved can be loaded again.
 echo "save $work/saved.conf" | "$work/switchd" demo/office.conf > /dev/null
 echo show | "$work/switchd" "$work/saved.conf" | tail -n +2 | diff -u demo/office.conf -
+
+build test/c/memory.c demo/schema.c -o "$work/memory"
+"$work/memory"
+
+# The largest settings that the sample switch can have: all 48 ports carry all 4,094 virtual
+# networks. Everything is deleted, networks first, and the last step fails.
+awk 'BEGIN {
+  print "system/hostname core"
+  for (v = 1; v <= 4094; v++) print "vlan[" v "]\nvlan[" v "]/name net" v
+  for (p = 1; p <= 48; p++) {
+    print "port[" p "]\nport[" p "]/mode trunk"
+    for (v = 1; v <= 4094; v++) print "port[" p "]/tagged[" v "]"
+  }
+}' > "$work/full.conf"
+awk -v saved="$work/after.conf" 'BEGIN {
+  for (v = 1; v <= 4094; v++) print "delete vlan[" v "]"
+  for (p = 1; p <= 48; p++) print "delete port[" p "]"
+  print "plan\nrefuse 204796\ncommit\nsave " saved
+}' > "$work/commands"
+status=0
+"$work/switchd" "$work/full.conf" < "$work/commands" > "$work/printed" || status=$?
+test "$status" = 1
+test "$(tail -n 1 "$work/printed")" = \
+  "Step 204796 (delete port[48]) failed with code 5. Everything is back as it was."
+cmp "$work/full.conf" "$work/after.conf"

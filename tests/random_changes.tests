@@ -1,7 +1,8 @@
 // Tries random schemas, settings, edits and failures against the model.
 
 import random
-import /src/commit { Answer, Hardware, Outcome, commit }
+import /src/commit { Outcome, commit }
+import /src/hardware { Answer, Hardware, Request }
 import /src/plan { Plan, Target }
 import /src/proposal { Edit }
 import /src/reading { Running, Setting }
@@ -85,8 +86,16 @@ type FlakySwitch {
 }
 
 FlakySwitch is Hardware {
-  fn set(edit self, target: Target, value: Value?) -> Answer {
-    changed = with_value(@state, target, value)
+  fn apply(edit self, request: Request) -> Answer {
+    var changed = @state
+    slot = Slot { node: request.id, keys: request.keys.map(number_of) }
+    match request.wanted {
+      :removed => changed.swap_remove(slot)
+      :entry => changed[slot] = 0
+      :number(number) => changed[slot] = number
+      :flag(_) | :text(_) => panic("the model only has numbers")
+    }
+
     if not @model.broken(changed).is_empty() { @was_misused = true }
     if @rng.below(@odds) > 0 {
       @state = changed
