@@ -4,14 +4,49 @@
 import graph
 import ./settings { Items, Settings }
 
-// Returns the paths at which the settings differ, each once.
+pub spec fn has_no_repeats(paths: [Text]) -> Bool {
+  every i in 0..paths.size {
+    every j in 0..i { paths[i] != paths[j] }
+  }
+}
+
+// These are the paths at which the settings differ, each once.
+pub spec fn are_the_changes(paths: [Text], before: Items, after: Items) -> Bool {
+  has_no_repeats(paths)
+    and every path: Text { paths.has(path) == (before.get(path) != after.get(path)) }
+}
+
+// The setting at `path` in `home` needs something of the one at `needed` that `elsewhere` lacks.
+pub spec fn would_lack(path: Text, needed: Text, home: Items, elsewhere: Items) -> Bool {
+  home.get(path) is some(item)
+    and any need in item.needs { need.path == needed and not need.is_met_in(elsewhere) }
+}
+
+// An old value has to go before anything that it needs does, and a new value can only come after
+// everything that it needs.
+pub spec fn must_precede(first: Text, second: Text, before: Items, after: Items) -> Bool {
+  would_lack(first, second, before, after) or would_lack(second, first, after, before)
+}
+
 pub fn changed_paths(before: Items, after: Items) -> List<Text> {
+  claim are_the_changes(result, before, after)
+
   var changed = Set<Text>()
   for path, item in before {
+    invariant every other: Text {
+      changed.has(other)
+        == (before.has(other) and not _rest.has(other) and before.get(other) != after.get(other))
+    }
+
     if after.get(path) != item { changed.add(path) }
   }
 
   for path, _ in after {
+    invariant every other: Text {
+      changed.has(other)
+        == (before.get(other) != after.get(other) and (before.has(other) or not _rest.has(other)))
+    }
+
     if not before.has(path) { changed.add(path) }
   }
 
@@ -20,16 +55,51 @@ pub fn changed_paths(before: Items, after: Items) -> List<Text> {
 
 // For each of the changed paths, returns the positions of the changes that have to be made first.
 pub fn prerequisites(changed: [Text], before: Settings, after: Settings) -> List<List<Size>> {
+  proved require has_no_repeats(changed)
+  claim result.size == changed.size
+  claim every i in 0..changed.size {
+    every j in 0..changed.size {
+      result[j].has(i) == must_precede(changed[i], changed[j], before.items, after.items)
+    }
+  }
+
   positions = positions_of(changed)
   var waits_for = List.filled(changed.size, List<Size>())
   for at, path in changed {
-    // The old value has to go before anything that it needs does.
-    for needed in unmet_needs(path, before.items, after.items) {
+    invariant waits_for.size == changed.size
+    invariant every i in 0..changed.size {
+      every j in 0..changed.size {
+        waits_for[j].has(i)
+          == ((i < at and would_lack(changed[i], changed[j], before.items, after.items))
+            or (j < at and would_lack(changed[j], changed[i], after.items, before.items)))
+      }
+    }
+
+    spec earlier = waits_for
+    held_up = unmet_needs(path, before.items, after.items)
+    for done, needed in held_up {
+      invariant waits_for.size == changed.size
+      invariant every i in 0..changed.size {
+        every j in 0..changed.size {
+          waits_for[j].has(i)
+            == (earlier[j].has(i) or (i == at and held_up[..done].has(changed[j])))
+        }
+      }
+
       waits_for[positions[needed]].push(at)
     }
 
-    // The new value can only come after everything that it needs.
-    for needed in unmet_needs(path, after.items, before.items) {
+    spec halfway = waits_for
+    awaited = unmet_needs(path, after.items, before.items)
+    for done, needed in awaited {
+      invariant waits_for.size == changed.size
+      invariant every i in 0..changed.size {
+        every j in 0..changed.size {
+          waits_for[j].has(i)
+            == (halfway[j].has(i) or (j == at and awaited[..done].has(changed[i])))
+        }
+      }
+
       waits_for[at].push(positions[needed])
     }
   }
@@ -37,13 +107,20 @@ pub fn prerequisites(changed: [Text], before: Settings, after: Settings) -> List
   waits_for
 }
 
-// Returns the paths of what a setting needs where it's at home, and would lack elsewhere.
-fn unmet_needs(path: Str, home: Items, elsewhere: Items) -> List<Text> {
+fn unmet_needs(path: Text, home: Items, elsewhere: Items) -> List<Text> {
+  claim every needed: Text {
+    result.has(needed) == would_lack(path, needed, home, elsewhere)
+  }
+
   item = home.get(path) else return []
   item.needs.filter(need => not need.is_met_in(elsewhere)).map(need => copy need.path)
 }
 
 fn positions_of(paths: [Text]) -> Map<Text, Size> {
+  proved require has_no_repeats(paths)
+  claim every at in 0..paths.size { result.get(paths[at]) == at }
+  claim every path, at in result { at < paths.size and paths[at] == path }
+
   var positions = Map<Text, Size>()
   for at, path in paths { positions[path] = at }
   positions
@@ -57,6 +134,9 @@ fn positions_of(paths: [Text]) -> Map<Text, Size> {
 // is changed. But the two entries are in the same list, so the conditions that the old one relies
 // on are those that the new one does, and they hold both before and after.
 pub fn put_in_order(edit changed: List<Text>, before: Settings, after: Settings) {
+  proved require has_no_repeats(changed)
+  claim is_permutation(changed, old changed)
+
   waits_for = prerequisites(changed, before, after)
   order = graph.Graph
       .of(waits_for, (edges, earlier) => {
