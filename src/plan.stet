@@ -1,11 +1,14 @@
 // The steps that lead from the running settings to the proposed ones.
 
+part stages
+
 import ./complaints { Refusal }
-import ./ordering
+import ./hardware { Hardware }
+import ./ordering { are_the_changes, must_precede }
 import ./proposal { Batch, Edit }
 import ./reading { Running }
 import ./schema { Schema }
-import ./settings { Items, Settings }
+import ./settings { Items, Need, Settings, is_workable }
 import ./values { Value }
 
 // The setting or entry that a step is for.
@@ -40,11 +43,43 @@ export fn Step.description(self) -> Text {
 }
 
 // A proposal that has passed its checks, and the steps that will make it so.
-pub type Plan { pub readonly before: Settings, pub readonly steps: List<Step> }
+pub type Plan {
+  pub readonly before: Settings,
+  after: ProofOnly<Settings>,
+  pub readonly steps: List<Step>,
+}
+  // There's one step for each setting that differs, and none for any other.
+  claim are_the_changes(@steps.map(step => step.target.path), @before.items, @after.items)
+  claim every step in @steps {
+    step.before == value_at(@before.items, step.target.path)
+      and step.after == value_at(@after.items, step.target.path)
+  }
+  // A step waits for just those that it can't work without, and they all come before it.
+  claim every i in 0..@steps.size {
+    every j in 0..@steps.size {
+      @steps[j].waits_for.has(i)
+        == must_precede(@path_at(i), @path_at(j), @before.items, @after.items)
+    }
+  }
+  claim every at in 0..@steps.size {
+    every earlier in @steps[at].waits_for { earlier < at }
+  }
+
+spec fn Plan.path_at(self, at: Int) -> Text {
+  require 0 <= at < @steps.size
+
+  @steps[at].target.path
+}
 
 // Checks the edits against the schema and the running settings, and plans their steps. It doesn't
 // touch the hardware, and the plan borrows nothing.
 export fn Plan.new(running: Running, edits: [Edit]) -> Plan fails Refusal {
+  claim never uses Hardware
+  claim if succeeds { identical(result.before, running.settings) }
+  claim if succeeds {
+    identical(result.after, Batch.read(running.schema, edits).propose(running))
+  }
+
   batch = Batch.read(running.schema, edits)
   before = running.settings
   after = batch.propose(running)
@@ -53,18 +88,58 @@ export fn Plan.new(running: Running, edits: [Edit]) -> Plan fails Refusal {
   changed.sort_by_int(path => batch.last_edit(path) else panic("only an edit changes a setting"))
   ordering.put_in_order(edit changed, before, after)
 
-  waits_for = ordering.prerequisites(changed, before, after)
-  steps = List.filled_by(changed.size, at => Step {
-    target: target_at(running.schema, changed[at]),
-    before: value_at(before.items, changed[at]),
-    after: value_at(after.items, changed[at]),
-    waits_for: waits_for[at],
-  })
+  Plan {
+    before,
+    after: proof_only(after),
+    steps: build_steps(changed, running.schema, before, after),
+  }
+}
 
-  Plan { before, steps }
+fn build_steps(changed: [Text], schema: Schema, before: Settings, after: Settings) -> List<Step> {
+  proved require ordering.has_no_repeats(changed)
+  claim result.size == changed.size
+  claim every at in 0..result.size {
+    result[at].target.path == changed[at]
+      and result[at].before == value_at(before.items, changed[at])
+      and result[at].after == value_at(after.items, changed[at])
+      and every earlier in result[at].waits_for { earlier < at }
+  }
+
+  claim every i in 0..result.size {
+    every j in 0..result.size {
+      result[j].waits_for.has(i) == must_precede(changed[i], changed[j], before.items, after.items)
+    }
+  }
+
+  waits_for = ordering.prerequisites(changed, before, after)
+  var steps = List<Step>()
+  for at, path in changed {
+    invariant steps.size == at
+    invariant every done in 0..at {
+      steps[done].target.path == changed[done]
+        and steps[done].before == value_at(before.items, changed[done])
+        and steps[done].after == value_at(after.items, changed[done])
+        and steps[done].waits_for == waits_for[done]
+        and every earlier in waits_for[done] { earlier < done }
+    }
+
+    // The search for an order isn't proved, so its answer is checked.
+    if waits_for[at].any(earlier => earlier >= at) { panic("the changes were put in order") }
+
+    steps.push(Step {
+      target: target_at(schema, path),
+      before: value_at(before.items, path),
+      after: value_at(after.items, path),
+      waits_for: waits_for[at],
+    })
+  }
+
+  steps
 }
 
 fn target_at(schema: Schema, path: Str) -> Target {
+  claim result.path == path
+
   location = reading.locate(schema, path) catch _ { panic("a path that was read fits its schema") }
   Target { path, id: location.definition.id, keys: location.keys }
 }
