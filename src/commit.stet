@@ -5,6 +5,8 @@ import ./ordering
 import ./plan { Plan }
 import ./reading { Running }
 
+claim never uses Hardware.apply except [make, undo]
+
 pub type Outcome =
   // Every step was made.
   | committed
@@ -32,9 +34,74 @@ pub type Reason =
   // It's still in effect, because the leftover step at this position can't work without it.
   | needed_by(Size)
 
+// By the hardware's answers so far, the step was made or may have been, and hasn't been undone.
+spec fn may_be_in_effect(step: Size) -> Bool {
+  (make(at: step) returned :done or make(at: step) returned :unsure(_))
+    and not undo(at: step) returned :done
+}
+
+// The hardware's answers so far bear out what a leftover says.
+spec fn is_true(leftover: Leftover, plan: Plan) -> Bool {
+  step = leftover.step
+  match leftover.reason {
+    :undo_refused(code) => make(at: step) returned :done and undo(at: step) returned :refused(code)
+    :unknown(code) => undo(at: step) returned :unsure(code)
+      or (make(at: step) returned :unsure(_) and undo(at: step) returned :refused(code))
+    :needed_by(later) => make(at: step) returned :done
+      and not undo(at: step) called
+      and later < plan.steps.size
+      and plan.steps[later].waits_for.has(step)
+      and may_be_in_effect(later)
+  }
+}
+
+spec fn did_fail(failure: Failure) -> Bool {
+  make(at: failure.step) returned :refused(failure.code)
+    or make(at: failure.step) returned :unsure(failure.code)
+}
+
 // Makes the plan's steps, or if one fails, undoes the earlier ones. `now` is the running settings
 // as they are at this moment, which may not be as they were when she was shown the plan.
 export fn commit(plan: Plan, now: Running) -> Outcome {
+  // A stale plan touches nothing.
+  claim (result is :stale(_)) == (plan.before.items != now.settings.items)
+  claim if result is :stale(_) { make never called and undo never called }
+
+  // The steps are made in order, each once, and none after a failure.
+  claim before make(_, at) {
+    at == make.calls.size
+      and undo never called
+      and every earlier: Size { earlier >= at or make(at: earlier) returned :done }
+  }
+
+  // A step is only undone if it needs to be, and once nothing that waits for it can be in effect.
+  claim before undo(_, at) {
+    may_be_in_effect(at) and not undo(at: at) called and every later: Size {
+      if later < plan.steps.size and plan.steps[later].waits_for.has(at) {
+        not may_be_in_effect(later)
+      }
+    }
+  }
+
+  // The outcome is the truth.
+  claim if result is :committed {
+    undo never called
+      and every step: Size { step >= plan.steps.size or make(at: step) returned :done }
+  }
+
+  claim if result is :rolled_back(failure) {
+    did_fail(failure) and every step: Size { not may_be_in_effect(step) }
+  }
+
+  claim if result is :stuck(stuck) {
+    did_fail(stuck.failure)
+      and not stuck.leftovers.is_empty()
+      and (every leftover in stuck.leftovers { is_true(leftover, plan) })
+      and every step: Size {
+        may_be_in_effect(step) == stuck.leftovers.any(leftover => leftover.step == step)
+      }
+  }
+
   if ordering.changed_paths(plan.before.items, now.settings.items).first() is some(path) {
     return :stale(path)
   }
@@ -47,7 +114,8 @@ export fn commit(plan: Plan, now: Running) -> Outcome {
     answer = make(plan, at)
     (:refused(code) | :unsure(code)) = answer else continue
 
-    roll_back(plan, at, answer is :unsure(_), edit needed_by, edit leftovers)
+    count = if answer is :unsure(_) { at + 1 } else { at }
+    roll_back(plan, count, at, edit needed_by, edit leftovers)
     failure = Failure { step: at, code }
     return if leftovers.is_empty() {
       :rolled_back(failure)
@@ -59,16 +127,58 @@ export fn commit(plan: Plan, now: Running) -> Outcome {
   :committed
 }
 
-// Undoes the steps before the one that failed, latest first, and that one too if it's in doubt.
+// Undoes the first `count` steps, latest first. That includes the failed one if it's in doubt.
 fn roll_back(
   plan: Plan,
+  count: Size,
   failed: Size,
-  is_in_doubt: Bool,
   edit needed_by: [Size?],
   edit leftovers: List<Leftover>,
 ) {
-  count = if is_in_doubt { failed + 1 } else { failed }
+  proved require count <= plan.steps.size, count <= failed + 1, needed_by.size == plan.steps.size
+  proved require leftovers.is_empty(), every later in needed_by { later is none }
+  claim never panics
+  claim before undo(_, at) {
+    at < count and not undo(at: at) called and every later: Size {
+      if later < count and plan.steps[later].waits_for.has(at) { undo(at: later) returned :done }
+    }
+  }
+
+  claim every leftover in leftovers { was_left(leftover, plan, count, failed) }
+  claim every step: Size {
+    leftovers.any(leftover => leftover.step == step)
+      == (step < count and not undo(at: step) returned :done)
+  }
+
   for at in reverse 0..count {
+    invariant needed_by.size == plan.steps.size and leftovers.size <= count - at
+    invariant every step: Size {
+      if step < at { not undo(at: step) called }
+    }
+
+    invariant every leftover in leftovers {
+      leftover.step >= at and was_left(leftover, plan, count, failed)
+    }
+
+    invariant every step: Size {
+      leftovers.any(leftover => leftover.step == step)
+        == (at <= step < count and not undo(at: step) returned :done)
+    }
+
+    invariant every step: Size {
+      if step < count and needed_by[step] is some(later) {
+        at <= later < count
+          and plan.steps[later].waits_for.has(step)
+          and not undo(at: later) returned :done
+      }
+    }
+
+    invariant every later: Size {
+      if at <= later < count and not undo(at: later) returned :done {
+        every earlier in plan.steps[later].waits_for { needed_by[earlier] is not none }
+      }
+    }
+
     reason: Reason = if needed_by[at] is some(later) {
       :needed_by(later)
     } else {
@@ -80,14 +190,52 @@ fn roll_back(
     }
 
     leftovers.push(Leftover { step: at, reason })
-    for earlier in plan.steps[at].waits_for { needed_by[earlier] = at }
+    mark_needed(edit needed_by, plan.steps[at].waits_for, at)
+  }
+}
+
+fn mark_needed(edit needed_by: [Size?], steps: [Size], later: Size) {
+  proved require every step in steps { step < needed_by.size }
+  claim every step in 0..needed_by.size {
+    needed_by[step] == if steps.has(step) { later } else { (old needed_by)[step] }
+  }
+
+  for step in steps { needed_by[step] = later }
+}
+
+// What `is_true` says, in terms of just the rollback's own calls.
+spec fn was_left(leftover: Leftover, plan: Plan, count: Size, failed: Size) -> Bool {
+  step = leftover.step
+  step < count and match leftover.reason {
+    :undo_refused(code) => step != failed and undo(at: step) returned :refused(code)
+    :unknown(code) => undo(at: step) returned :unsure(code)
+      or (step == failed and undo(at: step) returned :refused(code))
+    :needed_by(later) => not undo(at: step) called
+      and step < later < count
+      and later < plan.steps.size
+      and plan.steps[later].waits_for.has(step)
+      and not undo(at: later) returned :done
   }
 }
 
 fn make(plan: Plan, at: Size) -> Answer {
+  proved require at < plan.steps.size
+  claim before Hardware.apply(request) {
+    request.asks_for(plan.steps[at].target, plan.steps[at].after)
+  }
+
+  claim Hardware.apply.calls.size == 1 and Hardware.apply returned result
+
   Hardware.apply(request_for(plan.steps[at].target, plan.steps[at].after))
 }
 
 fn undo(plan: Plan, at: Size) -> Answer {
+  proved require at < plan.steps.size
+  claim before Hardware.apply(request) {
+    request.asks_for(plan.steps[at].target, plan.steps[at].before)
+  }
+
+  claim Hardware.apply.calls.size == 1 and Hardware.apply returned result
+
   Hardware.apply(request_for(plan.steps[at].target, plan.steps[at].before))
 }

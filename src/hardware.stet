@@ -26,7 +26,19 @@ pub type Answer =
   // The setting now has either the old value or the new one, as after a timeout.
   | unsure(Int)
 
+pub spec fn Request.asks_for(self, target: Target, value: Value?) -> Bool {
+  @path == target.path and @id == target.id and @keys == target.keys and match @wanted {
+    :removed => value is none
+    :entry => value is some(:entry)
+    :flag(is_on) => value is some(:flag(given)) and given == is_on
+    :number(number) => value is some(:number(given)) and given == number
+    :text(text) => value is some(:text(given)) and given == text
+  }
+}
+
 pub fn request_for(target: Target, value: Value?) -> Request {
+  claim result.asks_for(target, value)
+
   wanted: Wanted = match value {
     none => :removed
     some(:entry) => :entry
