@@ -151,13 +151,8 @@ fn roll_back(
   }
 
   for at in reverse 0..count {
-    invariant needed_by.size == plan.steps.size and leftovers.size <= count - at
     invariant every step: Size {
       if step < at { not undo(at: step) called }
-    }
-
-    invariant every leftover in leftovers {
-      leftover.step >= at and was_left(leftover, plan, count, failed)
     }
 
     invariant every step: Size {

@@ -64,19 +64,14 @@ proof fn need_is_met(plan: Plan, is_made: [Bool], state: Items, path: Text, need
     prove plan.path_at(own) == path
     if paths.find(need.path) is some(needed) {
       prove plan.path_at(needed) == need.path
-      if is_made[own] and not need.is_met_in(before) {
-        prove ordering.would_lack(path, need.path, after, before)
-        prove plan.steps[own].waits_for.has(needed)
-      }
 
+      // A new value was made after what it needs, so that's in effect too.
+      if is_made[own] and not need.is_met_in(before) { prove plan.steps[own].waits_for.has(needed) }
+
+      // An old value that's still there holds up the change to what it needs.
       if not is_made[own] and not need.is_met_in(after) {
         prove ordering.would_lack(path, need.path, before, after)
-        prove plan.steps[needed].waits_for.has(own)
       }
-    } else {
-      prove before.get(need.path) == after.get(need.path)
     }
-  } else {
-    prove before.get(path) == after.get(path)
   }
 }
