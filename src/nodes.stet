@@ -60,10 +60,6 @@ pub type Mistake =
   | ambiguous_entry(Text)
   | cycle(Text)
 
-BadSchema is Shown {
-  fn text(self) -> Text { @message() }
-}
-
 // Returns one line for the schema's author.
 export fn BadSchema.message(self) -> Text {
   reason = match @mistake {

@@ -106,3 +106,13 @@ test "an entry may refer to another in its list, unless each one has to" {
     list("port", [reference("mirror", "port", is_required: true)]),
   ]) fails BadSchema { node: "port/mirror", mistake: :cycle("port/mirror") }
 }
+
+test "each other mistake has a message that names the node" {
+  expect message_for([flag("a b")])
+    == "a b: a name can only have letters, digits, dashes, underscores and dots"
+  expect message_for([flag("a"), flag("a")]) == "a: two nodes have this name"
+  expect message_for([Node { name: "a", shape: :setting(Leaf { type: :choice(["x\ny"]) }) }])
+    == "a: its type has no values, or one that can't be printed"
+  expect message_for([list("b", [flag("c")]), needing(flag("a"), "b/c")])
+    == "a: it depends on b/c, but isn't inside the list that holds that"
+}
