@@ -18,3 +18,23 @@ The spec is a short brief, so these were decided here. The owner may want them o
    touch nothing else.
 4. After a failure, either everything is back as it was, or I'm told exactly what couldn't be undone.
 5. A valid proposal is never refused for want of an order.
+
+## Other rules
+- Edits take effect in turn, so the last edit of a path wins, but only their result is checked.
+- Removing an entry removes all that's in it. A whole list or group can't be removed in one edit.
+- Creating an entry that's there, or removing what isn't, is accepted and changes nothing.
+- Setting something inside an entry doesn't create the entry, so a mistyped key is refused.
+- If any edit doesn't fit the schema, only those edits get complaints. Otherwise each setting that
+  lacks something gets one, for the first thing that it lacks.
+- Steps follow the order of her edits, except that what a step needs is moved ahead of it.
+- A value is changed in one step, and no setting is touched twice. One that ends up as it was, even
+  if it was removed and set again, isn't touched at all.
+- Before anything refers to an entry, the entry has each required setting that has no `needs`, and
+  it keeps those until nothing does. Otherwise a required setting may be missing between steps.
+- Each undo is tried once, latest step first.
+- Any change to the running settings makes a plan stale, even one that its steps don't touch.
+- A number has one spelling, so 010 and +10 are refused. Text has to be UTF-8 with no control
+  characters. A key can't be empty or have a `]`.
+- A schema is refused if its dependencies form a circle, or if a node depends on something inside a
+  list that the node isn't in.
+- The demo only commits a plan that it has shown, and keeps her edits if the commit fails.

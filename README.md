@@ -1,4 +1,102 @@
 # switchset
 
-A library for a switch daemon in C. It checks a batch of network switch settings, applies them in a
-workable order, and undoes them if a step fails.
+A library for a switch daemon in C. It checks a batch of network switch settings as a whole, plans
+steps in an order that works, and undoes them if one fails. The command line, saved files and
+hardware stay with the daemon.
+
+## Try it
+This builds the library and demo/, a small daemon with a simulated switch.
+
+    stet release --lib c switchset.stet -o dist/c
+    cc -O2 -iquote dist/c demo/*.c dist/c/switchset_rt.c dist/c/libswitchset.a -pthread -o dist/switchd
+
+Here she replaces VLAN 10 with VLAN 20. `refuse N` makes the Nth call to the hardware fail, so the
+last step fails, and then so does one undo.
+
+    dist/switchd demo/office.conf <<'END'
+    delete vlan[10]
+    set port[1]/vlan 20
+    delete port[2]/tagged[10]
+    set vlan[20]
+    plan
+    refuse 5
+    refuse 7
+    commit
+    END
+
+```text
+Committed 10 steps.
+1. unset vlan[10]/name, which was staff
+2. create vlan[20]
+3. change port[1]/vlan from 10 to 20
+4. delete port[2]/tagged[10]
+5. delete vlan[10]
+Step 5 (delete vlan[10]) failed with code 5. Everything is back as it was, except:
+  Step 3 (change port[1]/vlan from 10 to 20) is still in effect: its undo was refused with code 5.
+  Step 2 (create vlan[20]) is still in effect: step 3 can't work without it.
+```
+The first line is from loading the saved file. `help` lists the commands.
+
+## Calling it
+Every name begins with `switchset_`. dist/c/switchset.h documents each, and demo/daemon.c uses them
+in this order. Free each result with its `drop_` function.
+
+| Call | What it does |
+|-|-|
+| `Schema_new(nodes)` | Checks the schema's tree. |
+| `Running_new(schema, settings)` | Checks and copies the running settings. |
+| `Plan_new(running, edits)` | Gives a plan, or complaints that each name a setting (`Complaint_message`). |
+| `Plan_planned_steps(plan)` | Gives the steps to show her (`Step_description`). |
+| `commit(plan, now)` | Calls the daemon's `Hardware_apply` for each step, and rolls back if one fails. |
+| `report(plan, outcome)` | Puts the outcome into words. |
+
+The daemon has three duties.
+- **Define `Hardware_apply`, and answer truthfully:** `done`, `refused` if nothing changed, or
+  `unsure`, as after a timeout. An unsure step is undone too, so a request for what's so already
+  should be `done`.
+- **Give `commit` the running settings as they are then.** If they've changed since the plan was
+  made, it does nothing. The library never updates a `Running`, so make a new one after each commit.
+- **Run one commit at a time.** With several threads, hold a lock from reading `now` until it returns.
+
+## Schemas
+A schema is a tree of groups, lists and settings, as in demo/schema.c. A path such as
+`port[Gi1/0/1]/tagged[20]` names a setting or a list's entry. Keys and values are flags, numbers,
+text or choices. They go in as she'd type them, and reach the hardware with their types.
+
+| To say | Write |
+|-|-|
+| A port's VLAN has to exist | `refers_to` a list, on a setting or on a list's keys |
+| Only a trunk has tagged VLANs | `needs`, which names another setting and the values that it may have |
+| An access port has to have a VLAN | `is_required`, which applies wherever the setting's `needs` hold |
+
+Whatever is in an entry also depends on the entry. There's no way to say that values have to be
+unique, or that a table can fill up. If the hardware refuses a step for that, it's rolled back.
+
+## What's proved
+- **Planning never touches the hardware,** and no plan leads to settings in which one lacks something
+  that it depends on.
+- **A plan has one step for each setting that differs,** and none for any other. All the steps
+  together give the proposed settings.
+- **Every stage works.** No setting lacks what it depends on while each step that's in effect has
+  those that it waits for. A commit makes the steps in order, stops at the first failure, and undoes
+  a step only when nothing that waits for it can still be in effect. That each step comes after those
+  that it waits for is checked as every plan is made.
+- **The outcome is the truth,** going by the daemon's answers. After a failure, the steps that are
+  reported are exactly those that may still be in effect, each with its true reason. Every other
+  step that was made has been undone, and an undo is only skipped for the sake of a reported step.
+- **A stale plan touches nothing,** and no other plan is called stale.
+
+## What's only tested
+- Working out from the schema what each setting depends on, and from the edits what she proposes.
+- Types, required settings, and which setting a complaint names.
+- That a valid proposal always has an order. src/ordering.stet says why. If that were wrong,
+  `Plan_new` would abort the process before any step.
+- That a commit asks for no memory once it has touched the hardware, so that a shortage can't stop
+  it half way. Elsewhere a shortage aborts the process, unless the call is in `switchset_TRY`.
+- The wording of steps and reports, and all of demo/.
+
+tests/ tries random schemas, edits and failures against a plain model, and test/hosts.sh runs the C.
+That includes 48 ports that each carry 4,094 VLANs, which is 205,000 settings. Loading those,
+deleting them all and rolling back takes the demo about 2 seconds and 300 MB.
+
+The library keeps no journal. If the daemon dies during a commit, nothing is undone.

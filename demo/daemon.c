@@ -186,8 +186,9 @@ static bool run_command(const char *line) {
   if (strcmp(line, "plan") == 0) return show_plan();
   if (strcmp(line, "commit") == 0) return has_plan ? commit() : refuse_command("There's no plan to commit.");
   if (strcmp(line, "discard") == 0) return discard();
-  if (strcmp(line, "show") != 0) return refuse_command(help);
-  hardware_print(stdout);
+  if (strcmp(line, "show") == 0) hardware_print(stdout);
+  else if (strcmp(line, "help") == 0) puts(help);
+  else return refuse_command(help);
   return true;
 }
 
