@@ -88,7 +88,8 @@ unique, or that a table can fill up. If the hardware refuses a step for that, it
 
 ## What's only tested
 - Working out from the schema what each setting depends on, and from the edits what she proposes.
-- Types, required settings, and which setting a complaint names.
+- Types, required settings, which setting a complaint names, and the id and keys that go with a
+  step's path.
 - That a valid proposal always has an order. src/ordering.stet says why. If that were wrong,
   `Plan_new` would abort the process before any step.
 - That a commit asks for no memory once it has touched the hardware, so that a shortage can't stop

@@ -144,7 +144,11 @@ fn target_at(schema: Schema, path: Str) -> Target {
   Target { path, id: location.definition.id, keys: location.keys }
 }
 
-fn value_at(items: Items, path: Str) -> Value? { items.get(path)?.value }
+fn value_at(items: Items, path: Str) -> Value? {
+  claim if items.get(path) is some(item) { result == item.value } else { result is none }
+
+  items.get(path)?.value
+}
 
 // Returns the steps, in the order that a commit makes them. They last as long as the plan.
 export fn Plan.planned_steps(self) -> [Step] { @steps }

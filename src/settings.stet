@@ -12,6 +12,11 @@ pub data Item { value: Value, needs: List<Need> = [] }
 pub type Items = Map<Text, Item>
 
 pub fn Need.is_met_in(self, items: Items) -> Bool {
+  claim if not items.has(@path) { not result }
+  claim if items.get(@path) is some(found) {
+    result == (@one_of.size == 0 or any allowed in @one_of { allowed == found.value })
+  }
+
   item = items.get(@path) else return false
   @one_of.is_empty() or @one_of.has(item.value)
 }
