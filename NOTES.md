@@ -6,7 +6,10 @@ The spec is a short brief, so these were decided here. The owner may want them o
   undo. It leaves a step alone if something that's stuck depends on it, and reports that one too.
 - **What if the running settings themselves break the schema?** They're refused, and the complaint
   says that it's about them, since no order can be trusted from there. The exception is a required
-  setting that's missing, which a failed rollback can cause and her next proposal can mend.
+  setting that's missing while nothing depends on it, which a failed rollback can cause and her next
+  proposal can mend. A setting depends on those that its `needs` name, and if it refers to an entry,
+  on each required setting there that has no `needs`. So `acl[x]` is accepted without its action,
+  but not while `port[1]/acl` is x. The complaint then names the port. No rollback leaves that.
 - **Should deleting a virtual network move its ports out?** It doesn't. The proposal is refused, and
   the complaint names each port, since dropping a port unasked could cut her off.
 

@@ -67,7 +67,9 @@ fn Location.read_value(self, word: [u8]) -> Value fails Problem {
 pub type Running { pub readonly schema: Schema, pub readonly settings: Settings }
 
 // Checks and copies the running settings, which may come in any order. A required one may be
-// missing, so that she can mend what a failed rollback has left.
+// missing, so that she can mend what a failed rollback has left, but only while nothing depends on
+// it. Any setting whose `needs` name it is refused. So is any that refers to the entry that lacks
+// it, unless the missing setting has `needs` of its own.
 export fn Running.new(schema: Schema, given: [Setting]) -> Running fails Refusal {
   var items = Items(), found = List<Complaint>()
   for setting in given {

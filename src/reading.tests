@@ -1,12 +1,17 @@
+import ./nodes { Condition, Entries, Leaf, Node }
 import ./sample { office, settings_of, switch_schema }
 
-// Returns the complaints about the office's settings with some more lines.
-fn complaints_with(lines: Str) -> List<Text> {
-  _ = Running.new(switch_schema(), settings_of("{office}\n{lines}")) catch refusal {
+fn complaints_about(schema: Schema, lines: Str) -> List<Text> {
+  _ = Running.new(schema, settings_of(lines)) catch refusal {
     return refusal.complaints.map(complaint => complaint.message())
   }
 
   []
+}
+
+// Returns the complaints about the office's settings with some more lines.
+fn complaints_with(lines: Str) -> List<Text> {
+  complaints_about(switch_schema(), "{office}\n{lines}")
 }
 
 test "running settings are read in any order, with their types and what they need" {
@@ -45,6 +50,22 @@ test complaints_with {
 
 test "a required setting may be missing from the running settings" {
   expect complaints_with("acl[a]") == []
+}
+
+test "it may not be missing while a running setting depends on it" {
+  action = Node { name: "action", shape: :setting(Leaf { type: :flag, is_required: true }) }
+  log = Node { ..action, name: "log", needs: [Condition { setting: "acl/action" }] }
+  schema = Schema.new([
+    Node { name: "acl", shape: :list(Entries { key: :flag, children: [action, log] }) },
+    Node { name: "filter", shape: :setting(Leaf { type: :flag, refers_to: "acl" }) },
+  ])
+
+  (path, line) = each(("filter", "filter true"), ("acl[true]/log", "acl[true]/log true"))
+  expect complaints_about(schema, "acl[true]\n{line}")
+    == ["{path}: it needs acl[true]/action to exist"]
+
+  // A reference doesn't depend on the log, since that has a condition.
+  expect complaints_about(schema, "acl[true]\nacl[true]/action true\nfilter true") == []
 }
 
 test "a path that isn't safe to print is escaped" {
