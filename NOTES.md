@@ -28,7 +28,8 @@ The spec is a short brief, so these were decided here. The owner may want them o
 - Creating an entry that's there, or removing what isn't, is accepted and changes nothing.
 - Setting something inside an entry doesn't create the entry, so a mistyped key is refused.
 - If any edit doesn't fit the schema, only those edits get complaints. Otherwise each setting that
-  lacks something gets one, for the first thing that it lacks.
+  lacks something gets one, for the first thing that it lacks. A required setting that's missing
+  gets a complaint of its own, and isn't held against the settings that depend on it.
 - Steps follow the order of her edits, except that what a step needs is moved ahead of it.
 - A value is changed in one step, and no setting is touched twice. One that ends up as it was, even
   if it was removed and set again, isn't touched at all.

@@ -31,7 +31,7 @@ pub fn Complaint.about(path: [u8], take problem: Problem) -> Complaint {
 }
 
 pub fn Complaint.of_lack(lack: Lack) -> Complaint {
-  Complaint { path: lack.path, problem: :needs(lack.need) }
+  Complaint { path: lack.path, problem: :needs(lack.needs[0]) }
 }
 
 fn printable(path: [u8]) -> Text {

@@ -66,7 +66,9 @@ pub fn Batch.propose(self, running: Running) -> Settings fails Refusal {
   proposed = Settings.of(items) catch unworkable {
     // A setting that's only waiting for a required one isn't at fault.
     for lack in unworkable.lacks {
-      if not missing.has(lack.need.path) { found.push(Complaint.of_lack(lack)) }
+      if lack.needs.first_where(need => not missing.has(need.path)) is some(need) {
+        found.push(Complaint { path: lack.path, problem: :needs(need) })
+      }
     }
 
     fail Refusal { complaints: found }

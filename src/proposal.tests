@@ -1,3 +1,4 @@
+import ./nodes { Condition, Leaf, Node }
 import ./sample { edits_of, office, running_of, switch_schema }
 
 fn propose(edits: Str, running: Str = office) -> Settings fails Refusal {
@@ -68,6 +69,24 @@ test "a setting is required just where its conditions hold" {
 
 test "an incomplete entry is blamed, and not the settings that refer to it" {
   expect complaints_about("acl[a]\nport[1/1]/filter a") == ["acl[a]/permit: it's required"]
+}
+
+test "a setting that waits for a required one is still blamed for what else it lacks" {
+  flag = Leaf { type: :flag }
+  needs: List<Condition> = [Condition { setting: "power" }, Condition { setting: "license" }]
+  schema = Schema.new([
+    Node { name: "power", shape: :setting(Leaf { ..flag, is_required: true }) },
+    Node { name: "license", shape: :setting(flag) },
+    Node { name: "routing", shape: :setting(flag), needs },
+  ])
+
+  _ = Batch.read(schema, edits_of("routing true")).propose(Running.new(schema, [])) catch refusal {
+    expect refusal.complaints.map(complaint => complaint.message())
+      == ["power: it's required", "routing: it needs license to exist"]
+    return
+  }
+
+  panic("it should have been refused")
 }
 
 test "a proposal has to mend running settings that are incomplete" {

@@ -31,21 +31,33 @@ pub spec fn is_workable(items: Items) -> Bool {
 pub type Settings { pub readonly items: Items }
   claim is_workable(@items)
 
-// A setting, and the first thing that it lacks.
-pub data Lack { path: Text, need: Need }
+// A setting, and all that it lacks.
+pub data Lack { path: Text, needs: List<Need> } where not needs.is_empty()
 
 pub data Unworkable { lacks: List<Lack> }
 
-// The setting that a Lack names does exist, and does lack that.
-spec fn is_true_of(lack: Lack, items: Items) -> Bool {
-  items.get(lack.path) is some(item)
-    and item.needs.has(lack.need)
-    and not lack.need.is_met_in(items)
+// Each setting that's named does lack those things, and each that lacks anything is named.
+pub spec fn are_the_lacks(lacks: [Lack], items: Items) -> Bool {
+  (every lack in lacks {
+    items.get(lack.path) is some(item) and lack.needs == item.unmet_needs(items)
+  })
+    and every path, item in items {
+      item.unmet_needs(items).is_empty() or lacks.any(lack => lack.path == path)
+    }
+}
+
+pub fn Item.unmet_needs(self, items: Items) -> List<Need> {
+  claim every need: Need {
+    result.has(need) == (@needs.has(need) and not need.is_met_in(items))
+  }
+
+  @needs.filter(need => not need.is_met_in(items))
 }
 
 pub fn Settings.of(take items: Items) -> Settings fails Unworkable {
   claim succeeds == is_workable(old items)
   claim if succeeds { identical(result.items, old items) }
+  claim if fails unworkable { are_the_lacks(unworkable.lacks, old items) }
 
   lacks = find_lacks(items)
   if not lacks.is_empty() { fail Unworkable { lacks } }
@@ -54,13 +66,12 @@ pub fn Settings.of(take items: Items) -> Settings fails Unworkable {
 
 fn find_lacks(items: Items) -> List<Lack> {
   claim result.is_empty() == is_workable(items)
-  claim every lack in result { is_true_of(lack, items) }
+  claim are_the_lacks(result, items)
 
   var lacks = List<Lack>()
   for path, item in items {
-    if item.needs.first_where(need => not need.is_met_in(items)) is some(need) {
-      lacks.push(Lack { path, need })
-    }
+    needs = item.unmet_needs(items)
+    if not needs.is_empty() { lacks.push(Lack { path, needs }) }
   }
 
   lacks
