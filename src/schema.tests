@@ -64,6 +64,12 @@ test "a setting needs its entry, and the conditions of the groups around it" {
   expect needs.map(need => copy need.one_of) == [[], [:flag(true)], []]
 }
 
+test "a node needs every one of its conditions" {
+  needs: List<Condition> = ["a", "b", "c"].map(setting => Condition { setting })
+  schema = Schema.new([flag("a"), flag("b"), flag("c"), Node { ..flag("d"), needs }])
+  expect schema.definitions["d"].needs.map(need => need.pattern.name()) == ["a", "b", "c"]
+}
+
 test "a reference needs an entry, with the settings that it always must have" {
   acl = list("acl", [flag("log"), required("permit"), needing(required("loud"), "acl/log")])
   schema = Schema.new([reference("filter", "acl"), acl])

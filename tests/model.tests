@@ -3,7 +3,6 @@
 
 import random
 import /src/nodes { Condition, Entries, Leaf, Node }
-import /src/schema { Schema }
 import /src/values { Range, Type }
 
 pub type Kind = group | list | setting
@@ -25,6 +24,8 @@ pub data Slot { node: Size, keys: List<Int> }
 // An entry's value is 0.
 pub type State = Map<Slot, Int>
 
+fn Model.positions(self) -> List<Size> { List.filled_by(@nodes.size, node => Size(node)) }
+
 // The node, and those above it, from the top down.
 fn Model.line(self, node: Size) -> List<Size> {
   if @nodes[node].parent is some(parent) { @line(parent) + [node] } else { [node] }
@@ -32,12 +33,21 @@ fn Model.line(self, node: Size) -> List<Size> {
 
 fn Model.lists(self, node: Size) -> List<Size> { @line(node).filter(n => @nodes[n].kind is :list) }
 
-fn Model.name(self, node: Size) -> Text { @line(node).map(n => "n{n}").join("/") }
+// Siblings are named n, nn and so on, so that one name often begins another, and names recur.
+fn Model.own_name(self, node: Size) -> Text {
+  "n".repeat(@nodes[..=node].count(other => other.parent == @nodes[node].parent))
+}
+
+pub fn Model.name(self, node: Size) -> Text { @line(node).map(n => @own_name(n)).join("/") }
 
 pub fn Model.path(self, slot: Slot) -> Text {
   lists = @lists(slot.node)
   @line(slot.node)
-    .map(n => if lists.find(n) is some(at) { "n{n}[{slot.keys[at]}]" } else { "n{n}" })
+    .map(n => if lists.find(n) is some(at) {
+      "{@own_name(n)}[{slot.keys[at]}]"
+    } else {
+      @own_name(n)
+    })
     .join("/")
 }
 
@@ -63,29 +73,68 @@ pub fn Model.is_within(self, slot: Slot, outer: Slot) -> Bool {
   @line(slot.node).has(outer.node) and @beside(slot, outer.node) == outer
 }
 
-// Whether the slot's entry exists, and the conditions between that and the slot hold. Those further
-// up are the entry's concern.
-fn Model.has_room_for(self, state: State, slot: Slot) -> Bool {
-  for node in @line(slot.node).reversed() {
-    if node != slot.node and @nodes[node].kind is :list { return state.has(@beside(slot, node)) }
-    for (other, values) in @nodes[node].conditions {
-      value = state.get(@beside(slot, other)) else return false
-      if not values.is_empty() and not values.has(value) { return false }
-    }
-  }
+// The nearest list around a node.
+fn Model.holder(self, node: Size) -> Size? { @lists(node).filter(list => list != node).last() }
 
-  true
+// A node's own conditions, after those of the groups between it and its list. Those further up are
+// the list's concern.
+fn Model.conditions(self, node: Size) -> List<(Size, List<Int>)> {
+  @line(node).filter(n => n > (@holder(node) else -1)).flat_map(n => @nodes[n].conditions)
 }
 
-// Whether the entry exists, with each of its own required settings that has no condition.
-fn Model.is_ready(self, state: State, entry: Slot) -> Bool {
-  for node in 0..@nodes.size {
-    if not @nodes[node].is_required or @lists(node).last() != entry.node { continue }
-    has_condition = @line(node).any(n => n > entry.node and not @nodes[n].conditions.is_empty())
-    if not has_condition and not state.has(Slot { node, keys: entry.keys }) { return false }
+// The required settings of a list's entries that have no conditions.
+fn Model.essentials(self, list: Size) -> List<Size> {
+  @positions().filter(
+    node => @nodes[node].is_required and @holder(node) == list and @conditions(node).is_empty()
+  )
+}
+
+fn Model.dependencies(self, node: Size) -> List<Size> {
+  var nodes = @conditions(node).map(condition => condition.0)
+  if @holder(node) is some(list) { nodes.push(list) }
+  if @nodes[node].refers_to is some(list) { nodes.extend([list] + @essentials(list)) }
+  nodes
+}
+
+fn Model.depends_on_itself(self, node: Size) -> Bool {
+  var reached = @dependencies(node), at = 0
+  while at < reached.size {
+    for next in @dependencies(reached[at]) { reached.push_unique(next) }
+    at += 1
   }
 
-  state.has(entry)
+  reached.has(node)
+}
+
+// Whether `other` is of this kind, and isn't inside a list that `node` isn't in.
+fn Model.can_name(self, node: Size, other: Size, kind: Kind) -> Bool {
+  @nodes[other].kind == kind
+    and @lists(other).all(list => list == other or (list != node and @line(node).has(list)))
+}
+
+// The lists and settings whose dependencies make no sense.
+pub fn Model.mistaken_nodes(self) -> List<Size> {
+  @positions().filter(node => {
+    if @nodes[node].kind is :group { return false }
+    if @nodes[node].refers_to is some(list) and not @can_name(node, list, :list) { return true }
+    for (other, values) in @conditions(node) {
+      if not @can_name(node, other, :setting) or values.has(3) { return true }
+    }
+
+    @depends_on_itself(node)
+  })
+}
+
+// Whether the slot's entry exists, and its conditions hold.
+fn Model.has_room_for(self, state: State, slot: Slot) -> Bool {
+  if @holder(slot.node) is some(list) and not state.has(@beside(slot, list)) { return false }
+  @conditions(slot.node).all(((other, values)) => {
+    state.get(@beside(slot, other)) is some(value) and (values.is_empty() or values.has(value))
+  })
+}
+
+fn Model.is_ready(self, state: State, entry: Slot) -> Bool {
+  state.has(entry) and @essentials(entry.node).all(node => state.has(@beside(entry, node)))
 }
 
 // The slots that lack something that they depend on.
@@ -112,7 +161,7 @@ pub fn Model.tree(self, parent: Size? = none) -> List<Node> {
     if node.parent != parent { continue }
     refers_to = node.refers_to.map(list => @name(list))
     tree.push(Node {
-      name: "n{id}",
+      name: @own_name(id),
       id,
       shape: match node.kind {
         :group => :group(@tree(id))
@@ -129,34 +178,46 @@ pub fn Model.tree(self, parent: Size? = none) -> List<Node> {
   tree
 }
 
-// Returns a random tree, with whichever random dependencies the library accepts.
-pub fn Model.random(edit rng: random.Rng) -> Model {
-  var model = Model { nodes: [] }
-  for count in 0..4 + rng.below(7) {
-    above = rng.below(count + 1)
-    can_hold =
-      above < count and model.nodes[above].kind is not :setting and model.lists(above).size < 3
-    kind = [Kind.group, :list, :list, :setting, :setting, :setting][rng.below(6)]
-    model.nodes.push(ModelNode {
-      parent: if can_hold { above } else { none },
-      kind,
-      is_required: kind is :setting and rng.below(4) == 0,
-    })
+// Returns a random tree with no dependencies. Each node goes under one of the groups and lists that
+// are still open, so the nodes are in the tree's own order.
+fn Model.random_tree(edit rng: random.Rng) -> Model {
+  var model = Model { nodes: [] }, open = List<Size>()
+  for node in 0..4 + rng.below(7) {
+    while rng.below(3) == 0 { _ = open.pop() }
+    can_nest = open.count(n => model.nodes[n].kind is :list) < 4
+    kind = [Kind.setting, :setting, :setting, :group, :list, :list][rng.below(
+      if can_nest { 6 } else { 4 }
+    )]
+    is_required = kind is :setting and rng.below(4) == 0
+    model.nodes.push(ModelNode { parent: open.last(), kind, is_required })
+    if kind is not :setting { open.push(node) }
   }
 
-  for _ in 0..3 * model.nodes.size {
-    var tried = model
-    other = rng.below(model.nodes.size)
-    edit node = tried.nodes[rng.below(model.nodes.size)]
-    if model.nodes[other].kind is :list and node.kind is not :group {
-      node.refers_to = other
-    } else if node.conditions.is_empty() {
-      values: List<List<Int>> = [[], [1], [2], [1, 2]]
-      node.conditions.push((other, values[rng.below(4)]))
-    }
+  model
+}
 
-    _ = Schema.new(tried.tree()) catch _ { continue }
-    model = tried
+// Returns the same schema with one more reference or condition, which may well be a mistake.
+pub fn Model.with_random_dependency(self, edit rng: random.Rng) -> Model {
+  var model = self
+  other = rng.below(@nodes.size)
+  edit node = model.nodes[rng.below(@nodes.size)]
+  is_the_wrong_kind = rng.below(10) == 0
+  if (@nodes[other].kind is :list) != is_the_wrong_kind and node.kind is not :group {
+    node.refers_to = other
+  } else {
+    values: List<List<Int>> = [[], [], [1], [1], [2], [1, 2], [1, 3]]
+    node.conditions.push((other, values[rng.below(values.size)]))
+  }
+
+  model
+}
+
+// Returns a random schema that has no mistakes, by the model's own judgment.
+pub fn Model.random(edit rng: random.Rng) -> Model {
+  var model = Model.random_tree(edit rng)
+  for _ in 0..3 * model.nodes.size {
+    tried = model.with_random_dependency(edit rng)
+    if tried.mistaken_nodes().is_empty() { model = tried }
   }
 
   model
