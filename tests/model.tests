@@ -1,9 +1,8 @@
-// A slow, plain model of schemas and edits, which shares no logic with the library. Every key and
-// value is 1 or 2, so that settings often meet.
+// A slow, plain model of schemas and edits, which shares no logic with the library.
 
 import random
 import /src/nodes { Condition, Entries, Leaf, Node }
-import /src/values { Range, Type }
+import ./vocabulary { Vocabulary, vocabularies }
 
 pub type Kind = group | list | setting
 
@@ -11,18 +10,19 @@ pub type Kind = group | list | setting
 pub data ModelNode {
   parent: Size?,
   kind: Kind,
+  vocabulary: Vocabulary,
   is_required: Bool = false,
   refers_to: Size? = none,
-  conditions: List<(Size, List<Int>)> = [],
+  conditions: List<(Size, List<Text>)> = [],
 }
 
 pub data Model { nodes: List<ModelNode> }
 
 // One setting or entry.
-pub data Slot { node: Size, keys: List<Int> }
+pub data Slot { node: Size, keys: List<Text> }
 
-// An entry's value is 0.
-pub type State = Map<Slot, Int>
+// Values are as she'd type them, so an entry's is empty.
+pub type State = Map<Slot, Text>
 
 fn Model.positions(self) -> List<Size> { List.filled_by(@nodes.size, node => Size(node)) }
 
@@ -31,7 +31,9 @@ fn Model.line(self, node: Size) -> List<Size> {
   if @nodes[node].parent is some(parent) { @line(parent) + [node] } else { [node] }
 }
 
-fn Model.lists(self, node: Size) -> List<Size> { @line(node).filter(n => @nodes[n].kind is :list) }
+pub fn Model.lists(self, node: Size) -> List<Size> {
+  @line(node).filter(n => @nodes[n].kind is :list)
+}
 
 // Siblings are named n, nn and so on, so that one name often begins another, and names recur.
 fn Model.own_name(self, node: Size) -> Text {
@@ -55,9 +57,10 @@ pub fn Model.slots(self) -> List<Slot> {
   var slots = List<Slot>()
   for node in 0..@nodes.size {
     if @nodes[node].kind is :group { continue }
-    depth = @lists(node).size
-    for bits in 0..1 << depth {
-      slots.push(Slot { node, keys: List.filled_by(depth, at => 1 + ((bits >> at) & 1)) })
+    lists = @lists(node)
+    for bits in 0..1 << lists.size {
+      keys = List.filled_by(lists.size, at => @nodes[lists[at]].vocabulary.words[(bits >> at) & 1])
+      slots.push(Slot { node, keys })
     }
   }
 
@@ -78,7 +81,7 @@ fn Model.holder(self, node: Size) -> Size? { @lists(node).filter(list => list !=
 
 // A node's own conditions, after those of the groups between it and its list. Those further up are
 // the list's concern.
-fn Model.conditions(self, node: Size) -> List<(Size, List<Int>)> {
+fn Model.conditions(self, node: Size) -> List<(Size, List<Text>)> {
   @line(node).filter(n => n > (@holder(node) else -1)).flat_map(n => @nodes[n].conditions)
 }
 
@@ -118,7 +121,8 @@ pub fn Model.mistaken_nodes(self) -> List<Size> {
     if @nodes[node].kind is :group { return false }
     if @nodes[node].refers_to is some(list) and not @can_name(node, list, :list) { return true }
     for (other, values) in @conditions(node) {
-      if not @can_name(node, other, :setting) or values.has(3) { return true }
+      if not @can_name(node, other, :setting) { return true }
+      if values.has(@nodes[other].vocabulary.bad_word) { return true }
     }
 
     @depends_on_itself(node)
@@ -142,7 +146,7 @@ pub fn Model.broken(self, state: State) -> List<Slot> {
   state.keys().filter(slot => {
     if not @has_room_for(state, slot) { return true }
     list = @nodes[slot.node].refers_to else return false
-    key = if state[slot] == 0 { slot.keys[slot.keys.size - 1] } else { state[slot] }
+    key = if @nodes[slot.node].kind is :list { slot.keys[slot.keys.size - 1] } else { state[slot] }
     not @is_ready(state, Slot { node: list, keys: slot.keys[..@lists(list).size - 1] + [key] })
   })
 }
@@ -155,22 +159,22 @@ pub fn Model.missing(self, state: State) -> List<Slot> {
 
 // The same schema, as the library takes it. A node's id is its position.
 pub fn Model.tree(self, parent: Size? = none) -> List<Node> {
-  one_or_two = Type.number(Range { min: 1, max: 2 })
   var tree = List<Node>()
   for id, node in @nodes {
     if node.parent != parent { continue }
     refers_to = node.refers_to.map(list => @name(list))
+    kind = node.vocabulary.type
     tree.push(Node {
       name: @own_name(id),
       id,
       shape: match node.kind {
         :group => :group(@tree(id))
-        :list => :list(Entries { key: one_or_two, refers_to, children: @tree(id) })
-        :setting => :setting(Leaf { type: one_or_two, refers_to, is_required: node.is_required })
+        :list => :list(Entries { key: kind, refers_to, children: @tree(id) })
+        :setting => :setting(Leaf { type: kind, refers_to, is_required: node.is_required })
       },
       needs: node.conditions.map(((other, values)) => Condition {
         setting: @name(other),
-        one_of: values.map(value => "{value}"),
+        one_of: values,
       }),
     })
   }
@@ -182,6 +186,9 @@ pub fn Model.tree(self, parent: Size? = none) -> List<Node> {
 // are still open, so the nodes are in the tree's own order.
 fn Model.random_tree(edit rng: random.Rng) -> Model {
   var model = Model { nodes: [] }, open = List<Size>()
+
+  // Most nodes have the same type, so that most references can be met.
+  usual = rng.below(vocabularies.size)
   for node in 0..4 + rng.below(7) {
     while rng.below(3) == 0 { _ = open.pop() }
     can_nest = open.count(n => model.nodes[n].kind is :list) < 4
@@ -189,7 +196,8 @@ fn Model.random_tree(edit rng: random.Rng) -> Model {
       if can_nest { 6 } else { 4 }
     )]
     is_required = kind is :setting and rng.below(4) == 0
-    model.nodes.push(ModelNode { parent: open.last(), kind, is_required })
+    vocabulary = vocabularies[if rng.below(5) > 0 { usual } else { rng.below(vocabularies.size) }]
+    model.nodes.push(ModelNode { parent: open.last(), kind, vocabulary, is_required })
     if kind is not :setting { open.push(node) }
   }
 
@@ -205,8 +213,10 @@ pub fn Model.with_random_dependency(self, edit rng: random.Rng) -> Model {
   if (@nodes[other].kind is :list) != is_the_wrong_kind and node.kind is not :group {
     node.refers_to = other
   } else {
-    values: List<List<Int>> = [[], [], [1], [1], [2], [1, 2], [1, 3]]
-    node.conditions.push((other, values[rng.below(values.size)]))
+    vocabulary = @nodes[other].vocabulary
+    var values = rng.sample(vocabulary.words, rng.below(3))
+    if rng.below(10) == 0 { values.push(vocabulary.bad_word) }
+    node.conditions.push((other, values))
   }
 
   model
@@ -223,8 +233,11 @@ pub fn Model.random(edit rng: random.Rng) -> Model {
   model
 }
 
-pub fn Model.random_value(self, slot: Slot, edit rng: random.Rng) -> Int {
-  if @nodes[slot.node].kind is :list { 0 } else { 1 + rng.below(2) }
+pub fn Model.random_value(self, slot: Slot, edit rng: random.Rng) -> Text {
+  node = @nodes[slot.node]
+  if node.kind is :list { return "" }
+  words = node.vocabulary.words
+  words[rng.below(if node.refers_to is none { words.size } else { 2 })]
 }
 
 // Returns settings in which nothing is broken, though a required one may be missing.

@@ -3,7 +3,7 @@
 import random
 import /src/commit { Outcome, commit }
 import /src/hardware { Answer, Hardware, Request }
-import /src/plan { Plan, Target }
+import /src/plan { Plan, Step }
 import /src/proposal { Edit }
 import /src/reading { Running, Setting }
 import /src/schema { Schema }
@@ -11,7 +11,7 @@ import /src/values { Value }
 import ./model { Model, Slot, State }
 
 // With no value, it's a removal.
-data Change { slot: Slot, value: Int? }
+data Change { slot: Slot, value: Text? }
 
 // Returns edits that lead to other random settings, in a random order, with a few stray ones.
 fn random_changes(model: Model, from: State, edit rng: random.Rng) -> List<Change> {
@@ -41,39 +41,45 @@ fn after_changes(model: Model, take state: State, changes: [Change]) -> State {
   state
 }
 
-fn word(value: Int?) -> Str { ["", "1", "2"][value else 0] }
-
 fn running_of(model: Model, state: State) -> Running {
-  lines = state.map((slot, value) => (model.path(slot), value))
-  given = lines.map(line => Setting { path: line.0, value: word(line.1) })
-  Running.new(Schema.new(model.tree()), given)
+  lines = state.map((slot, value) => (model.path(slot), copy value))
+  Running.new(Schema.new(model.tree()), lines.map(line => Setting { path: line.0, value: line.1 }))
 }
 
 fn plan_for(model: Model, running: Running, changes: [Change]) -> Plan {
-  lines = changes.map(change => (model.path(change.slot), change.value))
+  lines = changes.map(change => (model.path(change.slot), copy change.value))
   Plan.new(running, lines.map(line => {
-    if line.1 is none {
-      Edit.remove(line.0)
+    if line.1 is some(value) {
+      Edit.set(Setting { path: line.0, value })
     } else {
-      Edit.set(Setting { path: line.0, value: word(line.1) })
+      Edit.remove(line.0)
     }
   }))
 }
 
-fn number_of(value: Value) -> Int {
-  if value is :number(number) { number } else { 0 }
+// Returns the slot that a daemon would find by an id and keys, which has to be the one at `path`.
+fn slot_at(model: Model, path: Str, id: Int, keys: [Value]) -> Slot {
+  lists = model.lists(id)
+  words = List.filled_by(keys.size, at => model.nodes[lists[at]].vocabulary.word_for(keys[at]))
+  slot = Slot { node: id, keys: words }
+  expect keys.size == lists.size and model.path(slot) == path
+  slot
 }
 
-fn slot_of(target: Target) -> Slot { Slot { node: target.id, keys: target.keys.map(number_of) } }
-
-fn with_value(take state: State, target: Target, value: Value?) -> State {
-  if value is some(given) {
-    state[slot_of(target)] = number_of(given)
-  } else {
-    state.swap_remove(slot_of(target))
+fn with_value(model: Model, take state: State, slot: Slot, value: Value?) -> State {
+  node = model.nodes[slot.node]
+  match value {
+    none => state.swap_remove(slot)
+    some(:entry) if node.kind is :list => state[slot] = ""
+    some(given) => state[slot] = node.vocabulary.word_for(given)
   }
 
   state
+}
+
+fn with_step(model: Model, state: State, step: Step, is_made: Bool) -> State {
+  slot = slot_at(model, step.target.path, step.target.id, step.target.keys)
+  with_value(model, state, slot, if is_made { step.after } else { step.before })
 }
 
 // Fails at random, and more often once it has failed. It notes any step that would break a setting.
@@ -87,14 +93,14 @@ type FlakySwitch {
 
 FlakySwitch is Hardware {
   fn apply(edit self, request: Request) -> Answer {
-    var changed = @state
-    slot = Slot { node: request.id, keys: request.keys.map(number_of) }
-    match request.wanted {
-      :removed => changed.swap_remove(slot)
-      :entry => changed[slot] = 0
-      :number(number) => changed[slot] = number
-      :flag(_) | :text(_) => panic("the model only has numbers")
-    }
+    slot = slot_at(@model, request.path, request.id, request.keys)
+    changed = with_value(@model, @state, slot, match request.wanted {
+      :removed => none
+      :entry => :entry
+      :flag(is_on) => :flag(is_on)
+      :number(number) => :number(number)
+      :text(text) => :text(text)
+    })
 
     if not @model.broken(changed).is_empty() { @was_misused = true }
     if @rng.below(@odds) > 0 {
@@ -111,7 +117,14 @@ FlakySwitch is Hardware {
 
 // Returns the settings that she'd believe the switch has. Where she's told that a step is in doubt,
 // she looks.
-fn as_reported(plan: Plan, outcome: Outcome, before: State, goal: State, actual: State) -> State {
+fn as_reported(
+  model: Model,
+  plan: Plan,
+  outcome: Outcome,
+  before: State,
+  goal: State,
+  actual: State,
+) -> State {
   match outcome {
     :committed => goal
     :stale(_) => panic("nothing else has changed the settings")
@@ -120,9 +133,9 @@ fn as_reported(plan: Plan, outcome: Outcome, before: State, goal: State, actual:
       var state = before
       for leftover in stuck.leftovers {
         step = plan.steps[leftover.step]
-        is_undone = actual.get(slot_of(step.target)) == step.before.map(number_of)
+        is_undone = actual == with_step(model, actual, step, is_made: false)
         if not (leftover.reason is :unknown(_) and is_undone) {
-          state = with_value(state, step.target, step.after)
+          state = with_step(model, state, step, is_made: true)
         }
       }
 
@@ -137,9 +150,9 @@ fn expect_only_needed_steps_are_kept(model: Model, plan: Plan, outcome: Outcome,
   for leftover in stuck.leftovers {
     :needed_by(later) = leftover.reason else continue
     expect stuck.leftovers.any(other => other.step == later)
-    with_later = with_value(actual, plan.steps[later].target, plan.steps[later].after)
-    step = plan.steps[leftover.step]
-    expect not model.broken(with_value(with_later, step.target, step.before)).is_empty()
+    with_later = with_step(model, actual, plan.steps[later], is_made: true)
+    undone = with_step(model, with_later, plan.steps[leftover.step], is_made: false)
+    expect not model.broken(undone).is_empty()
   }
 }
 
@@ -169,7 +182,7 @@ fn try_one_batch(model: Model, edit rng: random.Rng) {
 
     outcome = with Hardware = edit switch { commit(planned, running) }
     expect not switch.was_misused
-    expect switch.state == as_reported(planned, outcome, before, goal, switch.state)
+    expect switch.state == as_reported(model, planned, outcome, before, goal, switch.state)
     expect_only_needed_steps_are_kept(model, planned, outcome, switch.state)
   }
 }
