@@ -129,32 +129,61 @@ pub fn Model.mistaken_nodes(self) -> List<Size> {
   })
 }
 
-// Whether the slot's entry exists, and its conditions hold.
-fn Model.has_room_for(self, state: State, slot: Slot) -> Bool {
-  if @holder(slot.node) is some(list) and not state.has(@beside(slot, list)) { return false }
-  @conditions(slot.node).all(((other, values)) => {
-    state.get(@beside(slot, other)) is some(value) and (values.is_empty() or values.has(value))
-  })
+// A slot that has to exist, and to have one of these values if there are any.
+data Want { slot: Slot, values: List<Text> = [] }
+
+fn Want.is_met(self, state: State) -> Bool {
+  state.get(@slot) is some(value) and (@values.is_empty() or @values.has(value))
 }
 
-fn Model.is_ready(self, state: State, entry: Slot) -> Bool {
-  state.has(entry) and @essentials(entry.node).all(node => state.has(@beside(entry, node)))
+// What a slot depends on whatever its value is: its entry, and then its conditions.
+fn Model.surroundings(self, slot: Slot) -> List<Want> {
+  var wants = List<Want>()
+  if @holder(slot.node) is some(list) { wants.push(Want { slot: @beside(slot, list) }) }
+  for (other, values) in @conditions(slot.node) {
+    wants.push(Want { slot: @beside(slot, other), values })
+  }
+
+  wants
+}
+
+// What a slot that's in the state depends on, and doesn't have.
+fn Model.lacks(self, state: State, slot: Slot) -> List<Want> {
+  var wants = @surroundings(slot)
+  if @nodes[slot.node].refers_to is some(list) {
+    key = if @nodes[slot.node].kind is :list { slot.keys[slot.keys.size - 1] } else { state[slot] }
+    keys = slot.keys[..@lists(list).size - 1] + [key]
+    for node in [list] + @essentials(list) { wants.push(Want { slot: Slot { node, keys } }) }
+  }
+
+  wants.filter(want => not want.is_met(state))
 }
 
 // The slots that lack something that they depend on.
 pub fn Model.broken(self, state: State) -> List<Slot> {
-  state.keys().filter(slot => {
-    if not @has_room_for(state, slot) { return true }
-    list = @nodes[slot.node].refers_to else return false
-    key = if @nodes[slot.node].kind is :list { slot.keys[slot.keys.size - 1] } else { state[slot] }
-    not @is_ready(state, Slot { node: list, keys: slot.keys[..@lists(list).size - 1] + [key] })
+  state.keys().filter(slot => not @lacks(state, slot).is_empty())
+}
+
+// The required settings that aren't set.
+pub fn Model.missing(self, state: State) -> List<Slot> {
+  @slots().filter(slot => {
+    @nodes[slot.node].is_required
+      and not state.has(slot)
+      and @surroundings(slot).all(want => want.is_met(state))
   })
 }
 
-pub fn Model.missing(self, state: State) -> List<Slot> {
-  @slots().filter(
-    slot => @nodes[slot.node].is_required and not state.has(slot) and @has_room_for(state, slot)
-  )
+// What she should be told, in sorted order, if these required settings count as missing.
+pub fn Model.complaints(self, state: State, missing: [Slot]) -> List<Text> {
+  var lines = missing.map(slot => "{@path(slot)}: it's required")
+  for slot, _ in state {
+    lacks = @lacks(state, slot)
+    want = lacks.first_where(want => not missing.has(want.slot)) else continue
+    how = if want.values.is_empty() { "exist" } else { "be {want.values.join(" or ")}" }
+    lines.push("{@path(slot)}: it needs {@path(want.slot)} to {how}")
+  }
+
+  lines.sorted()
 }
 
 // The same schema, as the library takes it. A node's id is its position.
@@ -240,15 +269,24 @@ pub fn Model.random_value(self, slot: Slot, edit rng: random.Rng) -> Text {
   words[rng.below(if node.refers_to is none { words.size } else { 2 })]
 }
 
-// Returns settings in which nothing is broken, though a required one may be missing.
-pub fn Model.random_state(self, edit rng: random.Rng) -> State {
+// Returns settings that each have the right type, but may lack what they depend on.
+pub fn Model.unchecked_state(self, edit rng: random.Rng) -> State {
   var state = State()
   for slot in @slots() {
-    if rng.below(8) > 0 or @nodes[slot.node].is_required {
+    if rng.below(if @nodes[slot.node].is_required { 16 } else { 8 }) > 0 {
       state[slot] = @random_value(slot, edit rng)
     }
   }
 
-  while @broken(state).first() is some(slot) { state.swap_remove(slot) }
   state
+}
+
+// Returns settings in which nothing is broken, though a required one may be missing.
+pub fn Model.random_state(self, edit rng: random.Rng) -> State {
+  var state = @unchecked_state(edit rng)
+  loop {
+    broken = @broken(state)
+    if broken.is_empty() { return state }
+    for slot in broken { state.swap_remove(slot) }
+  }
 }

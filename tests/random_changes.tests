@@ -1,7 +1,9 @@
 // Tries random schemas, settings, edits and failures against the model.
 
+import codec
 import random
 import /src/commit { Outcome, commit }
+import /src/complaints { Refusal }
 import /src/hardware { Answer, Hardware, Request }
 import /src/plan { Plan, Step }
 import /src/proposal { Edit }
@@ -55,6 +57,10 @@ fn plan_for(model: Model, running: Running, changes: [Change]) -> Plan {
       Edit.remove(line.0)
     }
   }))
+}
+
+fn messages(refusal: Refusal) -> List<Text> {
+  refusal.complaints.map(complaint => complaint.message()).sorted()
 }
 
 // Returns the slot that a daemon would find by an id and keys, which has to be the one at `path`.
@@ -160,16 +166,14 @@ fn try_one_batch(model: Model, edit rng: random.Rng) {
   before = model.random_state(edit rng)
   changes = random_changes(model, before, edit rng)
   goal = after_changes(model, before, changes)
-  at_fault = (model.broken(goal) + model.missing(goal)).map(slot => model.path(slot))
-
   running = running_of(model, before)
   planned = plan_for(model, running, changes) catch refusal {
     expect not refusal.complaints.is_empty()
-    expect refusal.complaints.all(complaint => at_fault.has(complaint.path))
+    expect messages(refusal) == model.complaints(goal, model.missing(goal))
     return
   }
 
-  expect at_fault == []
+  expect model.broken(goal) + model.missing(goal) == []
   expect planned.steps.size == model.slots().count(slot => before.get(slot) != goal.get(slot))
 
   for odds in [1_000_000, planned.steps.size + 1, planned.steps.size + 1] {
@@ -194,4 +198,54 @@ test "just the valid batches are planned, every step works, and the outcome is t
   var rng = random.new(seed)
   model = Model.random(edit rng)
   for _ in 0..8 { try_one_batch(model, edit rng) }
+}
+
+test "running settings are refused for just those that lack something" (seed: u64) {
+  set_time_limit(120s)
+  var rng = random.new(seed)
+  model = Model.random(edit rng)
+  state = model.unchecked_state(edit rng)
+  _ = running_of(model, state) catch Refusal(refusal) {
+    expect not refusal.complaints.is_empty()
+    expect messages(refusal) == model.complaints(state, missing: [])
+    return
+  }
+
+  expect model.broken(state) == []
+}
+
+// Returns an edit with a bad key or a bad value, and the path that its complaint should have.
+fn random_misfit(model: Model, slot: Slot, edit rng: random.Rng) -> (Change, Text) {
+  node = model.nodes[slot.node]
+  if slot.keys.is_empty() or rng.below(2) == 0 {
+    value = if node.kind is :list { node.vocabulary.words[0] } else { node.vocabulary.bad_word }
+    return (Change { slot, value }, model.path(slot))
+  }
+
+  var misplaced = slot
+  at = rng.below(slot.keys.size)
+  misplaced.keys[at] = model.nodes[model.lists(slot.node)[at]].vocabulary.bad_word
+  value = if rng.below(2) == 0 { model.random_value(slot, edit rng) } else { none }
+  path = model.path(misplaced)
+  (Change { slot: misplaced, value }, if path.has('\n') { codec.escape_bytes(path) } else { path })
+}
+
+test "if some edits don't fit the schema, just those get complaints" (seed: u64) {
+  set_time_limit(120s)
+  var rng = random.new(seed)
+  model = Model.random(edit rng)
+  before = model.random_state(edit rng)
+  var changes = random_changes(model, before, edit rng), at_fault = List<Text>()
+  for slot in rng.sample(model.slots(), 1 + rng.below(3)) {
+    (change, path) = random_misfit(model, slot, edit rng)
+    changes.insert(rng.below(changes.size + 1), change)
+    at_fault.push(path)
+  }
+
+  var named = List<Text>()
+  _ = plan_for(model, running_of(model, before), changes) catch Refusal(refusal) {
+    named = refusal.complaints.map(complaint => copy complaint.path)
+  }
+
+  expect named.sorted() == at_fault.sorted()
 }
