@@ -30,7 +30,8 @@ The spec is a short brief, so these were decided here. The owner may want them o
 - If any edit doesn't fit the schema, only those edits get complaints. Otherwise each setting that
   lacks something gets one, for the first thing that it lacks. A required setting that's missing
   gets a complaint of its own, and isn't held against the settings that depend on it.
-- Steps follow the order of her edits, except that what a step needs is moved ahead of it.
+- Steps follow the order of her edits, except that what a step needs is moved ahead of it. If
+  several edits set or remove a setting, its step takes the place of the last.
 - A value is changed in one step, and no setting is touched twice. One that ends up as it was, even
   if it was removed and set again, isn't touched at all.
 - Before anything refers to an entry, the entry has each required setting that has no `needs`, and

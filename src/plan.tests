@@ -43,6 +43,15 @@ test "steps that don't depend on each other keep the order of her edits" {
     == ["create vlan[30]", "unset vlan[10]/name, which was staff", "create vlan[20]"]
 }
 
+test "a step's place is that of the last edit that sets or removes its setting" {
+  expect steps_for("no vlan[10]/name\nvlan[20]\nvlan[10]/name sales")
+    == ["create vlan[20]", "change vlan[10]/name from staff to sales"]
+  expect steps_for("vlan[10]/name sales\nvlan[20]\nno vlan[10]/name")
+    == ["create vlan[20]", "unset vlan[10]/name, which was staff"]
+  expect steps_for("no vlan[10]/name\nvlan[20]\nno vlan[10]\nvlan[10]")
+    == ["create vlan[20]", "unset vlan[10]/name, which was staff"]
+}
+
 test "a setting that ends up as it was isn't touched" {
   expect steps_for("system/hostname annex\nno vlan[10]\nvlan[10]\nvlan[10]/name staff") == []
   expect steps_for("vlan[20]\nno vlan[20]") == []

@@ -83,9 +83,12 @@ fn with_value(model: Model, take state: State, slot: Slot, value: Value?) -> Sta
   state
 }
 
+fn slot_of(model: Model, step: Step) -> Slot {
+  slot_at(model, step.target.path, step.target.id, step.target.keys)
+}
+
 fn with_step(model: Model, state: State, step: Step, is_made: Bool) -> State {
-  slot = slot_at(model, step.target.path, step.target.id, step.target.keys)
-  with_value(model, state, slot, if is_made { step.after } else { step.before })
+  with_value(model, state, slot_of(model, step), if is_made { step.after } else { step.before })
 }
 
 // Fails at random, and more often once it has failed. It notes any step that would break a setting.
@@ -162,6 +165,23 @@ fn expect_only_needed_steps_are_kept(model: Model, plan: Plan, outcome: Outcome,
   }
 }
 
+// Checks that the steps follow her edits. A step's turn is that of the last edit that reaches it,
+// or the turn of a step that waits for it, if that's sooner.
+fn expect_the_order_of_her_edits(model: Model, plan: Plan, changes: [Change]) {
+  var turns = plan.steps.map(step => {
+    slot = slot_of(model, step)
+    changes.find_last_where(change => {
+      change.slot == slot or (change.value is none and model.is_within(slot, change.slot))
+    }) else panic("no edit asked for {step.description()}")
+  })
+
+  for at, step in reverse plan.steps {
+    for earlier in step.waits_for { turns[earlier] = min(turns[earlier], turns[at]) }
+  }
+
+  expect turns.is_sorted()
+}
+
 fn try_one_batch(model: Model, edit rng: random.Rng) {
   before = model.random_state(edit rng)
   changes = random_changes(model, before, edit rng)
@@ -175,6 +195,7 @@ fn try_one_batch(model: Model, edit rng: random.Rng) {
 
   expect model.broken(goal) + model.missing(goal) == []
   expect planned.steps.size == model.slots().count(slot => before.get(slot) != goal.get(slot))
+  expect_the_order_of_her_edits(model, planned, changes)
 
   for odds in [1_000_000, planned.steps.size + 1, planned.steps.size + 1] {
     var switch = FlakySwitch {
