@@ -30,3 +30,14 @@ test "each step that couldn't be undone is named, with its state and the reason"
       Step 1 (create vlan[20]) is still in effect: step 2 can't work without it.
     """
 }
+
+test "a long list of leftovers isn't cut short" {
+  edits = List.filled_by(300, at => "vlan[{100 + at}]").join("\n")
+  leftovers = List.filled_by(299, at => Leftover { step: 298 - at, reason: :undo_refused(16) })
+  outcome = Outcome.stuck(Stuck { failure: Failure { step: 299, code: 5 }, leftovers })
+  words = report(Plan.new(running_of(office), edits_of(edits)), outcome)
+
+  expect words.lines().size == 300
+  expect words.lines().last()
+    == "  Step 1 (create vlan[100]) is still in effect: its undo was refused with code 16."
+}

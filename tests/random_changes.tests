@@ -8,6 +8,7 @@ import /src/hardware { Answer, Hardware, Request }
 import /src/plan { Plan, Step }
 import /src/proposal { Edit }
 import /src/reading { Running, Setting }
+import /src/report { report }
 import /src/schema { Schema }
 import /src/values { Value }
 import ./model { Model, Slot, State }
@@ -15,13 +16,16 @@ import ./model { Model, Slot, State }
 // With no value, it's a removal.
 data Change { slot: Slot, value: Text? }
 
-// Returns edits that lead to other random settings, in a random order, with a few stray ones.
-fn random_changes(model: Model, from: State, edit rng: random.Rng) -> List<Change> {
-  goal = model.random_state(edit rng)
-  slots = model.slots()
-  var changes = slots
+fn changes_between(model: Model, from: State, goal: State) -> List<Change> {
+  model.slots()
     .filter(slot => from.get(slot) != goal.get(slot))
     .map(slot => Change { slot, value: goal.get(slot) })
+}
+
+// Returns edits that lead to other random settings, in a random order, with a few stray ones.
+fn random_changes(model: Model, from: State, edit rng: random.Rng) -> List<Change> {
+  slots = model.slots()
+  var changes = changes_between(model, from, model.random_state(edit rng))
   while rng.below(3) == 0 and rng.choice(slots) is some(slot) {
     value = model.random_value(slot, edit rng)
     changes.push(Change { slot, value: if rng.below(2) == 0 { value } else { none } })
@@ -124,33 +128,42 @@ FlakySwitch is Hardware {
   }
 }
 
-// Returns the settings that she'd believe the switch has. Where she's told that a step is in doubt,
-// she looks.
-fn as_reported(
-  model: Model,
-  plan: Plan,
-  outcome: Outcome,
-  before: State,
-  goal: State,
-  actual: State,
-) -> State {
-  match outcome {
-    :committed => goal
-    :stale(_) => panic("nothing else has changed the settings")
-    :rolled_back(_) => before
-    :stuck(stuck) => {
-      var state = before
-      for leftover in stuck.leftovers {
-        step = plan.steps[leftover.step]
-        is_undone = actual == with_step(model, actual, step, is_made: false)
-        if not (leftover.reason is :unknown(_) and is_undone) {
-          state = with_step(model, state, step, is_made: true)
-        }
-      }
+// What she should be shown for the step that changes this slot.
+fn description_of(model: Model, slot: Slot, before: State, goal: State) -> Text {
+  path = model.path(slot)
+  if model.nodes[slot.node].kind is :list {
+    return if goal.has(slot) { "create {path}" } else { "delete {path}" }
+  }
 
-      state
+  was = before.get(slot) else return "set {path} to {goal[slot]}"
+  wanted = goal.get(slot) else return "unset {path}, which was {was}"
+  "change {path} from {was} to {wanted}"
+}
+
+// Returns the settings that she'd believe the switch has, going by just the words of the report and
+// the steps that she was shown. Where she's told that a step is in doubt, she looks.
+fn as_reported(model: Model, plan: Plan, words: Str, before: State, actual: State) -> State {
+  lines = words.lines()
+  is_committed = words.starts_with("Committed ")
+  if not is_committed {
+    expect lines[0].ends_with(if lines.size == 1 { "as it was." } else { "as it was, except:" })
+  }
+
+  var state = before, lines_read = 1
+  for at, step in plan.planned_steps() {
+    name = "  Step {at + 1} ({step.description()})"
+    is_left = lines.any(line => line.starts_with("{name} is still in effect: "))
+    is_in_doubt = lines.any(line => line.starts_with("{name} may or may not be in effect: "))
+    if is_left or is_in_doubt { lines_read += 1 }
+
+    is_there = actual == with_step(model, actual, step, is_made: true)
+    if is_committed or is_left or (is_in_doubt and is_there) {
+      state = with_step(model, state, step, is_made: true)
     }
   }
+
+  expect lines_read == lines.size
+  state
 }
 
 // Checks that no step was left in place that could safely have been undone.
@@ -196,6 +209,9 @@ fn try_one_batch(model: Model, edit rng: random.Rng) {
   expect model.broken(goal) + model.missing(goal) == []
   expect planned.steps.size == model.slots().count(slot => before.get(slot) != goal.get(slot))
   expect_the_order_of_her_edits(model, planned, changes)
+  for step in planned.planned_steps() {
+    expect step.description() == description_of(model, slot_of(model, step), before, goal)
+  }
 
   for odds in [1_000_000, planned.steps.size + 1, planned.steps.size + 1] {
     var switch = FlakySwitch {
@@ -207,8 +223,16 @@ fn try_one_batch(model: Model, edit rng: random.Rng) {
 
     outcome = with Hardware = edit switch { commit(planned, running) }
     expect not switch.was_misused
-    expect switch.state == as_reported(model, planned, outcome, before, goal, switch.state)
+    expect switch.state
+      == as_reported(model, planned, report(planned, outcome), before, switch.state)
+    if outcome is :committed { expect switch.state == goal }
     expect_only_needed_steps_are_kept(model, planned, outcome, switch.state)
+
+    // Whatever a failure leaves, she can plan from there to what she wanted.
+    if outcome is :stuck(_) {
+      mending = changes_between(model, switch.state, goal)
+      expect plan_for(model, running_of(model, switch.state), mending) succeeds
+    }
   }
 }
 
