@@ -4,6 +4,7 @@ import ./hardware { Answer, Hardware, request_for }
 import ./ordering
 import ./plan { Plan }
 import ./reading { Running }
+import ./settings { Items, is_workable }
 
 claim never uses Hardware.apply except [make, undo]
 
@@ -38,6 +39,26 @@ pub type Reason =
 spec fn may_be_in_effect(step: Size) -> Bool {
   (make(at: step) returned :done or make(at: step) returned :unsure(_))
     and not undo(at: step) returned :done
+}
+
+spec fn is_surely_in_effect(step: Size) -> Bool {
+  make(at: step) returned :done
+    and not undo(at: step) returned :done
+    and not undo(at: step) returned :unsure(_)
+}
+
+// By the hardware's answers so far, the switch could have these settings. A step that's in doubt
+// may have gone either way, and so may the one that's `under_way`.
+spec fn could_have(plan: Plan, state: Items, under_way: Size?) -> Bool {
+  plan.is_stage(state) and every step: Size {
+    step >= plan.steps.size
+      or step == under_way
+      or if plan.is_made_in(step, state) {
+        may_be_in_effect(step)
+      } else {
+        not is_surely_in_effect(step)
+      }
+  }
 }
 
 // The hardware's answers so far bear out what a leftover says.
@@ -83,6 +104,31 @@ export fn commit(plan: Plan, now: Running) -> Outcome {
     }
   }
 
+  // The switch works before, during and after each call, however the steps in doubt have gone.
+  claim before make(_, at) {
+    every state: Items {
+      if could_have(plan, state, at) { is_workable(state) }
+    }
+  }
+
+  claim before undo(_, at) {
+    every state: Items {
+      if could_have(plan, state, at) { is_workable(state) }
+    }
+  }
+
+  claim every state: Items {
+    if could_have(plan, state, none) { is_workable(state) }
+  }
+
+  claim if result is :committed {
+    every state: Items { could_have(plan, state, none) == plan.is_the_proposal(state) }
+  }
+
+  claim if result is :rolled_back(_) {
+    every state: Items { could_have(plan, state, none) == plan.is_the_start(state) }
+  }
+
   // The outcome is the truth.
   claim if result is :committed {
     undo never called
@@ -111,17 +157,55 @@ export fn commit(plan: Plan, now: Running) -> Outcome {
   leftovers.reserve(plan.steps.size)
 
   for at in 0..plan.steps.size {
+    invariant undo never called and make.calls.size == at
+    invariant every step: Size { (make(at: step) returned :done) == (step < at) }
+    invariant every step: Size { not make(at: step) returned :unsure(_) }
+
+    prove every state: Items {
+      if could_have(plan, state, at) { plan.has_prerequisites_in(state) }
+    }
+
+    prove every state: Items {
+      if could_have(plan, state, at) { is_workable(state) }
+    }
+
     answer = make(plan, at)
     (:refused(code) | :unsure(code)) = answer else continue
 
     count = if answer is :unsure(_) { at + 1 } else { at }
+    prove every step: Size { may_be_in_effect(step) == (step < count) }
+    prove every step: Size { is_surely_in_effect(step) == (step < at) }
     roll_back(plan, count, at, edit needed_by, edit leftovers)
+    prove every state: Items {
+      if could_have(plan, state, none) { could_be_left(plan, state, count, at, none) }
+    }
+
+    prove if leftovers.is_empty() {
+      every step: Size { not may_be_in_effect(step) }
+    }
+
+    prove if leftovers.is_empty() {
+      every state: Items {
+        if could_have(plan, state, none) { plan.is_the_start(state) }
+      }
+    }
+
+    prove if leftovers.is_empty() {
+      every state: Items {
+        if plan.is_the_start(state) { could_have(plan, state, none) }
+      }
+    }
+
     failure = Failure { step: at, code }
     return if leftovers.is_empty() {
       :rolled_back(failure)
     } else {
       :stuck(Stuck { failure, leftovers })
     }
+  }
+
+  prove every state: Items {
+    if could_have(plan, state, none) { plan.has_prerequisites_in(state) }
   }
 
   :committed
@@ -144,6 +228,16 @@ fn roll_back(
     }
   }
 
+  claim before undo(_, at) {
+    every state: Items {
+      if could_be_left(plan, state, count, failed, at) { is_workable(state) }
+    }
+  }
+
+  claim every state: Items {
+    if could_be_left(plan, state, count, failed, none) { is_workable(state) }
+  }
+
   claim every leftover in leftovers { was_left(leftover, plan, count, failed) }
   claim every step: Size {
     leftovers.any(leftover => leftover.step == step)
@@ -151,6 +245,7 @@ fn roll_back(
   }
 
   for at in reverse 0..count {
+    invariant is_undone_in_order(plan, count)
     invariant every step: Size {
       if step < at { not undo(at: step) called }
     }
@@ -177,6 +272,10 @@ fn roll_back(
     reason: Reason = if needed_by[at] is some(later) {
       :needed_by(later)
     } else {
+      prove every state: Items {
+        if could_be_left(plan, state, count, failed, at) { plan.has_prerequisites_in(state) }
+      }
+
       match undo(plan, at) {
         :done => continue
         :refused(code) if at != failed => :undo_refused(code)
@@ -187,6 +286,10 @@ fn roll_back(
     leftovers.push(Leftover { step: at, reason })
     mark_needed(edit needed_by, plan.steps[at].waits_for, at)
   }
+
+  prove every state: Items {
+    if could_be_left(plan, state, count, failed, none) { plan.has_prerequisites_in(state) }
+  }
 }
 
 fn mark_needed(edit needed_by: [Size?], steps: [Size], later: Size) {
@@ -196,6 +299,36 @@ fn mark_needed(edit needed_by: [Size?], steps: [Size], later: Size) {
   }
 
   for step in steps { needed_by[step] = later }
+}
+
+// No undo has been tried of a step that one of the first `count` still relies on.
+spec fn is_undone_in_order(plan: Plan, count: Size) -> Bool {
+  every later: Size {
+    every step: Size {
+      if later < count and later < plan.steps.size and plan.steps[later].waits_for.has(step) {
+        not undo(at: step) called or undo(at: later) returned :done
+      }
+    }
+  }
+}
+
+// What `could_have` says, in terms of just the rollback's own calls.
+spec fn could_be_left(
+  plan: Plan,
+  state: Items,
+  count: Size,
+  failed: Size,
+  under_way: Size?,
+) -> Bool {
+  plan.is_stage(state) and every step: Size {
+    step >= plan.steps.size
+      or step == under_way
+      or if plan.is_made_in(step, state) {
+        step < count and not undo(at: step) returned :done
+      } else {
+        step >= failed or undo(at: step) called
+      }
+  }
 }
 
 // What `is_true` says, in terms of just the rollback's own calls.

@@ -23,6 +23,7 @@ pub fn Need.is_met_in(self, items: Items) -> Bool {
 
 // Whatever a setting depends on is there.
 pub spec fn is_workable(items: Items) -> Bool {
+  opaque
   every _, item in items {
     every need in item.needs { need.is_met_in(items) }
   }

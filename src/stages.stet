@@ -2,53 +2,69 @@
 
 part of plan
 
-// `state` is what the switch has when just the flagged steps are in effect.
-spec fn Plan.gives(self, is_made: [Bool], state: Items) -> Bool {
-  is_made.size == @steps.size
-    and (every at in 0..@steps.size {
-      state.get(@path_at(at))
-        == if is_made[at] {
-          @after.items.get(@path_at(at))
-        } else {
-          @before.items.get(@path_at(at))
-        }
-    })
-    and every path: Text {
-      @steps.any(step => step.target.path == path) or state.get(path) == @before.items.get(path)
-    }
+// Each setting in `state` is either as it was or as she proposed.
+pub spec fn Plan.is_stage(self, state: Items) -> Bool {
+  opaque
+  every path: Text {
+    state.get(path) == @before.items.get(path) or state.get(path) == @after.items.get(path)
+  }
 }
 
-// Whatever a flagged step waits for is flagged too.
-spec fn Plan.has_prerequisites_of(self, is_made: [Bool]) -> Bool {
-  is_made.size == @steps.size and every at in 0..@steps.size {
-    if is_made[at] {
-      every earlier in @steps[at].waits_for { is_made[earlier] }
+pub spec fn Plan.is_made_in(self, at: Int, state: Items) -> Bool {
+  opaque
+  0 <= at < @steps.size and state.get(@path_at(at)) != @before.items.get(@path_at(at))
+}
+
+pub spec fn Plan.is_the_start(self, state: Items) -> Bool {
+  opaque
+  every path: Text { state.get(path) == @before.items.get(path) }
+}
+
+pub spec fn Plan.is_the_proposal(self, state: Items) -> Bool {
+  opaque
+  every path: Text { state.get(path) == @after.items.get(path) }
+}
+
+// Whatever a step that's in effect waits for is in effect too.
+pub spec fn Plan.has_prerequisites_in(self, state: Items) -> Bool {
+  every at in 0..@steps.size {
+    if @is_made_in(at, state) {
+      every earlier in @steps[at].waits_for { @is_made_in(earlier, state) }
     }
   }
 }
 
 // No setting lacks what it needs, whichever steps are in effect, so long as none is without those
-// that it waits for. A commit keeps to that, both going forward and going back.
-pub proof fn every_stage_works(plan: Plan, is_made: [Bool], state: Items) {
-  require plan.gives(is_made, state)
-  require plan.has_prerequisites_of(is_made)
+// that it waits for.
+pub proof fn every_stage_works(plan: Plan, state: Items) {
+  require plan.is_stage(state), plan.has_prerequisites_in(state)
+
+  about plan.is_stage(state)
   claim is_workable(state)
 
   prove every path, item in state {
     every need in item.needs { need.is_met_in(state) }
   } by {
-    need_is_met(plan, is_made, state, path, need)
+    need_is_met(plan, state, path, need)
   }
 }
 
-// All the steps together give the proposed settings.
-pub proof fn the_last_stage_is_the_proposal(plan: Plan, is_made: [Bool], state: Items) {
-  require plan.gives(is_made, state), every flag in is_made { flag }
-  claim every path: Text { state.get(path) == plan.after.items.get(path) }
+// With no steps the settings are as they were, and all the steps together give the proposed ones.
+pub proof fn the_first_and_last_stages(plan: Plan, state: Items) {
+  about plan.is_stage(state)
+  claim plan.is_the_start(state)
+    == (plan.is_stage(state) and every at in 0..plan.steps.size { not plan.is_made_in(at, state) })
+  claim plan.is_the_proposal(state)
+    == (plan.is_stage(state) and every at in 0..plan.steps.size { plan.is_made_in(at, state) })
+
+  paths = plan.steps.map(step => step.target.path)
+  prove every at in 0..plan.steps.size {
+    paths[at] == plan.path_at(at) and paths.has(plan.path_at(at))
+  }
 }
 
-proof fn need_is_met(plan: Plan, is_made: [Bool], state: Items, path: Text, need: Need) {
-  require plan.gives(is_made, state), plan.has_prerequisites_of(is_made)
+proof fn need_is_met(plan: Plan, state: Items, path: Text, need: Need) {
+  require plan.is_stage(state), plan.has_prerequisites_in(state)
   require state.get(path) is some(item) and item.needs.has(need)
   claim need.is_met_in(state)
 
@@ -66,10 +82,12 @@ proof fn need_is_met(plan: Plan, is_made: [Bool], state: Items, path: Text, need
       prove plan.path_at(needed) == need.path
 
       // A new value was made after what it needs, so that's in effect too.
-      if is_made[own] and not need.is_met_in(before) { prove plan.steps[own].waits_for.has(needed) }
+      if plan.is_made_in(own, state) and not need.is_met_in(before) {
+        prove plan.steps[own].waits_for.has(needed)
+      }
 
       // An old value that's still there holds up the change to what it needs.
-      if not is_made[own] and not need.is_met_in(after) {
+      if not plan.is_made_in(own, state) and not need.is_met_in(after) {
         prove ordering.would_lack(path, need.path, before, after)
       }
     }
