@@ -151,4 +151,8 @@ fn value_at(items: Items, path: Str) -> Value? {
 }
 
 // Returns the steps, in the order that a commit makes them. They last as long as the plan.
-export fn Plan.planned_steps(self) -> [Step] { @steps }
+export fn Plan.planned_steps(self) -> [Step] {
+  claim result == @steps
+
+  @steps
+}
