@@ -27,10 +27,21 @@ pub fn split(path: Str) -> SplitPath? {
   SplitPath { name: name + rest, keys }
 }
 
+// No key has a closing bracket, so each one in a path ends an entry.
+pub spec fn is_inside(path: [u8], entry: [u8]) -> Bool {
+  0 < entry.size < path.size and path[..entry.size] == entry and entry[entry.size - 1] == ']'
+}
+
 // Returns the entries that a path is inside, such as port[1] for port[1]/mode.
 pub fn entries_around(path: Str) -> List<Str> {
+  claim every entry: Text { result.has(entry) == is_inside(path, entry) }
+
   var entries = List<Str>()
   for at in 0..path.size - 1 {
+    invariant every entry: Text {
+      entries.has(entry) == (entry.size <= at and is_inside(path, entry))
+    }
+
     if path[at] == ']' { entries.push(path[..at + 1]) }
   }
 

@@ -10,6 +10,9 @@ expect split("port[1") is none
 expect entries_around("port[1/1]/tagged[20]") == ["port[1/1]"]
 expect entries_around("port[1]/queue[2]/weight") == ["port[1]", "port[1]/queue[2]"]
 
+expect entries_around("a[1]/b[2]/c[3]/d[4]/e")
+  == ["a[1]", "a[1]/b[2]", "a[1]/b[2]/c[3]", "a[1]/b[2]/c[3]/d[4]"]
+
 test "a path splits into the name and keys that it was made from" (port: Text, vlan: Text) {
   if is_key(port) and is_key(vlan) {
     expect split(tagged.fill([port, vlan])) == SplitPath { name: "port/tagged", keys: [port, vlan] }

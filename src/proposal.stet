@@ -42,8 +42,20 @@ fn Edit.path(self) -> [u8] {
   }
 }
 
+spec fn removes(removed: [u8], path: [u8]) -> Bool {
+  removed == path or paths.is_inside(path, removed)
+}
+
 // Returns the number of the last edit that removes this path, or an entry around it.
 fn Batch.last_removal(self, path: Str) -> Size? {
+  claim if result is some(last) {
+    any removed, number in @removals { removes(removed, path) and number == last }
+  }
+
+  claim every removed, number in @removals {
+    if removes(removed, path) { result is some(last) and number <= last }
+  }
+
   (paths.entries_around(path) + [path]).filter_map(removed => @removals.get(removed)).max()
 }
 

@@ -1,5 +1,5 @@
-import ./nodes { Condition, Leaf, Node }
-import ./sample { edits_of, office, running_of, switch_schema }
+import ./nodes { Condition, Entries, Leaf, Node }
+import ./sample { edits_of, office, running_of, settings_of, switch_schema }
 
 fn propose(edits: Str, running: Str = office) -> Settings fails Refusal {
   Batch.read(switch_schema(), edits_of(edits)).propose(running_of(running))
@@ -28,6 +28,20 @@ test "removing an entry removes what's in it, and nothing else" {
   items = propose("port[1/10]\nport[1/1]/filter a\nno port[1/1]").items
   expect items.keys().filter(path => path.starts_with("port[1/1")) == ["port[1/10]"]
   expect items.size == 7
+}
+
+test "removing an entry removes what's in it, however deep it is" {
+  var node = Node { name: "e", shape: :setting(Leaf { type: :flag }) }
+  for name in ["d", "c", "b", "a"] {
+    node = Node { name, shape: :list(Entries { key: :choice(["1"]), children: [node] }) }
+  }
+
+  entries: List<Text> = ["a[1]", "a[1]/b[1]", "a[1]/b[1]/c[1]", "a[1]/b[1]/c[1]/d[1]"]
+  schema = Schema.new([node])
+  running = Running.new(schema, settings_of("{entries.join("\n")}\n{entries[3]}/e true"))
+  depth = each(0..4)
+  expect Batch.read(schema, edits_of("no {entries[depth]}")).propose(running).items.keys()
+    == entries[..depth]
 }
 
 test "an entry that's removed and created again is empty" {
