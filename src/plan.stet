@@ -80,6 +80,10 @@ export fn Plan.new(running: Running, edits: [Edit]) -> Plan fails Refusal {
     identical(result.after, Batch.read(running.schema, edits).propose(running))
   }
 
+  claim if succeeds {
+    proposal.are_made(edits, running.settings.items, result.after.items)
+  }
+
   batch = Batch.read(running.schema, edits)
   before = running.settings
   after = batch.propose(running)

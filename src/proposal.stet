@@ -1,5 +1,7 @@
 // Works out the settings that a batch of edits asks for, and checks those as a whole.
 
+part last_edits
+
 import ./complaints { Complaint, Refusal }
 import ./paths
 import ./reading { Running, Setting }
@@ -12,14 +14,65 @@ pub type Edit =
   // Unsets a setting, or removes an entry and all that's in it. It needn't be there.
   | remove([u8])
 
+spec fn removes(removed: [u8], path: [u8]) -> Bool {
+  removed == path or paths.is_inside(path, removed)
+}
+
+spec fn Edit.reaches(self, path: Text) -> Bool {
+  match self {
+    :set(setting) => setting.path == path.bytes
+    :remove(removed) => removes(removed, path)
+  }
+}
+
+// This is what she asked for. The last edit that reaches a setting decides it, and a setting that
+// no edit reaches is left as it was.
+pub spec fn are_made(edits: [Edit], before: Items, after: Items) -> Bool {
+  every path: Text { is_as_asked(path, edits, before, after) }
+}
+
+spec fn is_as_asked(path: Text, edits: [Edit], before: Items, after: Items) -> Bool {
+  last = edits.find_last_where(change => change.reaches(path))
+    else return after.get(path) == before.get(path)
+  match edits[last] {
+    :set(setting) => after.get(path) is some(item) and item.value.is_spelled(setting.value)
+    :remove(_) => not after.has(path)
+  }
+}
+
 // Edits that each fit the schema. For each path, only the last of each kind matters.
 pub type Batch { sets: Map<Text, NumberedItem>, removals: Map<Text, Size> }
 
 data NumberedItem { edit_number: Size, item: Item }
 
+// It has the last of these edits to set each path and the last to remove each, and nothing else.
+pub spec fn Batch.holds(self, edits: [Edit]) -> Bool {
+  (every path, set in @sets {
+    set.edit_number < edits.size
+      and edits[set.edit_number] is :set(setting)
+      and setting.path == path.bytes
+      and set.item.value.is_spelled(setting.value)
+  })
+    and (every path, number in @removals {
+      number < edits.size and edits[number] is :remove(removed) and removed == path.bytes
+    })
+    and every number, change in edits {
+      match change {
+        :set(setting) => any path, set in @sets {
+          setting.path == path.bytes and number <= set.edit_number
+        }
+        :remove(removed) => any path, last in @removals { removed == path.bytes and number <= last }
+      }
+    }
+}
+
 pub fn Batch.read(schema: Schema, edits: [Edit]) -> Batch fails Refusal {
+  claim if succeeds { result.holds(edits) }
+
   var batch = Batch { sets: Map(), removals: Map() }, found = List<Complaint>()
   for edit_number, change in edits {
+    invariant if found.is_empty() { batch.holds(edits[..edit_number]) }
+
     match change {
       :set(setting) => {
         location = reading.locate(schema, setting.path)
@@ -42,10 +95,6 @@ fn Edit.path(self) -> [u8] {
   }
 }
 
-spec fn removes(removed: [u8], path: [u8]) -> Bool {
-  removed == path or paths.is_inside(path, removed)
-}
-
 // Returns the number of the last edit that removes this path, or an entry around it.
 fn Batch.last_removal(self, path: Str) -> Size? {
   claim if result is some(last) {
@@ -61,19 +110,59 @@ fn Batch.last_removal(self, path: Str) -> Size? {
 
 // Returns the number of the last edit that sets or removes this path.
 pub fn Batch.last_edit(self, path: Str) -> Size? {
+  claim every edits: List<Edit> {
+    if @holds(edits) {
+      result == edits.find_last_where(change => change.reaches(path))
+    }
+  }
+
   [@sets.get(path)?.edit_number, @last_removal(path)].filter_map(number => number).max()
 }
 
 // Returns the settings that making these edits in turn would give. They're only checked at the end,
 // so she may put a port in a virtual network first, and create that afterward.
 pub fn Batch.propose(self, running: Running) -> Settings fails Refusal {
-  var items = running.settings.items.filter((path, _) => @last_removal(path) is none)
+  claim if succeeds {
+    every edits: List<Edit> {
+      if @holds(edits) { are_made(edits, running.settings.items, result.items) }
+    }
+  }
+
+  check(running.schema, @apply_to(running.settings.items))
+}
+
+fn Batch.apply_to(self, before: Items) -> Items {
+  claim every edits: List<Edit> {
+    if @holds(edits) { are_made(edits, before, result) }
+  }
+
+  var items = before.filter((path, _) => @last_removal(path) is none)
+  prove every other: Text { items.get(other) == @leaves(other, before.get(other), none) }
   for path, set in @sets {
+    invariant every other: Text {
+      items.get(other)
+        == @leaves(other, before.get(other), if _rest.has(other) { none } else { @sets.get(other) })
+    }
+
     is_removed_later = @last_removal(path) is some(removal) and removal > set.edit_number
     if not is_removed_later { items[path] = set.item }
   }
 
-  missing = find_missing(running.schema, items)
+  prove every edits: List<Edit> {
+    every path: Text {
+      if @holds(edits) { is_as_asked(path, edits, before, items) }
+    }
+  } by {
+    leaves_what_was_asked(self, path, edits, before, items)
+  }
+
+  items
+}
+
+fn check(schema: Schema, take items: Items) -> Settings fails Refusal {
+  claim if succeeds { identical(result.items, old items) }
+
+  missing = find_missing(schema, items)
   var found = missing.map(path => Complaint { path, problem: :missing })
   proposed = Settings.of(items) catch unworkable {
     // A setting that's only waiting for a required one isn't at fault.

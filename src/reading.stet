@@ -19,6 +19,8 @@ pub data Location {
 }
 
 pub fn locate(schema: Schema, given: [u8]) -> Location fails Problem {
+  claim if succeeds { result.path.bytes == given }
+
   path = given.utf8() else fail Problem.unknown
   split = paths.split(path) else fail Problem.unknown
   definition = schema.definitions.get(split.name) else fail Problem.unknown
@@ -41,6 +43,9 @@ pub fn locate(schema: Schema, given: [u8]) -> Location fails Problem {
 
 // Returns what's here once it's given the value that `word` spells.
 pub fn Location.item(self, word: [u8]) -> Item fails Problem {
+  claim if succeeds { result.value.is_spelled(word) }
+  claim if succeeds and not @definition.is_list { @definition.type.allows(result.value) }
+
   value = @read_value(word)
   var needs = @definition.needs_at(@key_words)
   if not @definition.targets.is_empty() {

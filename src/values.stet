@@ -19,11 +19,27 @@ pub type Value = entry | flag(Bool) | number(Int) | text(Text)
 
 fn Range.has(self, number: Int) -> Bool { @min <= number <= @max }
 
+pub spec fn Value.is_spelled(self, word: [u8]) -> Bool {
+  match self {
+    :entry => word.is_empty()
+    :flag(is_on) => word == if is_on { "true".bytes } else { "false".bytes }
+    :number(number) => word == signed_decimal(number)
+    :text(text) => word == text.bytes
+  }
+}
+
+pub spec fn Type.allows(self, value: Value) -> Bool {
+  match self {
+    :flag => value is :flag(_)
+    :number(range) => value is :number(number) and range.min <= number <= range.max
+    :text(sizes) => value is :text(text) and sizes.min <= text.size <= sizes.max
+    :choice(words) => value is :text(text) and words.has(text)
+  }
+}
+
 // Returns the value that a word spells, if that's of this type.
 pub fn Type.read(self, word: [u8]) -> Value? {
-  claim if self is :number(range) and result is some(value) {
-    value is :number(number) and range.min <= number <= range.max
-  }
+  claim if result is some(value) { @allows(value) and value.is_spelled(word) }
 
   text = try word.utf8()
 
@@ -72,6 +88,8 @@ pub fn Type.description(self) -> Text {
 
 // Returns the value's one spelling, as running settings and edits give it. An entry's is empty.
 export fn Value.word(self) -> Text {
+  claim @is_spelled(result)
+
   match self {
     :entry => ""
     :flag(is_on) => "{is_on}"
