@@ -6,7 +6,7 @@ import ./complaints { Complaint, Refusal }
 import ./paths
 import ./reading { Running, Setting }
 import ./schema { Definition, Schema }
-import ./settings { Item, Items, Settings }
+import ./settings { Item, Items, Lack, Settings, is_workable }
 
 pub type Edit =
   // Gives a setting a value, or creates a list's entry if it isn't there.
@@ -159,24 +159,62 @@ fn Batch.apply_to(self, before: Items) -> Items {
   items
 }
 
+// Each complaint is true, and each setting that's at fault has one.
+spec fn are_the_faults(complaints: [Complaint], items: Items, missing: Set<Text>) -> Bool {
+  not complaints.is_empty()
+    and (every complaint in complaints {
+      match complaint.problem {
+        :missing => missing.has(complaint.path)
+        :needs(need) => items.get(complaint.path) is some(item)
+          and item.needs.has(need)
+          and not need.is_met_in(items)
+        else => false
+      }
+    })
+    and (every path in missing { complaints.any(complaint => complaint.path == path) })
+    and every path, item in items {
+      item.needs.all(need => need.is_met_in(items) or missing.has(need.path))
+        or complaints.any(complaint => complaint.path == path)
+    }
+}
+
 fn check(schema: Schema, take items: Items) -> Settings fails Refusal {
+  spec unset = find_missing(schema, old items)
+
+  claim succeeds == (is_workable(old items) and unset.is_empty())
   claim if succeeds { identical(result.items, old items) }
+  claim if fails refusal { are_the_faults(refusal.complaints, old items, unset) }
 
   missing = find_missing(schema, items)
-  var found = missing.map(path => Complaint { path, problem: :missing })
-  proposed = Settings.of(items) catch unworkable {
-    // A setting that's only waiting for a required one isn't at fault.
-    for lack in unworkable.lacks {
-      if lack.needs.first_where(need => not missing.has(need.path)) is some(need) {
-        found.push(Complaint { path: lack.path, problem: :needs(need) })
-      }
-    }
+  proposed = Settings.of(items) catch unworkable { fail refusal_for(missing, unworkable.lacks) }
+  if not missing.is_empty() { fail refusal_for(missing, []) }
+  proposed
+}
 
-    fail Refusal { complaints: found }
+fn refusal_for(missing: Set<Text>, lacks: [Lack]) -> Refusal {
+  claim every complaint in result.complaints {
+    match complaint.problem {
+      :missing => missing.has(complaint.path)
+      :needs(need) => lacks.any(lack => lack.path == complaint.path and lack.needs.has(need))
+      else => false
+    }
   }
 
-  if not found.is_empty() { fail Refusal { complaints: found } }
-  proposed
+  claim every path in missing { result.complaints.any(complaint => complaint.path == path) }
+  claim every lack in lacks {
+    lack.needs.all(need => missing.has(need.path))
+      or result.complaints.any(complaint => complaint.path == lack.path)
+  }
+
+  var found = missing.map(path => Complaint { path, problem: :missing })
+  for lack in lacks {
+    // A setting that's only waiting for a required one isn't at fault.
+    if lack.needs.first_where(need => not missing.has(need.path)) is some(need) {
+      found.push(Complaint { path: lack.path, problem: :needs(need) })
+    }
+  }
+
+  Refusal { complaints: found }
 }
 
 // Returns the paths of the required settings that aren't set.
