@@ -21,4 +21,12 @@ test "a path splits into the name and keys that it was made from" (port: Text, v
 
 expect is_name("access-vlan") and is_key("Gi1/0/1")
 expect not is_name(each("", "a/b", "a[", "a b"))
+
+test "a name can have just letters, digits, dashes, underscores and dots" {
+  allowed = "abcdefghijklmnopqrstuvwxyzABCDEFGHIJKLMNOPQRSTUVWXYZ0123456789-_."
+  for code in 0..256 {
+    expect is_name("a{Char(u8(code))}") == allowed.bytes.has(u8(code))
+  }
+}
+
 expect not is_key(each("", "1]/tagged[20"))

@@ -31,6 +31,13 @@ pub data Step {
 
 // Returns one line for the engineer.
 export fn Step.description(self) -> Text {
+  // She's shown the whole path, and the whole of each value.
+  claim result.contains(@target.path)
+  claim if @before is not some(:entry) and @after is not some(:entry) {
+    (if @before is some(before) { result.contains(before.word()) })
+      and if @after is some(after) { result.ends_with(after.word()) }
+  }
+
   path = @target.path
   match (@before, @after) {
     (_, some(:entry)) => "create {path}"

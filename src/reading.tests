@@ -1,5 +1,6 @@
 import ./nodes { Condition, Entries, Leaf, Node }
 import ./sample { office, settings_of, switch_schema }
+import ./values { Range, Type }
 
 fn complaints_about(schema: Schema, lines: Str) -> List<Text> {
   _ = Running.new(schema, settings_of(lines)) catch refusal {
@@ -41,6 +42,9 @@ test complaints_with {
   "port[3]/mode hub"           => ["port[3]/mode: the value has to be access or trunk"]
   "port[1/1]/filter a]/permit" => ["port[1/1]/filter: the value has to be the key of an entry"]
   "vlan[10]/name staff"        => ["vlan[10]/name: it's given twice"]
+  "vlan[10]"                   => ["vlan[10]: it's given twice"]
+  "acl[a]/permit yes"          => ["acl[a]/permit: the value has to be true or false"]
+  "port[1/1]/filter"           => ["port[1/1]/filter: the value has to be printable text of 1 to 32 bytes"]
   "vlan[20]/name guests"       => ["vlan[20]/name: it needs vlan[20] to exist"]
   "port[1/2]/tagged[20]"       => ["port[1/2]/tagged[20]: it needs vlan[20] to exist"]
   "port[1/1]/tagged[10]"       => ["port[1/1]/tagged[10]: it needs port[1/1]/mode to be trunk"]
@@ -66,6 +70,16 @@ test "it may not be missing while a running setting depends on it" {
 
   // A reference doesn't depend on the log, since that has a condition.
   expect complaints_about(schema, "acl[true]\nacl[true]/action true\nfilter true") == []
+}
+
+test "a reference can't be empty, even if its type allows that" {
+  name = Type.text(Range { min: 0, max: 8 })
+  schema = Schema.new([
+    Node { name: "acl", shape: :list(Entries { key: name }) },
+    Node { name: "filter", shape: :setting(Leaf { type: name, refers_to: "acl" }) },
+  ])
+
+  expect complaints_about(schema, "filter") == ["filter: the value has to be the key of an entry"]
 }
 
 test "a path that isn't safe to print is escaped" {

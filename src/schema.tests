@@ -24,6 +24,17 @@ test "a name that would confuse a path is refused" {
   }
 }
 
+test "a group's name is checked, and so is a list's name and the type of its keys" {
+  expect Schema.new([each(group("a/b", []), list("a/b", []))]) fails BadSchema {
+    node: "a/b",
+    mistake: :bad_name,
+  }
+
+  expect Schema.new([
+    Node { name: "a", shape: :list(Entries { key: :choice([]) }) },
+  ]) fails BadSchema { node: "a", mistake: :unusable_type }
+}
+
 test "a name may be repeated only under different nodes" {
   expect Schema.new([group("a", [flag("on")]), list("b", [flag("on")])]) succeeds
   expect Schema.new([each(group("a", []), list("a", []), flag("a")), flag("a")]) fails BadSchema {
@@ -75,6 +86,13 @@ test "a reference needs an entry, with the settings that it always must have" {
   schema = Schema.new([reference("filter", "acl"), acl])
   targets = schema.definitions["filter"].targets
   expect targets.map(target => target.fill(["3"])) == ["acl[3]", "acl[3]/permit"]
+}
+
+test "it needs all of those, however many there are, and in groups too" {
+  acl = list("acl", [required("a"), group("b", [required("c"), required("d")]), required("e")])
+  expect Schema.new([reference("filter", "acl"), acl]).definitions["filter"].targets
+      .map(target => target.name())
+    == ["acl", "acl/a", "acl/b/c", "acl/b/d", "acl/e"]
 }
 
 test "a dependency has to name the right kind of node" {

@@ -40,6 +40,15 @@ pub spec fn Type.allows(self, value: Value) -> Bool {
 // Returns the value that a word spells, if that's of this type.
 pub fn Type.read(self, word: [u8]) -> Value? {
   claim if result is some(value) { @allows(value) and value.is_spelled(word) }
+  claim if word.utf8() is some(given) {
+    if is_printable(given) {
+      every value: Value {
+        if @allows(value) and value.is_spelled(word) { result is not none }
+      }
+    } else {
+      result is none
+    }
+  }
 
   text = try word.utf8()
 
@@ -59,7 +68,12 @@ pub fn Type.read(self, word: [u8]) -> Value? {
 }
 
 pub fn is_printable(text: Str) -> Bool {
+  claim result == every char in text.chars { not char.is_unsafe_to_print() }
+
   for char in text.chars {
+    invariant (every later in _rest.chars { not later.is_unsafe_to_print() })
+      == every each_char in text.chars { not each_char.is_unsafe_to_print() }
+
     if char.is_unsafe_to_print() { return false }
   }
 

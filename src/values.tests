@@ -26,6 +26,7 @@ test "a number has one spelling" {
 
 test "text can't hold a control character or broken UTF-8" {
   expect label.read(['a', each(u8(0), '\n', 0x1b, 0xff)]) is none
+  expect label.read("a{each("\r", "\t", "\u{7f}", "\u{85}", "\u{2028}", "\u{202e}")}") is none
 }
 
 test "a value is spelled as it was read" (kind: Type, word: Text, number: Int) {
@@ -37,4 +38,6 @@ test "a value is spelled as it was read" (kind: Type, word: Text, number: Int) {
 expect [Type.flag, vlan_id, label, mode].all(kind => kind.is_usable())
 expect not Type.number(Range { min: 2, max: 1 }).is_usable()
 expect not Type.text(Range { min: -2, max: -1 }).is_usable()
+expect not Type.text(Range { min: 2, max: 1 }).is_usable()
+expect each(Type.number(Range { min: 1, max: 1 }), Type.text(Range { min: 1, max: 1 })).is_usable()
 expect not Type.choice([]).is_usable()
