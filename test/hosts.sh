@@ -31,7 +31,8 @@ build test/c/memory.c demo/schema.c -o "$work/memory"
 "$work/memory"
 
 # The largest settings that the sample switch can have: all 48 ports carry all 4,094 virtual
-# networks. Everything is deleted, networks first, and the last step fails.
+# networks. Everything is deleted, networks first, and the last step fails. Then she tries
+# again, and every undo fails too.
 awk 'BEGIN {
   print "system/hostname core"
   for (v = 1; v <= 4094; v++) print "vlan[" v "]\nvlan[" v "]/name net" v
@@ -44,10 +45,18 @@ awk -v saved="$work/after.conf" 'BEGIN {
   for (v = 1; v <= 4094; v++) print "delete vlan[" v "]"
   for (p = 1; p <= 48; p++) print "delete port[" p "]"
   print "plan\nrefuse 204796\ncommit\nsave " saved
+  print "plan"
+  for (call = 204796; call < 2 * 204796; call++) print "refuse " call
+  print "commit"
 }' > "$work/commands"
 status=0
 "$work/switchd" "$work/full.conf" < "$work/commands" > "$work/printed" || status=$?
 test "$status" = 1
-test "$(tail -n 1 "$work/printed")" = \
-  "Step 204796 (delete port[48]) failed with code 5. Everything is back as it was."
+failure="Step 204796 (delete port[48]) failed with code 5. Everything is back as it was"
+test "$(grep '^Step ' "$work/printed")" = "$(printf '%s.\n%s, except:' "$failure" "$failure")"
 cmp "$work/full.conf" "$work/after.conf"
+
+# The second report names every other step that she was shown, latest first.
+grep '^[0-9]' "$work/printed" | tail -n 204796 | sed '$d' | tac > "$work/shown"
+sed -n 's/^  Step \([0-9]*\) (\(.*\)) is still in effect: .*/\1. \2/p' "$work/printed" | cmp "$work/shown" -
+test "$(grep -c '^  Step ' "$work/printed")" = 204795

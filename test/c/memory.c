@@ -2,6 +2,7 @@
 // hardware, where running out would leave a change half made, and that bad bytes stop nothing.
 #undef NDEBUG
 #include <assert.h>
+#include <stdio.h>
 #include <stdlib.h>
 #include <string.h>
 #include "schema.h"
@@ -11,6 +12,7 @@
 #define ALL(array) {array, sizeof array / sizeof *array}
 
 static int call_count, first_failure, allocation_count;
+static switchset_Answer failure, undo_answer;
 
 static void note_allocation(void) {
   assert(call_count == 0);
@@ -22,11 +24,31 @@ static void *allocate_zeros(size_t size) { return note_allocation(), calloc(1, s
 static void *resize(void *block, size_t size) { return note_allocation(), realloc(block, size); }
 static const switchset_Allocator allocator = {allocate, allocate_zeros, resize, free};
 
-// Once this has failed, it fails every call, so that every step is left over.
+static const switchset_Answer done = {.kind = switchset_Answer_done};
+static const switchset_Answer refused = {.kind = switchset_Answer_refused, .refused = 1};
+static const switchset_Answer unsure = {.kind = switchset_Answer_unsure, .unsure = 1};
+
 switchset_Answer switchset_Hardware_apply(const switchset_Request *request) {
   (void)request;
-  if (call_count++ < first_failure) return (switchset_Answer){.kind = switchset_Answer_done};
-  return (switchset_Answer){.kind = switchset_Answer_unsure, .unsure = 1};
+  int call = call_count++;
+  return call < first_failure ? done : call == first_failure ? failure : undo_answer;
+}
+
+// Fails one step in each way, with each answer to the undos. If those fail, every step is left over.
+static void test_failures_at(int step, const switchset_Plan *plan, const switchset_Running *running) {
+  const switchset_Answer answers[] = {done, refused, unsure};
+  for (int f = 1; f < 3; f++) {
+    for (int u = 0; u < 3; u++) {
+      first_failure = step, failure = answers[f], undo_answer = answers[u];
+      int left = undo_answer.kind == done.kind ? 0 : step + (failure.kind == unsure.kind);
+      switchset_Outcome outcome = switchset_commit(plan, running);
+      if (step == (int)switchset_Plan_planned_steps(plan).size) assert(outcome.kind == switchset_Outcome_committed);
+      else if (left == 0) assert(outcome.kind == switchset_Outcome_rolled_back);
+      else assert(outcome.kind == switchset_Outcome_stuck && (int)outcome.stuck.leftovers.size == left);
+      call_count = 0;
+      switchset_drop_Outcome(&outcome);
+    }
+  }
 }
 
 static void test_commits(const switchset_Running *running) {
@@ -37,13 +59,22 @@ static void test_commits(const switchset_Running *running) {
   switchset_PlanOrRefusal plan = switchset_Plan_new(running, (switchset_EditSlice)ALL(edits));
   assert(plan.kind == switchset_PlanOrRefusal_ok && call_count == 0);
 
-  for (first_failure = 0; first_failure <= 6; first_failure++) {
-    switchset_Outcome outcome = switchset_commit(&plan.ok, running);
-    if (first_failure == 6) assert(outcome.kind == switchset_Outcome_committed);
-    else assert(outcome.kind == switchset_Outcome_stuck && (int)outcome.stuck.leftovers.size == first_failure + 1);
-    call_count = 0;
-    switchset_drop_Outcome(&outcome);
+  for (int step = 0; step <= 6; step++) test_failures_at(step, &plan.ok, running);
+  switchset_drop_Plan(&plan.ok);
+}
+
+// A list may have room for a few leftovers by luck, but not for thousands.
+static void test_a_long_commit(const switchset_Running *running) {
+  static char paths[MAX_VLAN][sizeof "vlan[4094]"];
+  static switchset_Edit edits[MAX_VLAN];
+  for (int i = 0; i < MAX_VLAN; i++) {
+    size_t size = snprintf(paths[i], sizeof paths[i], "vlan[%d]", i + 1);
+    edits[i] = (switchset_Edit){.kind = switchset_Edit_set, .set = {{(uint8_t *)paths[i], size}, BYTES("")}};
   }
+  switchset_PlanOrRefusal plan = switchset_Plan_new(running, (switchset_EditSlice)ALL(edits));
+  assert(plan.kind == switchset_PlanOrRefusal_ok);
+
+  test_failures_at(MAX_VLAN - 1, &plan.ok, running);
   switchset_drop_Plan(&plan.ok);
 }
 
@@ -71,6 +102,7 @@ int main(void) {
   switchset_drop_Schema(&schema.ok);
 
   test_commits(&running.ok);
+  test_a_long_commit(&running.ok);
   test_bad_bytes(&running.ok);
   switchset_drop_Running(&running.ok);
 }
