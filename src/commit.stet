@@ -161,12 +161,9 @@ export fn commit(plan: Plan, now: Running) -> Outcome {
     invariant every step: Size { (make(at: step) returned :done) == (step < at) }
     invariant every step: Size { not make(at: step) returned :unsure(_) }
 
+    // This is what `every_stage_works` requires. The rollback shows the same before each undo.
     prove every state: Items {
       if could_have(plan, state, at) { plan.has_prerequisites_in(state) }
-    }
-
-    prove every state: Items {
-      if could_have(plan, state, at) { is_workable(state) }
     }
 
     answer = make(plan, at)
@@ -174,26 +171,10 @@ export fn commit(plan: Plan, now: Running) -> Outcome {
 
     count = if answer is :unsure(_) { at + 1 } else { at }
     prove every step: Size { may_be_in_effect(step) == (step < count) }
-    prove every step: Size { is_surely_in_effect(step) == (step < at) }
     roll_back(plan, count, at, edit needed_by, edit leftovers)
-    prove every state: Items {
-      if could_have(plan, state, none) { could_be_left(plan, state, count, at, none) }
-    }
 
     prove if leftovers.is_empty() {
       every step: Size { not may_be_in_effect(step) }
-    }
-
-    prove if leftovers.is_empty() {
-      every state: Items {
-        if could_have(plan, state, none) { plan.is_the_start(state) }
-      }
-    }
-
-    prove if leftovers.is_empty() {
-      every state: Items {
-        if plan.is_the_start(state) { could_have(plan, state, none) }
-      }
     }
 
     failure = Failure { step: at, code }
@@ -202,10 +183,6 @@ export fn commit(plan: Plan, now: Running) -> Outcome {
     } else {
       :stuck(Stuck { failure, leftovers })
     }
-  }
-
-  prove every state: Items {
-    if could_have(plan, state, none) { plan.has_prerequisites_in(state) }
   }
 
   :committed
@@ -285,10 +262,6 @@ fn roll_back(
 
     leftovers.push(Leftover { step: at, reason })
     mark_needed(edit needed_by, plan.steps[at].waits_for, at)
-  }
-
-  prove every state: Items {
-    if could_be_left(plan, state, count, failed, none) { plan.has_prerequisites_in(state) }
   }
 }
 

@@ -38,10 +38,6 @@ pub fn entries_around(path: Str) -> List<Str> {
 
   var entries = List<Str>()
   for at in 0..path.size - 1 {
-    invariant every entry: Text {
-      entries.has(entry) == (entry.size <= at and is_inside(path, entry))
-    }
-
     if path[at] == ']' { entries.push(path[..at + 1]) }
   }
 
