@@ -91,6 +91,11 @@ export fn Plan.new(running: Running, edits: [Edit]) -> Plan fails Refusal {
     proposal.are_made(edits, running.settings.items, result.after.items)
   }
 
+  // Edits that fit the schema are only refused for the faults that `propose` finds.
+  claim if Batch.read(running.schema, edits) returns given {
+    if given.propose(running) fails refusal { fails refusal } else { succeeds }
+  }
+
   batch = Batch.read(running.schema, edits)
   before = running.settings
   after = batch.propose(running)

@@ -122,6 +122,11 @@ pub fn Batch.last_edit(self, path: Str) -> Size? {
 // Returns the settings that making these edits in turn would give. They're only checked at the end,
 // so she may put a port in a virtual network first, and create that afterward.
 pub fn Batch.propose(self, running: Running) -> Settings fails Refusal {
+  spec items = @apply_to(running.settings.items)
+  spec missing = find_missing(running.schema, items)
+
+  claim succeeds == (is_workable(items) and missing.is_empty())
+  claim if fails refusal { are_the_faults(refusal.complaints, items, missing) }
   claim if succeeds {
     every edits: List<Edit> {
       if @holds(edits) { are_made(edits, running.settings.items, result.items) }
