@@ -41,5 +41,6 @@ The spec is a short brief, so these were decided here. The owner may want them o
 - A number has one spelling, so 010 and +10 are refused. Text has to be UTF-8 with no control
   characters. A key can't be empty or have a `]`.
 - A schema is refused if its dependencies form a circle, or if a node depends on something inside a
-  list that the node isn't in.
+  list that the node isn't in. A group's `needs` count as those of each list and setting in it, so
+  an empty group's aren't checked.
 - The demo only commits a plan that it has shown, and keeps her edits if the commit fails.

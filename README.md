@@ -73,31 +73,49 @@ Whatever is in an entry also depends on the entry. There's no way to say that va
 unique, or that a table can fill up. If the hardware refuses a step for that, it's rolled back.
 
 ## What's proved
+The proofs take it as given what each setting depends on, and which required ones are missing.
+Working those out from the schema is only tested. They also go by the daemon's answers, and suppose
+that nothing else changes the switch during a commit.
+
 - **Planning never touches the hardware,** and no plan leads to settings in which one lacks something
   that it depends on.
-- **A plan has one step for each setting that differs,** and none for any other. All the steps
-  together give the proposed settings.
-- **Every stage works.** No setting lacks what it depends on while each step that's in effect has
-  those that it waits for. A commit makes the steps in order, stops at the first failure, and undoes
-  a step only when nothing that waits for it can still be in effect. That each step comes after those
-  that it waits for is checked as every plan is made.
-- **The outcome is the truth,** going by the daemon's answers. After a failure, the steps that are
-  reported are exactly those that may still be in effect, each with its true reason. Every other
-  step that was made has been undone, and an undo is only skipped for the sake of a reported step.
+- **A plan leads to what she asked for.** The last edit that reaches a setting decides it, with the
+  value as she spelled it. A removal reaches all that's in its entry, at any depth. Every other
+  setting is left as it was.
+- **Edits that fit the schema are only refused if a setting is at fault.** Each complaint is then
+  true, and each setting at fault gets one, unless all that it lacks is a missing required setting.
+- **A plan has one step for each setting that differs,** and none for any other. The description of
+  a step has its whole path and values.
+- **The switch works at every moment of a commit.** No setting lacks what it depends on before,
+  during or after any step or undo, whichever way the steps in doubt have gone. A commit makes the
+  steps that she was shown, in order, and stops at the first failure.
+- **The outcome is the truth.** If it's committed, the switch has just the proposed settings, and if
+  it's rolled back, just the old ones. Otherwise the leftovers are exactly the steps that may still
+  be in effect, each with its true reason, and an undo is only skipped for the sake of a leftover.
+- **The report tells her the outcome that it's given.** It has a line for each leftover and no other,
+  which names the step as she was shown it and says whether it's in doubt. It only says that
+  everything is back, with no exceptions, after a full rollback.
 - **A stale plan touches nothing,** and no other plan is called stale.
 
+## What's checked at run time
+That each step comes after those that it waits for is checked as every plan is made. The search for
+that order isn't proved. src/ordering.stet says why a valid proposal always has one, and that's
+tested. If it were wrong, `Plan_new` would abort the process before any step.
+
 ## What's only tested
-- Working out from the schema what each setting depends on, and from the edits what she proposes.
-- Types, required settings, which setting a complaint names, and the id and keys that go with a
-  step's path.
-- That a valid proposal always has an order. src/ordering.stet says why. If that were wrong,
-  `Plan_new` would abort the process before any step.
+- Which schemas are accepted, what each setting depends on, and which required ones are missing.
+- Which paths and values fit the schema, and the complaints about those that don't. Only the reading
+  of one word as a given type is proved.
+- Which running settings are accepted, and the complaints about them.
+- That the steps follow the order of her edits, and the id and keys that go with a step's path.
+- That she can plan again from whatever a failed rollback leaves.
 - That a commit asks for no memory once it has touched the hardware, so that a shortage can't stop
   it half way. Elsewhere a shortage aborts the process, unless the call is in `switchset_TRY`.
-- The wording of steps and reports, and all of demo/.
+- The rest of the wording of steps, complaints and reports, and all of demo/.
 
-tests/ tries random schemas, edits and failures against a plain model, and test/hosts.sh runs the C.
-That includes 48 ports that each carry 4,094 VLANs, which is 205,000 settings. Loading those,
-deleting them all and rolling back takes the demo about 2 seconds and 300 MB.
+tests/ tries random schemas, edits and failures against a plain model. Those schemas have up to ten
+nodes, of every type, with several conditions to a node and lists up to four deep. test/hosts.sh runs
+the C. That includes 48 ports that each carry 4,094 VLANs, which is 205,000 settings. Loading those,
+deleting them all and rolling back takes the demo 2 to 4 seconds and about 300 MB.
 
 The library keeps no journal. If the daemon dies during a commit, nothing is undone.
