@@ -43,6 +43,15 @@ test "steps that don't depend on each other keep the order of her edits" {
     == ["create vlan[30]", "unset vlan[10]/name, which was staff", "create vlan[20]"]
 }
 
+test "steps that are moved ahead keep her order among themselves" {
+  expect steps_for("port[1/1]/tagged[20]\nvlan[20]\nno port[1/1]/vlan\nport[1/1]/mode trunk") == [
+    "create vlan[20]",
+    "unset port[1/1]/vlan, which was 10",
+    "change port[1/1]/mode from access to trunk",
+    "create port[1/1]/tagged[20]",
+  ]
+}
+
 test "a step's place is that of the last edit that sets or removes its setting" {
   expect steps_for("no vlan[10]/name\nvlan[20]\nvlan[10]/name sales")
     == ["create vlan[20]", "change vlan[10]/name from staff to sales"]
