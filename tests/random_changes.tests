@@ -179,20 +179,24 @@ fn expect_only_needed_steps_are_kept(model: Model, plan: Plan, outcome: Outcome,
 }
 
 // Checks that the steps follow her edits. A step's turn is that of the last edit that reaches it,
-// or the turn of a step that waits for it, if that's sooner.
+// or the turn of a step that waits for it, if that's sooner. That has to hold wherever the plan is
+// cut short, or all that one step waits for would share a turn, and could come in any order.
 fn expect_the_order_of_her_edits(model: Model, plan: Plan, changes: [Change]) {
-  var turns = plan.steps.map(step => {
+  last_edits = plan.steps.map(step => {
     slot = slot_of(model, step)
     changes.find_last_where(change => {
       change.slot == slot or (change.value is none and model.is_within(slot, change.slot))
     }) else panic("no edit asked for {step.description()}")
   })
 
-  for at, step in reverse plan.steps {
-    for earlier in step.waits_for { turns[earlier] = min(turns[earlier], turns[at]) }
-  }
+  for count in 0..=plan.steps.size {
+    var turns = copy last_edits[..count]
+    for at, step in reverse plan.steps[..count] {
+      for earlier in step.waits_for { turns[earlier] = min(turns[earlier], turns[at]) }
+    }
 
-  expect turns.is_sorted()
+    expect turns.is_sorted()
+  }
 }
 
 fn try_one_batch(model: Model, edit rng: random.Rng) {
