@@ -1,7 +1,6 @@
 // Finds an order in which to make a set of changes, one at a time, so that no setting is ever
 // without something that it needs.
 
-import graph
 import ./settings { Items, Settings }
 
 pub spec fn has_no_repeats(paths: [Text]) -> Bool {
@@ -137,16 +136,35 @@ pub fn put_in_order(edit changed: List<Text>, before: Settings, after: Settings)
   proved require has_no_repeats(changed)
   claim is_permutation(changed, old changed)
 
-  waits_for = prerequisites(changed, before, after)
-  order = graph.Graph
-      .of(waits_for, (edges, earlier) => {
-        for at in earlier { edges.add(at) }
-      })
-      .reverse_toposort() catch _ {
-    panic("a schema with no cycles always has an order")
-  }
-
   var ranks = Map<Text, Size>()
-  for rank, at in order { ranks[changed[at]] = rank }
+  for rank, at in find_order(prerequisites(changed, before, after)) { ranks[changed[at]] = rank }
   changed.sort_by_int(path => ranks[path])
 }
+
+// Works back from the end, always taking the latest change that none of the rest waits for. So even
+// the changes that are moved ahead keep their order, wherever they can.
+fn find_order(waits_for: [List<Size>]) -> List<Size> {
+  var waiter_counts = List.filled(waits_for.size, 0)
+  for awaited in waits_for {
+    for at in awaited { waiter_counts[at] += 1 }
+  }
+
+  var unawaited = Heap<Size>()
+  for at, count in waiter_counts {
+    if count == 0 { unawaited.push(at, is_later) }
+  }
+
+  var order = List<Size>()
+  while unawaited.pop(is_later) is some(last) {
+    order.push(last)
+    for at in waits_for[last] {
+      waiter_counts[at] -= 1
+      if waiter_counts[at] == 0 { unawaited.push(at, is_later) }
+    }
+  }
+
+  if order.size < waits_for.size { panic("a schema with no cycles always has an order") }
+  order.reversed()
+}
+
+fn is_later(a: Size, b: Size) -> Bool { a > b }
