@@ -27,6 +27,17 @@ done
 echo "save $work/saved.conf" | "$work/switchd" demo/office.conf > /dev/null
 echo show | "$work/switchd" "$work/saved.conf" | tail -n +2 | diff -u demo/office.conf -
 
+# Runs the demo, which has to say that a command failed.
+run_failing() {
+  status=0
+  "$work/switchd" "$@" || status=$?
+  test "$status" = 1 || { echo "switchd exited with $status, and not 1" >&2; return 1; }
+}
+
+# A zero byte doesn't cut an edit short.
+printf 'delete port[1]\0/enabled\nplan\n' | run_failing demo/office.conf > "$work/printed"
+grep -q "^  port\[1\].*/enabled: there's no such setting$" "$work/printed"
+
 build test/c/memory.c demo/schema.c -o "$work/memory"
 "$work/memory"
 
