@@ -38,6 +38,17 @@ run_failing() {
 printf 'delete port[1]\0/enabled\nplan\n' | run_failing demo/office.conf > "$work/printed"
 grep -q "^  port\[1\].*/enabled: there's no such setting$" "$work/printed"
 
+# Nor is any other line taken for the part before its zero byte, whether it's typed or saved.
+for line in 'set vlan[20]' 'set system/hostname lab' 'delete port[1]' "save $work/cut.conf" \
+  'refuse 1' 'timeout 1' plan commit discard show help ''; do
+  printf 'plan\n%s\0x\nplan\n' "$line" | run_failing demo/office.conf > /dev/null
+done
+for line in 'vlan[20]' 'system/hostname lab' ''; do
+  printf '%s\0x\n' "$line" > "$work/damaged.conf"
+  run_failing "$work/damaged.conf" < /dev/null > "$work/printed"
+  test "$(head -n 1 "$work/printed")" = Refused:
+done
+
 build test/c/memory.c demo/schema.c -o "$work/memory"
 "$work/memory"
 
