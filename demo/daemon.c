@@ -38,10 +38,11 @@ static switchset_Bytes bytes(const char *data, size_t size) {
 }
 
 // Splits "PATH VALUE" at its first space.
-static switchset_Setting setting_of(const char *line) {
-  size_t path_size = strcspn(line, " ");
-  const char *value = line + path_size + (line[path_size] == ' ');
-  return (switchset_Setting){bytes(line, path_size), bytes(value, strlen(value))};
+static switchset_Setting setting_of(const char *line, size_t size) {
+  const char *space = memchr(line, ' ', size);
+  if (!space) return (switchset_Setting){bytes(line, size), bytes("", 0)};
+  size_t path_size = space - line;
+  return (switchset_Setting){bytes(line, path_size), bytes(space + 1, size - path_size - 1)};
 }
 
 static void print_line(switchset_Text text) {
@@ -70,7 +71,7 @@ static bool read_running(switchset_Running *running) {
   switchset_Setting *settings = NULL;
   for (char *line = strtok(text, "\n"); line; line = strtok(NULL, "\n")) {
     settings = with_room(settings, count, sizeof *settings);
-    settings[count++] = setting_of(line);
+    settings[count++] = setting_of(line, strlen(line));
   }
 
   switchset_RunningOrRefusal read = switchset_Running_new(&schema, (switchset_SettingSlice){settings, count});
@@ -86,11 +87,12 @@ static void forget_plan(void) {
   has_plan = false;
 }
 
-static bool add_edit(uint8_t kind, const char *line) {
-  char *kept = or_exit(strdup(line));
+// The library gets every byte, so that it can refuse a batch that has a zero in it.
+static bool add_edit(uint8_t kind, const char *line, size_t size) {
+  char *kept = memcpy(or_exit(malloc(size + 1)), line, size + 1);
   switchset_Edit edit = {.kind = kind};
-  if (kind == switchset_Edit_set) edit.set = setting_of(kept);
-  else edit.remove = bytes(kept, strlen(kept));
+  if (kind == switchset_Edit_set) edit.set = setting_of(kept, size);
+  else edit.remove = bytes(kept, size);
   edits = with_room(edits, edit_count, sizeof *edits);
   edits[edit_count++] = edit;
   forget_plan();
@@ -176,10 +178,11 @@ static const char *after(const char *prefix, const char *line) {
   return strncmp(line, prefix, strlen(prefix)) == 0 ? line + strlen(prefix) : NULL;
 }
 
-static bool run_command(const char *line) {
-  const char *rest;
-  if ((rest = after("set ", line))) return add_edit(switchset_Edit_set, rest);
-  if ((rest = after("delete ", line))) return add_edit(switchset_Edit_remove, rest);
+static bool run_command(const char *line, size_t size) {
+  const char *rest, *end = line + size;
+  if ((rest = after("set ", line))) return add_edit(switchset_Edit_set, rest, end - rest);
+  if ((rest = after("delete ", line))) return add_edit(switchset_Edit_remove, rest, end - rest);
+  if (strlen(line) < size) return refuse_command("A command can't have a zero byte.");
   if ((rest = after("save ", line))) return save(rest);
   if ((rest = after("refuse ", line))) return add_fault(rest, REFUSE);
   if ((rest = after("timeout ", line))) return add_fault(rest, TIME_OUT);
@@ -193,20 +196,21 @@ static bool run_command(const char *line) {
 }
 
 // Returns whether the whole input was read, and each line that isn't empty was handled.
-static bool each_line(FILE *in, bool (*handle)(const char *line)) {
+static bool each_line(FILE *in, bool (*handle)(const char *line, size_t size)) {
   char *line = NULL;
   size_t capacity = 0;
   bool is_ok = true;
-  while (getline(&line, &capacity, in) >= 0) {
-    line[strcspn(line, "\n")] = '\0';
-    if (*line && !handle(line)) is_ok = false;
+  ssize_t size;
+  while ((size = getline(&line, &capacity, in)) > 0) {
+    if (line[size - 1] == '\n') line[--size] = '\0';
+    if (size > 0 && !handle(line, size)) is_ok = false;
     fflush(stdout);
   }
   free(line);
   return is_ok && !ferror(in);
 }
 
-static bool add_saved_setting(const char *line) { return add_edit(switchset_Edit_set, line); }
+static bool add_saved_setting(const char *line, size_t size) { return add_edit(switchset_Edit_set, line, size); }
 
 // A saved file is one more batch of edits, to a switch that has just been turned on.
 static bool load(const char *path) {
