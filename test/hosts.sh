@@ -49,6 +49,11 @@ for line in 'vlan[20]' 'system/hostname lab' ''; do
   test "$(head -n 1 "$work/printed")" = Refused:
 done
 
+# Saving one file doesn't cost her another.
+mkdir "$work/saves"
+printf 'save %s\n' "$work/saves/a.conf.new" "$work/saves/a.conf" | "$work/switchd" demo/office.conf > /dev/null
+cmp demo/office.conf "$work/saves/a.conf.new"
+
 build test/c/memory.c demo/schema.c -o "$work/memory"
 "$work/memory"
 
