@@ -54,6 +54,27 @@ mkdir "$work/saves"
 printf 'save %s\n' "$work/saves/a.conf.new" "$work/saves/a.conf" | "$work/switchd" demo/office.conf > /dev/null
 cmp demo/office.conf "$work/saves/a.conf.new"
 
+# Whether a save works or fails, it changes nothing but what's in the file that she named.
+for name in private.conf shared.conf linked.conf; do echo old > "$work/saves/$name"; done
+chmod 600 "$work/saves/private.conf"
+chmod 664 "$work/saves/shared.conf"
+ln -s linked.conf "$work/saves/link"
+mkdir "$work/saves/folder"
+mkfifo "$work/saves/pipe"
+list_saves() { (cd "$work/saves" && stat -c '%A %n' $(ls -A)); }
+list_saves > "$work/listed"
+for name in private.conf shared.conf link; do
+  echo "save $work/saves/$name" | "$work/switchd" demo/office.conf > /dev/null
+  cmp demo/office.conf "$work/saves/$name"
+  list_saves | diff "$work/listed" -
+done
+for name in folder pipe missing/a.conf; do
+  echo "save $work/saves/$name" | run_failing demo/office.conf > /dev/null
+  list_saves | diff "$work/listed" -
+done
+(umask 027 && echo "save $work/masked.conf" | "$work/switchd")
+test "$(stat -c %a "$work/masked.conf")" = 640
+
 build test/c/memory.c demo/schema.c -o "$work/memory"
 "$work/memory"
 
