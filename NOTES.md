@@ -44,3 +44,4 @@ The spec is a short brief, so these were decided here. The owner may want them o
   list that the node isn't in. A group's `needs` count as those of each list and setting in it, so
   an empty group's aren't checked.
 - The demo only commits a plan that it has shown, and keeps her edits if the commit fails.
+- The demo's `save` follows links and keeps a file's permissions. It only replaces a plain file.

@@ -4,6 +4,7 @@
 #include <errno.h>
 #include <stdlib.h>
 #include <string.h>
+#include <sys/stat.h>
 #include <unistd.h>
 #include "hardware.h"
 #include "schema.h"
@@ -148,17 +149,38 @@ static bool commit(void) {
   return is_committed;
 }
 
-// The file is replaced in one step, so a crash can't leave half of it.
-static bool save(const char *path) {
+static mode_t new_file_mode(void) {
+  mode_t mask = umask(0);
+  umask(mask);
+  return 0666 & ~mask;
+}
+
+// The file is replaced in one step, so a crash can't leave half of it. Returns NULL, or why not.
+static const char *replace_file(const char *path) {
+  struct stat old;
+  bool exists = lstat(path, &old) == 0;
+  if (exists && !S_ISREG(old.st_mode)) return "Not a plain file";
+
   char *draft;
-  if (asprintf(&draft, "%s.new", path) < 0) or_exit(NULL);
-  FILE *out = fopen(draft, "w");
+  if (asprintf(&draft, "%s.XXXXXX", path) < 0) or_exit(NULL);
+  int file = mkstemp(draft);
+  FILE *out = file < 0 ? NULL : or_exit(fdopen(file, "w"));
   if (out) hardware_print(out);
-  bool is_written = out && fflush(out) == 0 && !ferror(out) && fsync(fileno(out)) == 0;
+  mode_t mode = exists ? old.st_mode & 0777 : new_file_mode();
+  bool is_written = out && fflush(out) == 0 && !ferror(out) && fchmod(file, mode) == 0 && fsync(file) == 0;
   bool is_saved = out && fclose(out) == 0 && is_written && rename(draft, path) == 0;
-  if (!is_saved) printf("Can't save %s: %s\n", path, strerror(errno));
+  const char *reason = is_saved ? NULL : strerror(errno);
+  if (out && !is_saved) unlink(draft);
   free(draft);
-  return is_saved;
+  return reason;
+}
+
+static bool save(const char *path) {
+  char *behind_links = realpath(path, NULL);
+  const char *reason = replace_file(behind_links ? behind_links : path);
+  if (reason) printf("Can't save %s: %s\n", path, reason);
+  free(behind_links);
+  return !reason;
 }
 
 static bool refuse_command(const char *reason) {
