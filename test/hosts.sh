@@ -75,6 +75,10 @@ done
 (umask 027 && echo "save $work/masked.conf" | "$work/switchd")
 test "$(stat -c %a "$work/masked.conf")" = 640
 
+# A plan that couldn't be shown isn't committed.
+printf 'set vlan[20]\nplan\ncommit\nsave %s\n' "$work/unseen.conf" | run_failing > /dev/full
+test ! -e "$work/unseen.conf"
+
 build test/c/memory.c demo/schema.c -o "$work/memory"
 "$work/memory"
 
