@@ -79,6 +79,13 @@ test "$(stat -c %a "$work/masked.conf")" = 640
 printf 'set vlan[20]\nplan\ncommit\nsave %s\n' "$work/unseen.conf" | run_failing > /dev/full
 test ! -e "$work/unseen.conf"
 
+# Whatever it fails to print, it says so and stops.
+for command in plan show help commit 'refuse 0' "save $work/saves/folder"; do
+  printf '%s\n' "$command" "save $work/unseen.conf" | run_failing > /dev/full
+  test ! -e "$work/unseen.conf"
+done
+run_failing demo/office.conf < /dev/null 2>&1 > /dev/full | grep -qx "switchd: can't write its output"
+
 build test/c/memory.c demo/schema.c -o "$work/memory"
 "$work/memory"
 
