@@ -43,5 +43,6 @@ The spec is a short brief, so these were decided here. The owner may want them o
 - A schema is refused if its dependencies form a circle, or if a node depends on something inside a
   list that the node isn't in. A group's `needs` count as those of each list and setting in it, so
   an empty group's aren't checked.
-- The demo only commits a plan that it has shown, and keeps her edits if the commit fails.
+- The demo only commits a plan that it has shown, and keeps her edits if the commit fails. It stops
+  if its output can't be written.
 - The demo's `save` follows links and keeps a file's permissions. It only replaces a plain file.

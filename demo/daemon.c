@@ -217,19 +217,21 @@ static bool run_command(const char *line, size_t size) {
   return true;
 }
 
-// Returns whether the whole input was read, and each line that isn't empty was handled.
+static bool flush_output(void) { return fflush(stdout) == 0 && !ferror(stdout); }
+
+// Returns whether the whole input was read, and each line that isn't empty was handled. It stops if
+// any output is lost, since the next line may commit a plan that she hasn't seen.
 static bool each_line(FILE *in, bool (*handle)(const char *line, size_t size)) {
   char *line = NULL;
   size_t capacity = 0;
   bool is_ok = true;
   ssize_t size;
-  while ((size = getline(&line, &capacity, in)) > 0) {
+  while (flush_output() && (size = getline(&line, &capacity, in)) > 0) {
     if (line[size - 1] == '\n') line[--size] = '\0';
     if (size > 0 && !handle(line, size)) is_ok = false;
-    fflush(stdout);
   }
   free(line);
-  return is_ok && !ferror(in);
+  return is_ok && !ferror(in) && !ferror(stdout);
 }
 
 static bool add_saved_setting(const char *line, size_t size) { return add_edit(switchset_Edit_set, line, size); }
@@ -253,6 +255,7 @@ int main(int argc, char **argv) {
 
   schema = made.ok;
   bool is_ok = (argc < 2 || load(argv[1])) && each_line(stdin, run_command);
+  if (!flush_output()) fputs("switchd: can't write its output\n", stderr);
   discard();
   free(edits);
   switchset_drop_Schema(&schema);
