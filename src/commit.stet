@@ -84,9 +84,10 @@ spec fn did_fail(failure: Failure) -> Bool {
 // Makes the plan's steps, or if one fails, undoes the earlier ones. `now` is the running settings
 // as they are at this moment, which may not be as they were when she was shown the plan.
 export fn commit(plan: Plan, now: Running) -> Outcome {
-  // A stale plan touches nothing.
+  // A stale plan touches nothing, and the setting that's named has changed.
   claim (result is :stale(_)) == (plan.before.items != now.settings.items)
   claim if result is :stale(_) { make never called and undo never called }
+  claim if result is :stale(path) { plan.before.items.get(path) != now.settings.items.get(path) }
 
   // The steps are made in order, each once, and none after a failure.
   claim before make(_, at) {

@@ -71,13 +71,32 @@ fn Location.read_value(self, word: [u8]) -> Value fails Problem {
 // The settings that a switch had at one moment, and the schema that they fit.
 pub type Running { pub readonly schema: Schema, pub readonly settings: Settings }
 
+// These are just the settings that were given, each with its value as it was spelled.
+spec fn are_as_given(items: Items, given: [Setting]) -> Bool {
+  (every setting in given {
+    any path, item in items { setting.spells(path, item) }
+  })
+    and every path, item in items {
+      any setting in given { setting.spells(path, item) }
+    }
+}
+
+spec fn Setting.spells(self, path: Text, item: Item) -> Bool {
+  @path == path.bytes and item.value.is_spelled(@value)
+}
+
 // Checks and copies the running settings, which may come in any order. A required one may be
 // missing, so that she can mend what a failed rollback has left, but only while nothing depends on
 // it. Any setting whose `needs` name it is refused. So is any that refers to the entry that lacks
 // it, unless the missing setting has `needs` of its own.
 export fn Running.new(schema: Schema, given: [Setting]) -> Running fails Refusal {
+  // An undo puts back what's copied here, so nothing may be lost, changed or made up.
+  claim if succeeds { are_as_given(result.settings.items, given) }
+
   var items = Items(), found = List<Complaint>()
-  for setting in given {
+  for at, setting in given {
+    invariant if found.is_empty() { are_as_given(items, given[..at]) }
+
     {
       location = locate(schema, setting.path)
       if items.has(location.path) { fail Problem.repeated }
