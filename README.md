@@ -79,6 +79,7 @@ that nothing else changes the switch during a commit.
 
 - **Planning never touches the hardware,** and no plan leads to settings in which one lacks something
   that it depends on.
+- **The running settings are copied as the daemon gave them,** with none lost, changed or added.
 - **A plan leads to what she asked for.** The last edit that reaches a setting decides it, with the
   value as she spelled it. A removal reaches all that's in its entry, at any depth. Every other
   setting is left as it was.
@@ -88,14 +89,16 @@ that nothing else changes the switch during a commit.
   a step has its whole path and values.
 - **The switch works at every moment of a commit.** No setting lacks what it depends on before,
   during or after any step or undo, whichever way the steps in doubt have gone. A commit makes the
-  steps that she was shown, in order, and stops at the first failure.
+  steps that she was shown, in order, and stops at the first failure. A required setting may be
+  missing between steps, and an entry that's in use may be only partly filled in (see NOTES.md).
 - **The outcome is the truth.** If it's committed, the switch has just the proposed settings, and if
   it's rolled back, just the old ones. Otherwise the leftovers are exactly the steps that may still
   be in effect, each with its true reason, and an undo is only skipped for the sake of a leftover.
 - **The report tells her the outcome that it's given.** It has a line for each leftover and no other,
   which names the step as she was shown it and says whether it's in doubt. It only says that
   everything is back, with no exceptions, after a full rollback.
-- **A stale plan touches nothing,** and no other plan is called stale.
+- **A stale plan touches nothing,** and no other plan is called stale. The setting that the outcome
+  names has changed.
 
 ## What's checked at run time
 That each step comes after those that it waits for is checked as every plan is made. The search for

@@ -21,7 +21,7 @@ pub data Definition {
   // What it needs whatever its value is: the entry that it's in, and its conditions.
   needs: List<Dependency> = [],
   // What its value or key picks out, if it refers to a list. That's an entry, and then the settings
-  // that every such entry must have, so that nothing ever uses a half-made one.
+  // that every such entry must have, whatever else it has.
   targets: List<Pattern> = [],
 }
 
