@@ -1,4 +1,4 @@
-// A small switch for the tests.
+// Two small switches for the tests.
 
 import ./nodes { Condition, Entries, Leaf, Node }
 import ./proposal { Edit }
@@ -63,6 +63,30 @@ pub const office: Str = """
   port[1/2]/tagged[10]
   """
 
+fn list(name: Str, key: Type, children: [Node]) -> Node {
+  Node { name, shape: :list(Entries { key, children }) }
+}
+
+// An access list here can be valid and still be half made, since it needn't have any rules.
+pub fn acl_schema() -> Schema {
+  port_id = Type.number(Range { min: 1, max: 48 })
+  action = setting("action", Leaf { type: :choice(["permit", "deny"]), is_required: true })
+  Schema.new([
+    list("acl", label, [list("rule", :number(Range { min: 1, max: 9999 }), [action])]),
+    list("port", port_id, [
+      setting("acl", Leaf { type: label, refers_to: "acl" }),
+      setting("peer", Leaf { type: port_id, refers_to: "port" }),
+      setting("speed", Leaf { type: :number(Range { min: 1, max: 100_000 }) }),
+    ]),
+  ]) catch e {
+    panic("{e.message()}")
+  }
+}
+
+pub const old_acl: Str = "acl[old]\nacl[old]/rule[10]\nacl[old]/rule[10]/action permit"
+pub const new_acl: Str = "acl[new]\nacl[new]/rule[10]\nacl[new]/rule[10]/action permit"
+pub const port_on_old_acl: Text = "{old_acl}\nport[1]\nport[1]/acl old"
+
 // Reads a line that has a path, and perhaps a space and a value.
 pub fn setting_of(line: Str) -> Setting {
   (path, value) = line.cut(' ')
@@ -71,8 +95,8 @@ pub fn setting_of(line: Str) -> Setting {
 
 pub fn settings_of(text: Str) -> List<Setting> { text.lines().map(line => setting_of(line)) }
 
-pub fn running_of(text: Str) -> Running {
-  Running.new(switch_schema(), settings_of(text)) catch e { panic("{e.complaints[0].message()}") }
+pub fn running_of(text: Str, schema: Schema = switch_schema()) -> Running {
+  Running.new(schema, settings_of(text)) catch e { panic("{e.complaints[0].message()}") }
 }
 
 // Reads a line for each edit. One that begins with "no " is a removal.
