@@ -130,7 +130,7 @@ pub fn Model.mistaken_nodes(self) -> List<Size> {
 }
 
 // A slot that has to exist, and to have one of these values if there are any.
-data Want { slot: Slot, values: List<Text> = [] }
+pub data Want { slot: Slot, values: List<Text> = [] }
 
 fn Want.is_met(self, state: State) -> Bool {
   state.get(@slot) is some(value) and (@values.is_empty() or @values.has(value))
@@ -147,13 +147,20 @@ fn Model.surroundings(self, slot: Slot) -> List<Want> {
   wants
 }
 
+// The entry that a slot in the state refers to, by its value or its key.
+pub fn Model.referent(self, state: State, slot: Slot) -> Slot? {
+  list = try @nodes[slot.node].refers_to
+  key = if @nodes[slot.node].kind is :list { slot.keys[slot.keys.size - 1] } else { state[slot] }
+  Slot { node: list, keys: slot.keys[..@lists(list).size - 1] + [key] }
+}
+
 // What a slot that's in the state depends on, and doesn't have.
-fn Model.lacks(self, state: State, slot: Slot) -> List<Want> {
+pub fn Model.lacks(self, state: State, slot: Slot) -> List<Want> {
   var wants = @surroundings(slot)
-  if @nodes[slot.node].refers_to is some(list) {
-    key = if @nodes[slot.node].kind is :list { slot.keys[slot.keys.size - 1] } else { state[slot] }
-    keys = slot.keys[..@lists(list).size - 1] + [key]
-    for node in [list] + @essentials(list) { wants.push(Want { slot: Slot { node, keys } }) }
+  if @referent(state, slot) is some(entry) {
+    for node in [entry.node] + @essentials(entry.node) {
+      wants.push(Want { slot: Slot { node, keys: entry.keys } })
+    }
   }
 
   wants.filter(want => not want.is_met(state))

@@ -12,6 +12,7 @@ import /src/report { report }
 import /src/schema { Schema }
 import /src/values { Value }
 import ./model { Model, Slot, State }
+import ./waits { Transition, Wait }
 
 // With no value, it's a removal.
 data Change { slot: Slot, value: Text? }
@@ -181,18 +182,24 @@ fn expect_only_needed_steps_are_kept(model: Model, plan: Plan, outcome: Outcome,
 // Checks that the steps follow her edits. A step's turn is that of the last edit that reaches it,
 // or the turn of a step that waits for it, if that's sooner. That has to hold wherever the plan is
 // cut short, or all that one step waits for would share a turn, and could come in any order.
-fn expect_the_order_of_her_edits(model: Model, plan: Plan, changes: [Change]) {
-  last_edits = plan.steps.map(step => {
-    slot = slot_of(model, step)
+fn expect_the_order_of_her_edits(model: Model, plan: Plan, changes: [Change], waits: Set<Wait>) {
+  slots = plan.steps.map(step => slot_of(model, step))
+  var waits_for = List.filled(slots.size, List<Size>())
+  for wait in waits {
+    later = slots.find(wait.later) else panic("only a step waits")
+    waits_for[later].push(slots[..later].find(wait.earlier) else panic("{wait} is out of order"))
+  }
+
+  last_edits = slots.map(slot => {
     changes.find_last_where(change => {
       change.slot == slot or (change.value is none and model.is_within(slot, change.slot))
-    }) else panic("no edit asked for {step.description()}")
+    }) else panic("no edit asked for {model.path(slot)}")
   })
 
   for count in 0..=plan.steps.size {
     var turns = copy last_edits[..count]
-    for at, step in reverse plan.steps[..count] {
-      for earlier in step.waits_for { turns[earlier] = min(turns[earlier], turns[at]) }
+    for at in reverse 0..count {
+      for earlier in waits_for[at] { turns[earlier] = min(turns[earlier], turns[at]) }
     }
 
     expect turns.is_sorted()
@@ -212,10 +219,16 @@ fn try_one_batch(model: Model, edit rng: random.Rng) {
 
   expect model.broken(goal) + model.missing(goal) == []
   expect planned.steps.size == model.slots().count(slot => before.get(slot) != goal.get(slot))
-  expect_the_order_of_her_edits(model, planned, changes)
+
+  transition = Transition.of(model, before, goal)
+  var stage = copy before
   for step in planned.planned_steps() {
     expect step.description() == description_of(model, slot_of(model, step), before, goal)
+    stage = with_step(model, stage, step, is_made: true)
+    expect transition.users_of_half_made_entries(model, stage) == []
   }
+
+  expect_the_order_of_her_edits(model, planned, changes, transition.waits)
 
   for odds in [1_000_000, planned.steps.size + 1, planned.steps.size + 1] {
     var switch = FlakySwitch {
