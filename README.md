@@ -20,20 +20,20 @@ last step fails, and then so does one undo.
     set vlan[20]
     plan
     refuse 5
-    refuse 7
+    refuse 8
     commit
     END
 
 ```text
 Committed 10 steps.
-1. unset vlan[10]/name, which was staff
-2. create vlan[20]
-3. change port[1]/vlan from 10 to 20
-4. delete port[2]/tagged[10]
+1. create vlan[20]
+2. change port[1]/vlan from 10 to 20
+3. delete port[2]/tagged[10]
+4. unset vlan[10]/name, which was staff
 5. delete vlan[10]
 Step 5 (delete vlan[10]) failed with code 5. Everything is back as it was, except:
-  Step 3 (change port[1]/vlan from 10 to 20) is still in effect: its undo was refused with code 5.
-  Step 2 (create vlan[20]) is still in effect: step 3 can't work without it.
+  Step 2 (change port[1]/vlan from 10 to 20) is still in effect: its undo was refused with code 5.
+  Step 1 (create vlan[20]) is still in effect: step 2 can't work without it.
 ```
 The first line is from loading the saved file. `help` lists the commands.
 

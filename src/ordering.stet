@@ -1,7 +1,9 @@
 // Finds an order in which to make a set of changes, one at a time, so that no setting is ever
-// without something that it needs.
+// without something that it needs, or uses an entry that's half made.
 
+import graph { Graph }
 import ./settings { Items, Settings }
+import ./usage { Barrier }
 
 pub spec fn has_no_repeats(paths: [Text]) -> Bool {
   every i in 0..paths.size {
@@ -125,7 +127,55 @@ fn positions_of(paths: [Text]) -> Map<Text, Size> {
   positions
 }
 
-// Moves each change's prerequisites ahead of it, and otherwise keeps the order that they're in.
+// Returns the barriers for the entries that come into use or go out of use, without the waits that
+// lie on a circle, whether of their own or with the prerequisites.
+fn barriers_among(
+  changed: [Text],
+  waits_for: [List<Size>],
+  before: Items,
+  after: Items,
+) -> List<Barrier> {
+  barriers = usage.find_barriers(changed, before, after)
+  circles = find_circles(with_barriers(waits_for, barriers))
+
+  // A wait is on a circle if both of its ends are on the barrier's own.
+  var kept = List<Barrier>()
+  for number, barrier in barriers {
+    circle = circles[changed.size + number]
+    kept.push(Barrier {
+      earlier: barrier.earlier,
+      later: barrier.later.filter(at => circles[at] != circle),
+    })
+
+    kept.push(Barrier {
+      earlier: barrier.earlier.filter(at => circles[at] != circle),
+      later: barrier.later.filter(at => circles[at] == circle),
+    })
+  }
+
+  kept
+}
+
+// Returns a number for each change, which two of them share if they're on a circle together.
+fn find_circles(waits_for: [List<Size>]) -> List<u32> {
+  waits = Graph.of(waits_for, (edges, awaited) => {
+    for at in awaited { edges.add(at) }
+  })
+
+  waits.strongly_connected_components().labels
+}
+
+// Adds each barrier after the changes, as if it were one more that waits and is waited for.
+fn with_barriers(take waits_for: List<List<Size>>, barriers: [Barrier]) -> List<List<Size>> {
+  for barrier in barriers {
+    for at in barrier.later { waits_for[at].push(waits_for.size) }
+    waits_for.push(barrier.earlier)
+  }
+
+  waits_for
+}
+
+// Moves what each change waits for ahead of it, and otherwise keeps the order that they're in.
 //
 // The prerequisites never form a circle. A schema has none, so one would have to pass through a
 // setting that's changed from one reference to another, which waits for the new entry and holds up
@@ -136,8 +186,15 @@ pub fn put_in_order(edit changed: List<Text>, before: Settings, after: Settings)
   proved require has_no_repeats(changed)
   claim is_permutation(changed, old changed)
 
+  waits_for = prerequisites(changed, before, after)
+  barriers = barriers_among(changed, waits_for, before.items, after.items)
+
+  // The barriers count as the latest of all, so passing one has no effect on the order.
   var ranks = Map<Text, Size>()
-  for rank, at in find_order(prerequisites(changed, before, after)) { ranks[changed[at]] = rank }
+  for rank, at in find_order(with_barriers(waits_for, barriers)) {
+    if at < changed.size { ranks[changed[at]] = rank }
+  }
+
   changed.sort_by_int(path => ranks[path])
 }
 

@@ -10,10 +10,10 @@ fn steps_for(edits: Str, running: Str = office) -> List<Text> fails Refusal {
 
 test "a virtual network exists before a port joins it, and is empty before it's deleted" {
   expect steps_for("no vlan[10]\nport[1/1]/vlan 20\nno port[1/2]/tagged[10]\nvlan[20]") == [
-    "unset vlan[10]/name, which was staff",
     "create vlan[20]",
     "change port[1/1]/vlan from 10 to 20",
     "delete port[1/2]/tagged[10]",
+    "unset vlan[10]/name, which was staff",
     "delete vlan[10]",
   ]
 }

@@ -60,9 +60,11 @@ fn uses_unlike(model: Model, state: State, other: State) -> List<(Slot, Slot)> {
 }
 
 fn is_on_a_circle(wait: Wait, waits: Set<Wait>) -> Bool {
-  graph.reachable([wait.earlier], slot => {
-    waits.filter_map(next => if next.later == slot { copy next.earlier } else { none })
-  }).has(wait.later)
+  graph
+    .reachable([wait.earlier], slot => {
+      waits.filter_map(next => if next.later == slot { copy next.earlier } else { none })
+    })
+    .has(wait.later)
 }
 
 // The slots that use an entry in this state, though it's coming into use and isn't finished, or is

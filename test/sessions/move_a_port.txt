@@ -7,14 +7,14 @@ Committed 10 steps.
 > set vlan[20]
 > set vlan[20]/name front desk
 > plan
-1. unset vlan[10]/name, which was staff
-2. create vlan[20]
+1. create vlan[20]
+2. set vlan[20]/name to front desk
 3. change port[1]/vlan from 10 to 20
 4. delete port[2]/tagged[10]
-5. delete vlan[10]
-6. change port[2]/mode from trunk to access
-7. set port[2]/vlan to 20
-8. set vlan[20]/name to front desk
+5. unset vlan[10]/name, which was staff
+6. delete vlan[10]
+7. change port[2]/mode from trunk to access
+8. set port[2]/vlan to 20
 > commit
 Committed 8 steps.
 > show
