@@ -1,5 +1,5 @@
 import ./hardware { Request }
-import ./sample { edits_of, office, running_of }
+import ./sample { acl_schema, edits_of, new_acl, office, port_on_old_acl, running_of }
 
 // Gives the answers that it's told to, by the number of the call, and otherwise says `done`.
 type ScriptedHardware { answers: Map<Int, Answer>, log: List<Text> = [] }
@@ -29,9 +29,12 @@ const steps: List<Text> = [
 data Run { outcome: Outcome, calls: List<Text> }
 
 fn commit_with(answers: [(Int, Answer)], now: Str = office) -> Run {
-  planned = Plan.new(running_of(office), edits_of(steps.join("\n")))
+  run_plan(Plan.new(running_of(office), edits_of(steps.join("\n"))), running_of(now), answers)
+}
+
+fn run_plan(planned: Plan, now: Running, answers: [(Int, Answer)]) -> Run {
   var hardware = ScriptedHardware { answers: Map.of_pairs(answers) }
-  outcome = with Hardware = edit hardware { commit(planned, running_of(now)) }
+  outcome = with Hardware = edit hardware { commit(planned, now) }
   Run { outcome, calls: hardware.log }
 }
 
@@ -90,4 +93,46 @@ test "a plan isn't committed once a setting has been added, changed or removed" 
 
 test "the order of the running settings doesn't make a plan stale" {
   expect commit_with([], now: office.lines().reversed().join("\n")).outcome == :committed
+}
+
+// Steps 0 to 2 write acl[new], step 3 moves the port, and steps 4 to 6 take acl[old] apart.
+fn replace_acl_with(answers: [(Int, Answer)]) -> Run {
+  running = running_of(port_on_old_acl, acl_schema())
+  planned = Plan.new(running, edits_of("{new_acl}\nport[1]/acl new\nno acl[old]"))
+  run_plan(planned, running, answers)
+}
+
+const new_acl_is_kept: List<(Size, Reason)> = [
+  (2, :needed_by(3)),
+  (1, :needed_by(2)),
+  (0, :needed_by(1)),
+]
+
+test "an access list keeps its rules for a port that's stuck on it, or may be" {
+  (answer, reason) =
+    each((Answer.refused(16), Reason.undo_refused(16)), (Answer.unsure(110), Reason.unknown(110)))
+
+  run = replace_acl_with([(4, :refused(5)), (5, answer)])
+  expect run.outcome == stuck_at(4, [(Size(3), reason)] + new_acl_is_kept)
+  expect run.calls[4..] == ["no acl[old]/rule[10]/action", "port[1]/acl old"]
+}
+
+test "a port isn't moved back to an access list that couldn't be restored" {
+  run = replace_acl_with([(5, :refused(5)), (6, :refused(16))])
+  stuck: List<(Size, Reason)> = [(4, :undo_refused(16)), (3, :needed_by(4))]
+  expect run.outcome == stuck_at(5, stuck + new_acl_is_kept)
+  expect run.calls[5..] == ["no acl[old]/rule[10]", "acl[old]/rule[10]/action permit"]
+}
+
+test "it's moved back once the old list is whole, and before the new one is taken apart" {
+  run = replace_acl_with([(6, :refused(5))])
+  expect run.outcome == :rolled_back(Failure { step: 6, code: 5 })
+  expect run.calls[7..] == [
+    "acl[old]/rule[10]",
+    "acl[old]/rule[10]/action permit",
+    "port[1]/acl old",
+    "no acl[new]/rule[10]/action",
+    "no acl[new]/rule[10]",
+    "no acl[new]",
+  ]
 }
