@@ -96,9 +96,16 @@ fn with_step(model: Model, state: State, step: Step, is_made: Bool) -> State {
   with_value(model, state, slot_of(model, step), if is_made { step.after } else { step.before })
 }
 
-// Fails at random, and more often once it has failed. It notes any step that would break a setting.
+// A setting lacks what it depends on, or uses an entry that's half made.
+fn is_harmful(model: Model, transition: Transition, state: State) -> Bool {
+  not model.broken(state).is_empty()
+    or not transition.users_of_half_made_entries(model, state).is_empty()
+}
+
+// Fails at random, and more often once it has failed. It notes any call that would do harm.
 type FlakySwitch {
   model: Model,
+  transition: Transition,
   state: State,
   rng: random.Rng,
   odds: Int,
@@ -116,7 +123,7 @@ FlakySwitch is Hardware {
       :text(text) => :text(text)
     })
 
-    if not @model.broken(changed).is_empty() { @was_misused = true }
+    if is_harmful(@model, @transition, changed) { @was_misused = true }
     if @rng.below(@odds) > 0 {
       @state = changed
       return :done
@@ -233,6 +240,7 @@ fn try_one_batch(model: Model, edit rng: random.Rng) {
   for odds in [1_000_000, planned.steps.size + 1, planned.steps.size + 1] {
     var switch = FlakySwitch {
       model,
+      transition,
       state: before,
       rng: random.new(u64(rng.below(1_000_000))),
       odds,
