@@ -70,8 +70,7 @@ spec fn is_true(leftover: Leftover, plan: Plan) -> Bool {
       or (make(at: step) returned :unsure(_) and undo(at: step) returned :refused(code))
     :needed_by(later) => make(at: step) returned :done
       and not undo(at: step) called
-      and later < plan.steps.size
-      and plan.steps[later].waits_for.has(step)
+      and plan.waits(later, step)
       and may_be_in_effect(later)
   }
 }
@@ -99,9 +98,7 @@ export fn commit(plan: Plan, now: Running) -> Outcome {
   // A step is only undone if it needs to be, and once nothing that waits for it can be in effect.
   claim before undo(_, at) {
     may_be_in_effect(at) and not undo(at: at) called and every later: Size {
-      if later < plan.steps.size and plan.steps[later].waits_for.has(at) {
-        not may_be_in_effect(later)
-      }
+      if plan.waits(later, at) { not may_be_in_effect(later) }
     }
   }
 
@@ -202,7 +199,7 @@ fn roll_back(
   claim never panics
   claim before undo(_, at) {
     at < count and not undo(at: at) called and every later: Size {
-      if later < count and plan.steps[later].waits_for.has(at) { undo(at: later) returned :done }
+      if later < count and plan.waits(later, at) { undo(at: later) returned :done }
     }
   }
 
@@ -235,15 +232,15 @@ fn roll_back(
 
     invariant every step: Size {
       if step < count and needed_by[step] is some(later) {
-        at <= later < count
-          and plan.steps[later].waits_for.has(step)
-          and not undo(at: later) returned :done
+        at <= later < count and plan.waits(later, step) and not undo(at: later) returned :done
       }
     }
 
     invariant every later: Size {
       if at <= later < count and not undo(at: later) returned :done {
-        every earlier in plan.steps[later].waits_for { needed_by[earlier] is not none }
+        every earlier: Size {
+          if plan.waits(later, earlier) { needed_by[earlier] is not none }
+        }
       }
     }
 
@@ -262,7 +259,20 @@ fn roll_back(
     }
 
     leftovers.push(Leftover { step: at, reason })
-    mark_needed(edit needed_by, plan.steps[at].waits_for, at)
+    mark_awaited(edit needed_by, plan, at)
+  }
+}
+
+// Marks each step that this one waits for as needed by it.
+fn mark_awaited(edit needed_by: [Size?], plan: Plan, later: Size) {
+  proved require later < plan.steps.size, needed_by.size == plan.steps.size
+  claim every step in 0..needed_by.size {
+    needed_by[step] == if plan.waits(later, step) { later } else { (old needed_by)[step] }
+  }
+
+  mark_needed(edit needed_by, plan.steps[later].waits_for, later)
+  for group in plan.barriers.awaited_groups[later] {
+    mark_needed(edit needed_by, plan.barriers.groups[group], later)
   }
 }
 
@@ -279,7 +289,7 @@ fn mark_needed(edit needed_by: [Size?], steps: [Size], later: Size) {
 spec fn is_undone_in_order(plan: Plan, count: Size) -> Bool {
   every later: Size {
     every step: Size {
-      if later < count and later < plan.steps.size and plan.steps[later].waits_for.has(step) {
+      if later < count and plan.waits(later, step) {
         not undo(at: step) called or undo(at: later) returned :done
       }
     }
@@ -314,8 +324,7 @@ spec fn was_left(leftover: Leftover, plan: Plan, count: Size, failed: Size) -> B
       or (step == failed and undo(at: step) returned :refused(code))
     :needed_by(later) => not undo(at: step) called
       and step < later < count
-      and later < plan.steps.size
-      and plan.steps[later].waits_for.has(step)
+      and plan.waits(later, step)
       and not undo(at: later) returned :done
   }
 }

@@ -2,8 +2,9 @@
 // without something that it needs, or uses an entry that's half made.
 
 import graph { Graph }
+import ./barriers { Barrier }
 import ./settings { Items, Settings }
-import ./usage { Barrier }
+import ./usage
 
 pub spec fn has_no_repeats(paths: [Text]) -> Bool {
   every i in 0..paths.size {
@@ -129,13 +130,14 @@ fn positions_of(paths: [Text]) -> Map<Text, Size> {
 
 // Returns the barriers for the entries that come into use or go out of use, without the waits that
 // lie on a circle, whether of their own or with the prerequisites.
-fn barriers_among(
+pub fn barriers_among(
   changed: [Text],
   waits_for: [List<Size>],
   before: Items,
   after: Items,
 ) -> List<Barrier> {
   barriers = usage.find_barriers(changed, before, after)
+  if barriers.is_empty() { return [] }
   circles = find_circles(with_barriers(waits_for, barriers))
 
   // A wait is on a circle if both of its ends are on the barrier's own.

@@ -2,6 +2,7 @@
 
 part stages
 
+import ./barriers { Barriers }
 import ./complaints { Refusal }
 import ./hardware { Hardware }
 import ./ordering { are_the_changes, must_precede }
@@ -25,7 +26,8 @@ pub data Step {
   target: Target,
   before: Value?,
   after: Value?,
-  // The positions of the earlier steps that this one can't work without.
+  // The positions of the earlier steps that this one depends on. Those that it only waits for
+  // because an entry comes into use or goes out of use aren't listed, since they can be so many.
   waits_for: List<Size>,
 }
 
@@ -54,6 +56,8 @@ pub type Plan {
   pub readonly before: Settings,
   after: ProofOnly<Settings>,
   pub readonly steps: List<Step>,
+  // The waits for the entries that come into use or go out of use.
+  pub readonly barriers: Barriers,
 }
   // There's one step for each setting that differs, and none for any other.
   claim are_the_changes(@steps.map(step => step.target.path), @before.items, @after.items)
@@ -61,7 +65,7 @@ pub type Plan {
     step.before == value_at(@before.items, step.target.path)
       and step.after == value_at(@after.items, step.target.path)
   }
-  // A step waits for just those that it can't work without, and they all come before it.
+  // A step lists just those that it depends on, and they all come before it.
   claim every i in 0..@steps.size {
     every j in 0..@steps.size {
       @steps[j].waits_for.has(i)
@@ -71,6 +75,15 @@ pub type Plan {
   claim every at in 0..@steps.size {
     every earlier in @steps[at].waits_for { earlier < at }
   }
+  claim @barriers.awaited_groups.size == @steps.size
+
+// The one step waits for the other, because it depends on it or for the sake of a whole entry.
+pub spec fn Plan.waits(self, later: Size, earlier: Size) -> Bool {
+  claim if result { earlier < later < @steps.size }
+
+  later < @steps.size
+    and (@steps[later].waits_for.has(earlier) or @barriers.make_wait(later, earlier))
+}
 
 spec fn Plan.path_at(self, at: Int) -> Text {
   require 0 <= at < @steps.size
@@ -104,30 +117,33 @@ export fn Plan.new(running: Running, edits: [Edit]) -> Plan fails Refusal {
   changed.sort_by_int(path => batch.last_edit(path) else panic("only an edit changes a setting"))
   ordering.put_in_order(edit changed, before, after)
 
+  waits_for = ordering.prerequisites(changed, before, after)
+  barriers = ordering.barriers_among(changed, waits_for, before.items, after.items)
   Plan {
     before,
     after: proof_only(after),
-    steps: build_steps(changed, running.schema, before, after),
+    steps: build_steps(changed, waits_for, running.schema, before, after),
+    barriers: Barriers.of(barriers, changed.size),
   }
 }
 
-fn build_steps(changed: [Text], schema: Schema, before: Settings, after: Settings) -> List<Step> {
-  proved require ordering.has_no_repeats(changed)
+fn build_steps(
+  changed: [Text],
+  waits_for: [List<Size>],
+  schema: Schema,
+  before: Settings,
+  after: Settings,
+) -> List<Step> {
+  proved require waits_for.size == changed.size
   claim result.size == changed.size
   claim every at in 0..result.size {
     result[at].target.path == changed[at]
       and result[at].before == value_at(before.items, changed[at])
       and result[at].after == value_at(after.items, changed[at])
+      and result[at].waits_for == waits_for[at]
       and every earlier in result[at].waits_for { earlier < at }
   }
 
-  claim every i in 0..result.size {
-    every j in 0..result.size {
-      result[j].waits_for.has(i) == must_precede(changed[i], changed[j], before.items, after.items)
-    }
-  }
-
-  waits_for = ordering.prerequisites(changed, before, after)
   var steps = List<Step>()
   for at, path in changed {
     invariant steps.size == at

@@ -89,6 +89,9 @@ run_failing demo/office.conf < /dev/null 2>&1 > /dev/full | grep -qx "switchd: c
 build test/c/memory.c demo/schema.c -o "$work/memory"
 "$work/memory"
 
+build test/c/access_lists.c -o "$work/access_lists"
+"$work/access_lists"
+
 # The largest settings that the sample switch can have: all 48 ports carry all 4,094 virtual
 # networks. Everything is deleted, networks first, and the last step fails. Then she tries
 # again, and every undo fails too.

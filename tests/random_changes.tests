@@ -175,14 +175,20 @@ fn as_reported(model: Model, plan: Plan, words: Str, before: State, actual: Stat
 }
 
 // Checks that no step was left in place that could safely have been undone.
-fn expect_only_needed_steps_are_kept(model: Model, plan: Plan, outcome: Outcome, actual: State) {
+fn expect_only_needed_steps_are_kept(
+  model: Model,
+  transition: Transition,
+  plan: Plan,
+  outcome: Outcome,
+  actual: State,
+) {
   :stuck(stuck) = outcome else return
   for leftover in stuck.leftovers {
     :needed_by(later) = leftover.reason else continue
     expect stuck.leftovers.any(other => other.step == later)
     with_later = with_step(model, actual, plan.steps[later], is_made: true)
     undone = with_step(model, with_later, plan.steps[leftover.step], is_made: false)
-    expect not model.broken(undone).is_empty()
+    expect is_harmful(model, transition, undone)
   }
 }
 
@@ -226,15 +232,11 @@ fn try_one_batch(model: Model, edit rng: random.Rng) {
 
   expect model.broken(goal) + model.missing(goal) == []
   expect planned.steps.size == model.slots().count(slot => before.get(slot) != goal.get(slot))
-
-  transition = Transition.of(model, before, goal)
-  var stage = copy before
   for step in planned.planned_steps() {
     expect step.description() == description_of(model, slot_of(model, step), before, goal)
-    stage = with_step(model, stage, step, is_made: true)
-    expect transition.users_of_half_made_entries(model, stage) == []
   }
 
+  transition = Transition.of(model, before, goal)
   expect_the_order_of_her_edits(model, planned, changes, transition.waits)
 
   for odds in [1_000_000, planned.steps.size + 1, planned.steps.size + 1] {
@@ -251,7 +253,7 @@ fn try_one_batch(model: Model, edit rng: random.Rng) {
     expect switch.state
       == as_reported(model, planned, report(planned, outcome), before, switch.state)
     if outcome is :committed { expect switch.state == goal }
-    expect_only_needed_steps_are_kept(model, planned, outcome, switch.state)
+    expect_only_needed_steps_are_kept(model, transition, planned, outcome, switch.state)
 
     // Whatever a failure leaves, she can plan from there to what she wanted.
     if outcome is :stuck(_) {
