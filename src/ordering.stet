@@ -2,9 +2,9 @@
 // without something that it needs, or uses an entry that's half made.
 
 import graph { Graph }
-import ./barriers { Barrier }
+import ./barriers { Barrier, separate }
 import ./settings { Items, Settings }
-import ./usage
+import ./usage { should_precede }
 
 pub spec fn has_no_repeats(paths: [Text]) -> Bool {
   every i in 0..paths.size {
@@ -128,6 +128,13 @@ fn positions_of(paths: [Text]) -> Map<Text, Size> {
   positions
 }
 
+// `circles` has a number for each change, if any waits for an entry.
+pub spec fn share_a_circle(circles: [u32], i: Size, j: Size) -> Bool {
+  circles.get(i) is some(circle) and circles.get(j) == circle
+}
+
+pub data Untangled { barriers: List<Barrier>, circles: ProofOnly<List<u32>> }
+
 // Returns the barriers for the entries that come into use or go out of use, without the waits that
 // lie on a circle, whether of their own or with the prerequisites.
 pub fn barriers_among(
@@ -135,27 +142,57 @@ pub fn barriers_among(
   waits_for: [List<Size>],
   before: Items,
   after: Items,
-) -> List<Barrier> {
-  barriers = usage.find_barriers(changed, before, after)
-  if barriers.is_empty() { return [] }
-  circles = find_circles(with_barriers(waits_for, barriers))
-
-  // A wait is on a circle if both of its ends are on the barrier's own.
-  var kept = List<Barrier>()
-  for number, barrier in barriers {
-    circle = circles[changed.size + number]
-    kept.push(Barrier {
-      earlier: barrier.earlier,
-      later: barrier.later.filter(at => circles[at] != circle),
-    })
-
-    kept.push(Barrier {
-      earlier: barrier.earlier.filter(at => circles[at] != circle),
-      later: barrier.later.filter(at => circles[at] == circle),
-    })
+) -> Untangled {
+  claim every i in 0..changed.size {
+    every j in 0..changed.size {
+      if should_precede(changed[i], changed[j], before, after) {
+        separate(result.barriers, i, j) or share_a_circle(result.circles, i, j)
+      } else {
+        not separate(result.barriers, i, j)
+      }
+    }
   }
 
-  kept
+  barriers = usage.find_barriers(changed, before, after)
+  if barriers.is_empty() { return Untangled { barriers, circles: proof_only([]) } }
+  circles = find_circles(with_barriers(waits_for, barriers))
+
+  var kept = List<Barrier>()
+  for number, barrier in barriers {
+    invariant every i in 0..changed.size {
+      every j in 0..changed.size {
+        if separate(barriers[..number], i, j) {
+          separate(kept, i, j) or share_a_circle(circles, i, j)
+        } else {
+          not separate(kept, i, j)
+        }
+      }
+    }
+
+    kept.append(without_circle(barrier, circles[changed.size + number], circles))
+  }
+
+  Untangled { barriers: kept, circles: proof_only(circles) }
+}
+
+// A wait lies on a circle if both of its ends are on the one that its barrier is on.
+fn without_circle(barrier: Barrier, circle: u32, circles: [u32]) -> List<Barrier> {
+  claim every i: Size {
+    every j: Size {
+      separate(result, i, j)
+        == (barrier.earlier.has(i)
+          and barrier.later.has(j)
+          and not (circles.get(i) == circle and circles.get(j) == circle))
+    }
+  }
+
+  [
+    Barrier { earlier: barrier.earlier, later: barrier.later.filter(at => circles[at] != circle) },
+    Barrier {
+      earlier: barrier.earlier.filter(at => circles[at] != circle),
+      later: barrier.later.filter(at => circles[at] == circle),
+    },
+  ]
 }
 
 // Returns a number for each change, which two of them share if they're on a circle together.
@@ -189,7 +226,7 @@ pub fn put_in_order(edit changed: List<Text>, before: Settings, after: Settings)
   claim is_permutation(changed, old changed)
 
   waits_for = prerequisites(changed, before, after)
-  barriers = barriers_among(changed, waits_for, before.items, after.items)
+  barriers = barriers_among(changed, waits_for, before.items, after.items).barriers
 
   // The barriers count as the latest of all, so passing one has no effect on the order.
   var ranks = Map<Text, Size>()

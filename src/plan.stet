@@ -5,11 +5,12 @@ part stages
 import ./barriers { Barriers }
 import ./complaints { Refusal }
 import ./hardware { Hardware }
-import ./ordering { are_the_changes, must_precede }
+import ./ordering { are_the_changes, must_precede, share_a_circle }
 import ./proposal { Batch, Edit }
 import ./reading { Running }
 import ./schema { Schema }
 import ./settings { Items, Need, Settings, is_workable }
+import ./usage { should_precede }
 import ./values { Value }
 
 // The setting or entry that a step is for.
@@ -58,6 +59,8 @@ pub type Plan {
   pub readonly steps: List<Step>,
   // The waits for the entries that come into use or go out of use.
   pub readonly barriers: Barriers,
+  // Two steps have the same number here if they were found to be on a circle of waits together.
+  circles: ProofOnly<List<u32>>,
 }
   // There's one step for each setting that differs, and none for any other.
   claim are_the_changes(@steps.map(step => step.target.path), @before.items, @after.items)
@@ -75,7 +78,17 @@ pub type Plan {
   claim every at in 0..@steps.size {
     every earlier in @steps[at].waits_for { earlier < at }
   }
+  // The barriers hold each wait for an entry that isn't on a circle, and nothing else.
   claim @barriers.awaited_groups.size == @steps.size
+  claim every i in 0..@steps.size {
+    every j in 0..@steps.size {
+      if should_precede(@path_at(i), @path_at(j), @before.items, @after.items) {
+        @barriers.make_wait(j, i) or share_a_circle(@circles, i, j)
+      } else {
+        not @barriers.make_wait(j, i)
+      }
+    }
+  }
 
 // The one step waits for the other, because it depends on it or for the sake of a whole entry.
 pub spec fn Plan.waits(self, later: Size, earlier: Size) -> Bool {
@@ -118,12 +131,13 @@ export fn Plan.new(running: Running, edits: [Edit]) -> Plan fails Refusal {
   ordering.put_in_order(edit changed, before, after)
 
   waits_for = ordering.prerequisites(changed, before, after)
-  barriers = ordering.barriers_among(changed, waits_for, before.items, after.items)
+  untangled = ordering.barriers_among(changed, waits_for, before.items, after.items)
   Plan {
     before,
     after: proof_only(after),
     steps: build_steps(changed, waits_for, running.schema, before, after),
-    barriers: Barriers.of(barriers, changed.size),
+    barriers: Barriers.of(untangled.barriers, changed.size),
+    circles: untangled.circles,
   }
 }
 
