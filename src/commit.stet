@@ -4,7 +4,7 @@ import ./hardware { Answer, Hardware, request_for }
 import ./ordering
 import ./plan { Plan }
 import ./reading { Running }
-import ./settings { Items, is_workable }
+import ./settings { Items }
 
 claim never uses Hardware.apply except [make, undo]
 
@@ -105,18 +105,18 @@ export fn commit(plan: Plan, now: Running) -> Outcome {
   // The switch works before, during and after each call, however the steps in doubt have gone.
   claim before make(_, at) {
     every state: Items {
-      if could_have(plan, state, at) { is_workable(state) }
+      if could_have(plan, state, at) { plan.works_in(state) }
     }
   }
 
   claim before undo(_, at) {
     every state: Items {
-      if could_have(plan, state, at) { is_workable(state) }
+      if could_have(plan, state, at) { plan.works_in(state) }
     }
   }
 
   claim every state: Items {
-    if could_have(plan, state, none) { is_workable(state) }
+    if could_have(plan, state, none) { plan.works_in(state) }
   }
 
   claim if result is :committed {
@@ -205,12 +205,12 @@ fn roll_back(
 
   claim before undo(_, at) {
     every state: Items {
-      if could_be_left(plan, state, count, failed, at) { is_workable(state) }
+      if could_be_left(plan, state, count, failed, at) { plan.works_in(state) }
     }
   }
 
   claim every state: Items {
-    if could_be_left(plan, state, count, failed, none) { is_workable(state) }
+    if could_be_left(plan, state, count, failed, none) { plan.works_in(state) }
   }
 
   claim every leftover in leftovers { was_left(leftover, plan, count, failed) }

@@ -6,11 +6,12 @@ import ./barriers { Barriers }
 import ./complaints { Refusal }
 import ./hardware { Hardware }
 import ./ordering { are_the_changes, must_precede, share_a_circle }
+import ./paths { is_inside }
 import ./proposal { Batch, Edit }
 import ./reading { Running }
 import ./schema { Schema }
 import ./settings { Items, Need, Settings, is_workable }
-import ./usage { should_precede }
+import ./usage { is_in_use, refers_to, should_precede }
 import ./values { Value }
 
 // The setting or entry that a step is for.
