@@ -34,7 +34,6 @@ pub fn Barriers.of(barriers: [Barrier], change_count: Size) -> Barriers {
 
   var awaited_groups = List.filled(change_count, List<Size>())
   for group, barrier in barriers {
-    invariant awaited_groups.size == change_count
     invariant every j in 0..change_count {
       every g: Size {
         awaited_groups[j].has(g)
@@ -51,8 +50,6 @@ pub fn Barriers.of(barriers: [Barrier], change_count: Size) -> Barriers {
     last = barrier.earlier.max() else continue
     spec so_far = awaited_groups
     for done, later in barrier.later {
-      invariant awaited_groups.size == change_count
-      invariant every j in barrier.later[..done] { last < j }
       invariant every j in 0..change_count {
         every g: Size {
           awaited_groups[j].has(g)

@@ -247,6 +247,7 @@ fn roll_back(
     reason: Reason = if needed_by[at] is some(later) {
       :needed_by(later)
     } else {
+      // Nothing that's left waits for this step, so `every_stage_works` applies.
       prove every state: Items {
         if could_be_left(plan, state, count, failed, at) { plan.has_prerequisites_in(state) }
       }

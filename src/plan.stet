@@ -161,15 +161,6 @@ fn build_steps(
 
   var steps = List<Step>()
   for at, path in changed {
-    invariant steps.size == at
-    invariant every done in 0..at {
-      steps[done].target.path == changed[done]
-        and steps[done].before == value_at(before.items, changed[done])
-        and steps[done].after == value_at(after.items, changed[done])
-        and steps[done].waits_for == waits_for[done]
-        and every earlier in waits_for[done] { earlier < done }
-    }
-
     // The search for an order isn't proved, so its answer is checked.
     if waits_for[at].any(earlier => earlier >= at) { panic("the changes were put in order") }
 

@@ -152,9 +152,6 @@ proof fn entry_is_ready(plan: Plan, state: Items, user: Text, entry: Text, inner
     refers_to(user, entry, after) and is_in_use(entry, after)
   }
 
-  prove state.get(user) == before.get(user) or state.get(user) == after.get(user)
-  prove state.get(inner) == before.get(inner) or state.get(inner) == after.get(inner)
-
   if changed.find(user) is some(own) {
     prove plan.path_at(own) == user
     if changed.find(inner) is some(inside) {
