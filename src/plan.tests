@@ -1,3 +1,4 @@
+import ./nodes { Condition, Entries, Leaf, Node }
 import ./sample { acl_schema, edits_of, new_acl, office, port_on_old_acl, running_of }
 
 fn plan_for(edits: Str, running: Str = office) -> Plan fails Refusal {
@@ -151,6 +152,19 @@ test "when two new entries refer to each other, only the waits on the circle are
     "set port[2]/speed to 100",
     "set port[3]/peer to 2",
   ]
+}
+
+test "on a circle with a dependency, it's the wait for the entry that's given up" {
+  flag = Node { name: "strict", shape: :setting(Leaf { type: :flag }) }
+  log = Node { ..flag, name: "log", needs: [Condition { setting: "active" }] }
+  schema = Schema.new([
+    Node { name: "active", shape: :setting(Leaf { type: :flag, refers_to: "acl" }) },
+    Node { name: "acl", shape: :list(Entries { key: :flag, children: [flag, log] }) },
+  ])
+
+  edits = edits_of("acl[true]/log true\nactive true\nacl[true]/strict true\nacl[true]")
+  expect Plan.new(running_of("", schema), edits).steps.map(step => copy step.target.path)
+    == ["acl[true]", "acl[true]/strict", "active", "acl[true]/log"]
 }
 
 fn long_acl(name: Str) -> Text {
