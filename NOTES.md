@@ -1,27 +1,10 @@
 # Notes
 
 ## Open questions
-The spec is a short brief, so these were decided here. The owner may want them otherwise.
-- **Should a rollback go on after an undo fails?** It does, with every step that's still safe to
-  undo. It leaves a step alone if something that's stuck depends on it, and reports that one too.
-- **What if the running settings themselves break the schema?** They're refused, and the complaint
-  says that it's about them, since no order can be trusted from there. The exception is a required
-  setting that's missing while nothing depends on it, which a failed rollback can cause and her next
-  proposal can mend. A setting depends on those that its `needs` name, and if it refers to an entry,
-  on each required setting there that has no `needs`. So `acl[x]` is accepted without its action,
-  but not while `port[1]/acl` is x. The complaint then names the port. No rollback leaves that.
-- **Should deleting a virtual network move its ports out?** It doesn't. The proposal is refused, and
-  the complaint names each port, since dropping a port unasked could cut her off.
-- **Should an entry be whole for as long as anything refers to it?** Only its required settings with
-  no `needs` are sure to be there. If she deletes `acl[old]`, points a port at `acl[new]` and then
-  fills that in, the port uses each of them half made for a few steps, which could cut her off.
-  She avoids that by editing in the other order. The plan could instead finish an entry first.
-- **Should a later edit excuse one that doesn't fit the schema?** It doesn't. Setting a port's VLAN
-  to 5000 and then to 10 is refused, and in the demo she has to discard all her edits. The library
-  could instead ignore a bad value that's been replaced.
-- **Should a commit survive the daemon's death?** There's no journal, so a crash leaves it half made,
-  with no report. Running out of memory in `report` aborts the daemon too, unless that's in
-  `switchset_TRY`. A daemon can save the steps beforehand, and read the outcome with no more memory.
+- **Does a daemon need to see the waits for an entry?** A step's `waits_for` lists only its
+  dependencies. The waits for entries that come into use or go out of use decide the order and the
+  rollback, but C can't read them. Listing them would take memory for every user times every step
+  inside, which is over a gigabyte for 4,094 users and 9,999 rules. A call could give one step's.
 
 ## Rules that must always hold
 1. An invalid proposal never touches the hardware, and the complaint points to the setting at fault.
@@ -30,25 +13,37 @@ The spec is a short brief, so these were decided here. The owner may want them o
 3. A commit makes exactly the steps that I was shown. They give the settings that I asked for, and
    touch nothing else.
 4. After a failure, either everything is back as it was, or I'm told exactly what couldn't be undone.
-5. A valid proposal is never refused for want of an order.
+5. A valid proposal is never refused for want of an order, and never stops the daemon.
+6. Apart from circles, nothing uses an entry that's coming into use before it's finished, or one
+   that's going out of use once it's been touched. That's so at every step and undo, and in whatever
+   a failed rollback leaves.
 
 ## Other rules
-- Edits take effect in turn, so the last edit of a path wins. Each has to fit the schema, but
-  dependencies and required settings are only checked in their result.
+- Edits take effect in turn, so the last edit of a path wins. One that doesn't fit the schema
+  refuses its batch, even if a later edit replaces it. Dependencies and required settings are only
+  checked in the result.
+- Running settings that break the schema are refused, and the complaint says that it's about them.
+  The exception is a required setting that's missing while nothing depends on it, which a failed
+  rollback can cause and her next proposal can mend.
+- Deleting an entry that's still in use, such as a virtual network, is refused. The complaint names
+  each setting that refers to it.
 - Removing an entry removes all that's in it. A whole list or group can't be removed in one edit.
 - Creating an entry that's there, or removing what isn't, is accepted and changes nothing.
 - Setting something inside an entry doesn't create the entry, so a mistyped key is refused.
 - If any edit doesn't fit the schema, only those edits get complaints. Otherwise each setting that
   lacks something gets one, for the first thing that it lacks. A required setting that's missing
   gets a complaint of its own, and isn't held against the settings that depend on it.
-- Steps follow the order of her edits, except that what a step needs is moved ahead of it. The steps
-  that are moved keep her order in the same way. If several edits set or remove a setting, its step
-  takes the place of the last.
+- Steps follow the order of her edits, except that what a step waits for is moved ahead of it. The
+  steps that are moved keep her order in the same way. If several edits set or remove a setting, its
+  step takes the place of the last.
 - A value is changed in one step, and no setting is touched twice. One that ends up as it was, even
   if it was removed and set again, isn't touched at all.
 - Before anything refers to an entry, the entry has each required setting that has no `needs`, and
   it keeps those until nothing does. Otherwise a required setting may be missing between steps.
-- Each undo is tried once, latest step first.
+- Each undo is tried once, latest step first. A rollback goes on after a failed undo, with every
+  step that no leftover waits for.
+- Running out of memory in `report` aborts the daemon, unless that's in `switchset_TRY`. The outcome
+  itself can be read with no more memory.
 - Any change to the running settings makes a plan stale, even one that its steps don't touch.
 - A number has one spelling, so 010 and +10 are refused. Text has to be UTF-8 with no control
   characters. A key can't be empty or have a `]`.

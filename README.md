@@ -72,10 +72,31 @@ text or choices. They go in as she'd type them, and reach the hardware with thei
 Whatever is in an entry also depends on the entry. There's no way to say that values have to be
 unique, or that a table can fill up. If the hardware refuses a step for that, it's rolled back.
 
+## Entries in use
+An entry is in use if something outside it refers to it, by a value or by a key.
+
+- An entry **comes into use** if it's in use in the proposed settings and not in the running ones,
+  whether or not it exists already. Each step that makes such a reference waits for every step
+  inside the entry, at any depth.
+- An entry **goes out of use** if it's in use in the running settings and not in the proposed ones,
+  whether or not it's deleted. Every step inside it waits for each step that ends such a reference.
+
+So if she moves a port to a new access list, the plan finishes the new list, moves the port, and
+only then takes the old one apart. These waits count as dependencies do. What a step waits for is
+moved ahead of it, and otherwise her order is kept. A rollback doesn't undo a step that a leftover
+waits for, even a leftover that's in doubt, and reports that step too.
+
+The rule has two limits, where an entry can still be used half made.
+- **Circles.** The waits can form a circle, alone or with the dependencies, as when two new entries
+  refer to each other. The proposal is still planned. Each of these waits that lies on a circle is
+  given up, and no other. A dependency is never given up.
+- **Entries that stay in use.** One that's in use both before and after is edited in place, even if
+  its users are different. To avoid that, she can write a new entry and move the users to it.
+
 ## What's proved
-The proofs take it as given what each setting depends on, and which required ones are missing.
-Working those out from the schema is only tested. They also go by the daemon's answers, and suppose
-that nothing else changes the switch during a commit.
+The proofs take it as given what each setting depends on and refers to, which required ones are
+missing, and which steps are on a circle together. Working those out is only tested. They also go by
+the daemon's answers, and suppose that nothing else changes the switch during a commit.
 
 - **Planning never touches the hardware,** and no plan leads to settings in which one lacks something
   that it depends on.
@@ -90,7 +111,11 @@ that nothing else changes the switch during a commit.
 - **The switch works at every moment of a commit.** No setting lacks what it depends on before,
   during or after any step or undo, whichever way the steps in doubt have gone. A commit makes the
   steps that she was shown, in order, and stops at the first failure. A required setting may be
-  missing between steps, and an entry that's in use may be only partly filled in (see NOTES.md).
+  missing between steps.
+- **Apart from circles, nothing uses an entry that's coming into use before it's finished,** or one
+  that's going out of use once it's been touched. That's so before, during and after every step and
+  undo, and in whatever a failed rollback leaves. A step only waits for what it depends on, and for
+  what the rule above gives.
 - **The outcome is the truth.** If it's committed, the switch has just the proposed settings, and if
   it's rolled back, just the old ones. Otherwise the leftovers are exactly the steps that may still
   be in effect, each with its true reason, and an undo is only skipped for the sake of a leftover.
@@ -102,14 +127,15 @@ that nothing else changes the switch during a commit.
 
 ## What's checked at run time
 That each step comes after those that it waits for is checked as every plan is made. The search for
-that order isn't proved. src/ordering.stet says why a valid proposal always has one, and that's
-tested. If it were wrong, `Plan_new` would abort the process before any step.
+that order isn't proved. src/ordering.stet says why a valid proposal always has one, circles or not,
+and that's tested. If it were wrong, `Plan_new` would abort the process before any step.
 
 ## What's only tested
 - Which schemas are accepted, what each setting depends on, and which required ones are missing.
 - Which paths and values fit the schema, and the complaints about those that don't. Only the reading
   of one word as a given type is proved.
 - Which running settings are accepted, and the complaints about them.
+- Which waits lie on a circle, and so that no others are given up.
 - That the steps follow the order of her edits, and the id and keys that go with a step's path.
 - That she can plan again from whatever a failed rollback leaves.
 - That a commit asks for no memory once it has touched the hardware, so that a shortage can't stop
@@ -119,6 +145,7 @@ tested. If it were wrong, `Plan_new` would abort the process before any step.
 tests/ tries random schemas, edits and failures against a plain model. Those schemas have up to ten
 nodes, of every type, with several conditions to a node and lists up to four deep. test/hosts.sh runs
 the C. That includes 48 ports that each carry 4,094 VLANs, which is 205,000 settings. Loading those,
-deleting them all and rolling back takes the demo 2 to 4 seconds and about 300 MB.
+deleting them all and rolling back takes the demo 2 to 4 seconds and about 300 MB. It also moves
+4,094 ports between two access lists of 9,999 rules.
 
 The library keeps no journal. If the daemon dies during a commit, nothing is undone.

@@ -4,6 +4,7 @@
 // Each of the `later` changes waits for each of the `earlier` ones. These are their positions.
 pub data Barrier { earlier: List<Size>, later: List<Size> }
 
+// One of the barriers makes the later change wait for the earlier one.
 pub spec fn separate(barriers: [Barrier], earlier: Size, later: Size) -> Bool {
   any barrier in barriers { barrier.earlier.has(earlier) and barrier.later.has(later) }
 }

@@ -128,7 +128,7 @@ fn positions_of(paths: [Text]) -> Map<Text, Size> {
   positions
 }
 
-// `circles` has a number for each change, if any waits for an entry.
+// `circles` is what `find_circles` gave, or is empty if there were no barriers.
 pub spec fn share_a_circle(circles: [u32], i: Size, j: Size) -> Bool {
   circles.get(i) is some(circle) and circles.get(j) == circle
 }
@@ -220,7 +220,8 @@ fn with_barriers(take waits_for: List<List<Size>>, barriers: [Barrier]) -> List<
 // setting that's changed from one reference to another, which waits for the new entry and holds up
 // the old one's removal. It would then have to lead on from that removal to a setting whose value
 // is changed. But the two entries are in the same list, so the conditions that the old one relies
-// on are those that the new one does, and they hold both before and after.
+// on are those that the new one does, and they hold both before and after. Nor do the barriers add
+// a circle, since each of their waits that was on one has been given up.
 pub fn put_in_order(edit changed: List<Text>, before: Settings, after: Settings) {
   proved require has_no_repeats(changed)
   claim is_permutation(changed, old changed)
