@@ -1,10 +1,10 @@
 # Notes
 
 ## Open questions
-- **Does a daemon need to see the waits for an entry?** A step's `waits_for` lists only its
-  dependencies. The waits for entries that come into use or go out of use decide the order and the
-  rollback, but C can't read them. Listing them would take memory for every user times every step
-  inside, which is over a gigabyte for 4,094 users and 9,999 rules. A call could give one step's.
+- **Should a trial go back from running settings that break the schema?** Something else could leave
+  a setting without what it depends on. No order could then work at every step, so those settings
+  are refused, as they are for a plan. She's told which is at fault, nothing is touched, and the
+  trial stays open. A cancel isn't taken until they can be read, but the time still runs out.
 
 ## Rules that must always hold
 1. An invalid proposal never touches the hardware, and the complaint points to the setting at fault.
@@ -17,6 +17,10 @@
 6. Apart from circles, nothing uses an entry that's coming into use before it's finished, or one
    that's going out of use once it's been touched. That's so at every step and undo, and in whatever
    a failed rollback leaves.
+7. Unless I confirm or abandon a trial, the switch ends up just as it was before, or I'm told exactly
+   what isn't back. That's so wherever the daemon dies.
+8. Once I'm told that a trial is confirmed, it's never undone.
+9. The order works at every step of going back, and a shortage of memory can't stop it half way.
 
 ## Other rules
 - Edits take effect in turn, so the last edit of a path wins. One that doesn't fit the schema
@@ -40,9 +44,10 @@
   if it was removed and set again, isn't touched at all.
 - Before anything refers to an entry, the entry has each required setting that has no `needs`, and
   it keeps those until nothing does. Otherwise a required setting may be missing between steps.
+- A step's `waits_for` lists only its dependencies. A daemon needn't see the waits for an entry.
 - Each undo is tried once, latest step first. A rollback goes on after a failed undo, with every
   step that no leftover waits for.
-- Running out of memory in `report` aborts the daemon, unless that's in `switchset_TRY`. The outcome
+- Running out of memory in a report aborts the daemon, unless that's in `switchset_TRY`. The outcome
   itself can be read with no more memory.
 - Any change to the running settings makes a plan stale, even one that its steps don't touch.
 - A number has one spelling, so 010 and +10 are refused. Text has to be UTF-8 with no control
@@ -50,6 +55,21 @@
 - A schema is refused if its dependencies form a circle, or if a node depends on something inside a
   list that the node isn't in. A group's `needs` count as those of each list and setting in it, so
   an empty group's aren't checked.
+- A trial's time is up at exactly its limit, and stays up. A clock that reads earlier than the trial's
+  last step can't be trusted, so that counts as the time being up too.
+- A plan with no steps can be put on trial. Going back then undoes only what something else changed.
+- Going back takes, at each point, the first undo that has nothing left to wait for. So another change
+  that has to wait for one of the trial's steps doesn't move that step ahead.
+- A setting that no longer has the value that the trial gave it counts as another change.
+- A later try at going back reports the first cause, unless the daemon has restarted since.
+- A record doesn't fit the schema if its old settings or its steps don't. A daemon that hasn't
+  restarted goes back by its own copy of the record, even if the stored one has been damaged.
+- If a confirm or an abandon can't drop the record, the trial carries on as it was, and she can try
+  again. If everything is back and it can't be dropped, each later check goes back again.
 - The demo only commits a plan that it has shown, and keeps her edits if the commit fails. It stops
   if its output can't be written, but goes on after a command that it doesn't know.
+- The demo keeps her plan if a commit or a trial is refused before it starts. It forgets her edits
+  once a trial's steps are made, and going back leaves any new ones alone.
+- The demo's `refuse` and `timeout` count the calls of the next commit, trial or try at going back.
+  They belong to the hardware, so they last through `restart`, which doesn't load the saved file.
 - The demo's `save` follows links and keeps a file's permissions. It only replaces a plain file.
