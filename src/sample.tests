@@ -63,6 +63,9 @@ pub const office: Str = """
   port[1/2]/tagged[10]
   """
 
+// README.md's batch, which takes five steps.
+pub const replace_vlan: Str = "no vlan[10]\nport[1/1]/vlan 20\nno port[1/2]/tagged[10]\nvlan[20]"
+
 fn list(name: Str, key: Type, children: [Node]) -> Node {
   Node { name, shape: :list(Entries { key, children }) }
 }

@@ -1,0 +1,82 @@
+// What the daemon keeps during a trial, so that the switch can go back even after a restart.
+
+import bytes { Bytes }
+import crc
+import ./complaints { Refusal }
+import ./plan { Plan }
+import ./proposal { Batch, Edit }
+import ./reading { Running, Setting }
+import ./schema { Schema }
+import ./settings { Settings }
+
+pub type BadRecord =
+  | cut_short
+  | damaged
+  // It's whole, but doesn't fit the schema, which must have changed since it was written.
+  | misfit(Refusal)
+
+// Values are saved as she'd type them, so they're checked against whatever the schema is by then.
+data Saved { before: List<SavedSetting>, steps: List<SavedStep> }
+Saved is Bytes
+
+data SavedSetting { path: Text, word: Text }
+
+// `word` is none if the step removes the setting.
+pub data SavedStep { path: Text, word: Text? }
+
+// The settings from before a trial, and its steps in order.
+pub data Record { before: Settings, steps: List<SavedStep> }
+
+// The header is the size of what's saved. Each of the two is followed by its own checksum, so a
+// damaged size isn't taken for a record that's cut short.
+const checksum_size = 8
+const header_size = 8 + checksum_size
+
+pub fn write(plan: Plan) -> List<u8> {
+  body = sealed(bytes.encode(Saved {
+    before: plan.before.items.map((path, item) => SavedSetting { path, word: item.value.word() }),
+    steps: plan.steps.map(step => SavedStep {
+      path: step.target.path,
+      word: step.after.map(value => value.word()),
+    }),
+  }))
+
+  sealed(u64(body.size).le_bytes()) + body
+}
+
+pub fn read(schema: Schema, record: [u8]) -> Record fails BadRecord {
+  if record.size < header_size { fail BadRecord.cut_short }
+  body = record[header_size..]
+  size = unsealed(record[..header_size])?.le64(0) else fail BadRecord.damaged
+  if u64(body.size) < size { fail BadRecord.cut_short }
+  if u64(body.size) > size { fail BadRecord.damaged }
+
+  contents = unsealed(body) else fail BadRecord.damaged
+  saved = bytes.try_decode<Saved>(contents) else fail BadRecord.damaged
+  fit(schema, saved) catch refusal { fail BadRecord.misfit(refusal) }
+}
+
+fn fit(schema: Schema, take saved: Saved) -> Record fails Refusal {
+  before = Running.new(schema, saved.before.map(old_setting => old_setting.as_given()))
+
+  // The daemon can't see a setting that its schema lacks, so it couldn't tell that it isn't back.
+  _ = Batch.read(schema, saved.steps.map(step => step.as_edit()))
+  Record { before: before.settings, steps: take saved.steps }
+}
+
+fn SavedSetting.as_given(self) -> Setting { Setting { path: @path, value: @word } }
+
+fn SavedStep.as_edit(self) -> Edit {
+  if @word is some(value) { :set(Setting { path: @path, value }) } else { :remove(@path) }
+}
+
+fn sealed(take contents: List<u8>) -> List<u8> {
+  contents.put_le64(crc.crc64(0, contents))
+  contents
+}
+
+fn unsealed(stored: [u8]) -> [u8]? {
+  size = stored.size - checksum_size
+  checksum = try stored.le64(size)
+  if checksum == crc.crc64(0, stored[..size]) { stored[..size] } else { none }
+}

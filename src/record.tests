@@ -1,0 +1,62 @@
+import ./sample { acl_schema, edits_of, office, replace_vlan, running_of, switch_schema }
+
+fn office_record() -> List<u8> { write(Plan.new(running_of(office), edits_of(replace_vlan))) }
+
+test "a record has all the old settings, and the steps in order" {
+  record = read(switch_schema(), office_record())
+  expect record.before.items == running_of(office).settings.items
+  expect record.steps == [
+    SavedStep { path: "vlan[20]", word: "" },
+    SavedStep { path: "port[1/1]/vlan", word: "20" },
+    SavedStep { path: "port[1/2]/tagged[10]", word: none },
+    SavedStep { path: "vlan[10]/name", word: none },
+    SavedStep { path: "vlan[10]", word: none },
+  ]
+}
+
+test "the old settings may lack a required one, or be empty" {
+  record = write(Plan.new(running_of(""), edits_of("system/hostname lab")))
+  expect read(switch_schema(), record).before.items.is_empty()
+}
+
+test "a record that's cut short at any length is refused" {
+  schema = switch_schema()
+  record = office_record()
+  for size in 0..record.size { expect read(schema, record[..size]) fails :cut_short }
+}
+
+test "a record with any one byte changed or added is refused" {
+  schema = switch_schema()
+  record = office_record()
+  for change in 1..256 {
+    for at in 0..record.size {
+      var damaged = copy record
+      damaged[at] ^= u8(change)
+      expect read(schema, damaged) fails :damaged
+    }
+
+    expect read(schema, record + [u8(change)]) fails :damaged
+  }
+}
+
+test "good checksums don't make a record of something else" {
+  body = sealed([1, 2, 3])
+  expect read(switch_schema(), sealed(u64(body.size).le_bytes()) + body) fails :damaged
+}
+
+fn misfits(record: [u8]) -> List<Text> {
+  _ = read(acl_schema(), record) catch bad {
+    :misfit(refusal) = bad else panic("{bad}")
+    return refusal.complaints.map(complaint => complaint.message())
+  }
+
+  []
+}
+
+test "a record is refused if its old settings or its steps don't fit the schema" {
+  edits = edits_of("system/hostname lab")
+  expect misfits(write(Plan.new(running_of("vlan[10]"), edits)))
+    == ["vlan[10]: there's no such setting"]
+  expect misfits(write(Plan.new(running_of("port[1]"), edits)))
+    == ["system/hostname: there's no such setting"]
+}
