@@ -186,6 +186,16 @@ export fn commit(plan: Plan, now: Running) -> Outcome {
   :committed
 }
 
+// Undoes a plan whose steps are all in effect, and returns those that are left, latest first.
+pub fn undo_all(plan: Plan) -> List<Leftover> {
+  count = plan.steps.size
+  var needed_by = List<Size?>.filled(count, none), leftovers = List<Leftover>()
+  leftovers.reserve(count)
+
+  roll_back(plan, count, failed: count, edit needed_by, edit leftovers)
+  leftovers
+}
+
 // Undoes the first `count` steps, latest first. That includes the failed one if it's in doubt.
 fn roll_back(
   plan: Plan,

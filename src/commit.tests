@@ -1,3 +1,4 @@
+import ./fake_switch { line_for }
 import ./hardware { Request }
 import ./sample { acl_schema, edits_of, new_acl, office, port_on_old_acl, running_of }
 
@@ -7,14 +8,7 @@ type ScriptedHardware { answers: Map<Int, Answer>, log: List<Text> = [] }
 ScriptedHardware is Hardware {
   fn apply(edit self, request: Request) -> Answer {
     answer = @answers.get(@log.size) else :done
-    @log.push(match request.wanted {
-      :removed => "no {request.path}"
-      :entry => "{request.path}"
-      :flag(is_on) => "{request.path} {is_on}"
-      :number(number) => "{request.path} {number}"
-      :text(text) => "{request.path} {text}"
-    })
-
+    @log.push(line_for(request))
     answer
   }
 }

@@ -124,19 +124,29 @@ export fn Plan.new(running: Running, edits: [Edit]) -> Plan fails Refusal {
   }
 
   batch = Batch.read(running.schema, edits)
-  before = running.settings
-  after = batch.propose(running)
+  Plan.between(running.schema, running.settings, batch.propose(running), path => {
+    batch.last_edit(path) else panic("only an edit changes a setting")
+  })
+}
 
+// Plans a step for each setting that differs. Where the waits allow, a lower turn comes first.
+pub fn Plan.between(
+  schema: Schema,
+  take before: Settings,
+  after: Settings,
+  turn_of: pure fn(Str) -> Int,
+) -> Plan {
   var changed = ordering.changed_paths(before.items, after.items)
-  changed.sort_by_int(path => batch.last_edit(path) else panic("only an edit changes a setting"))
+  changed.sort_by_int(path => turn_of(path))
   ordering.put_in_order(edit changed, before, after)
 
   waits_for = ordering.prerequisites(changed, before, after)
   untangled = ordering.barriers_among(changed, waits_for, before.items, after.items)
+  steps = build_steps(changed, waits_for, schema, before, after)
   Plan {
     before,
     after: proof_only(after),
-    steps: build_steps(changed, waits_for, running.schema, before, after),
+    steps,
     barriers: Barriers.of(untangled.barriers, changed.size),
     circles: untangled.circles,
   }
@@ -194,3 +204,6 @@ export fn Plan.planned_steps(self) -> [Step] {
 
   @steps
 }
+
+// Gives up the plan for its steps, which takes no memory.
+pub fn Plan.into_steps(take self) -> List<Step> { take @steps }

@@ -66,6 +66,14 @@ pub const office: Str = """
 // README.md's batch, which takes five steps.
 pub const replace_vlan: Str = "no vlan[10]\nport[1/1]/vlan 20\nno port[1/2]/tagged[10]\nvlan[20]"
 
+pub const replace_vlan_undos: List<Text> = [
+  "vlan[10]",
+  "vlan[10]/name staff",
+  "port[1/2]/tagged[10]",
+  "port[1/1]/vlan 10",
+  "no vlan[20]",
+]
+
 fn list(name: Str, key: Type, children: [Node]) -> Node {
   Node { name, shape: :list(Entries { key, children }) }
 }
