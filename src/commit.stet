@@ -146,9 +146,7 @@ export fn commit(plan: Plan, now: Running) -> Outcome {
       }
   }
 
-  if ordering.changed_paths(plan.before.items, now.settings.items).first() is some(path) {
-    return :stale(path)
-  }
+  if first_change(plan, now) is some(path) { return :stale(path) }
 
   // Running out of memory would stop the call, so a rollback's is set aside before the first step.
   var needed_by = List<Size?>.filled(plan.steps.size, none), leftovers = List<Leftover>()
@@ -184,6 +182,11 @@ export fn commit(plan: Plan, now: Running) -> Outcome {
   }
 
   :committed
+}
+
+// Returns a setting that has changed since the plan was made, if any has.
+pub fn first_change(plan: Plan, now: Running) -> Text? {
+  ordering.changed_paths(plan.before.items, now.settings.items).first()
 }
 
 // Undoes a plan whose steps are all in effect, and returns those that are left, latest first.

@@ -1,0 +1,119 @@
+// Commits a plan for good or on trial, and keeps the rules for an open trial.
+
+import ./commit { Outcome }
+import ./daemon { Storage, Uptime }
+import ./plan { Plan }
+import ./reading { Running }
+import ./record
+
+export const max_trial_seconds = 86_400
+
+// A daemon has one of these, and makes every commit through it.
+pub type Committer { trial: Trial? }
+
+// A trial is open for as long as the daemon has its record.
+data Trial { record: List<u8>, phase: Phase }
+
+type Phase =
+  // She may confirm it until the time is up.
+  | waiting(Countdown)
+  // She can't confirm it any more, and each check tries to put the switch back.
+  | going_back(Cause)
+
+// Why the switch has to go back.
+pub type Cause = time_ran_out | step_failed | restarted
+
+data Countdown { started_at: Int, seconds: Int }
+
+// A clock that has gone backward can't be trusted to bring the switch back in time.
+fn Countdown.is_up(self, now: Int) -> Bool {
+  elapsed = i128(now) - i128(@started_at)
+  elapsed < 0 or elapsed >= i128(@seconds) * 1000
+}
+
+fn Trial.reason_to_go_back(self) -> Cause? {
+  match @phase {
+    :waiting(countdown) => if countdown.is_up(Uptime.milliseconds()) { :time_ran_out } else { none }
+    :going_back(cause) => cause
+  }
+}
+
+// Why a call was refused. It hasn't touched the hardware, or opened or ended a trial.
+pub type Denial =
+  | trial_is_open
+  | no_trial
+  | bad_limit
+  // The trial can't be confirmed any more.
+  | too_late(Cause)
+  // The rest hold the code with which the daemon refused to keep the record, or to drop it.
+  | not_kept(Int)
+  | not_confirmed(Int)
+  | not_abandoned(Int)
+
+// The daemon calls this as it starts, with the record if it finds one, however damaged that is. Its
+// first check then puts the switch back.
+export fn Committer.new(found: [u8]?) -> Committer {
+  Committer { trial: found.map(record => Trial { record, phase: :going_back(:restarted) }) }
+}
+
+export fn Committer.is_trial_open(self) -> Bool { @trial is not none }
+
+// Makes the plan's steps, or if one fails, undoes the earlier ones. `now` is the running settings
+// as they are at this moment, which may not be as they were when she was shown the plan.
+export fn Committer.commit(self, plan: Plan, now: Running) -> Outcome fails Denial {
+  if @is_trial_open() { fail :trial_is_open }
+  commit.commit(plan, now)
+}
+
+// How a trial's steps went. The trial is open if they're `committed` or `stuck`, or if they were
+// rolled back and `drop_code` has the code with which the daemon refused to drop the record.
+pub data TrialOutcome { outcome: Outcome, seconds: Int, drop_code: Int? = none }
+
+// Commits a plan on trial. Unless she confirms it within this many seconds of its last step, the
+// switch goes back.
+export fn Committer.start_trial(edit self, plan: Plan, now: Running, seconds: Int) -> TrialOutcome
+    fails Denial {
+  if @is_trial_open() { fail :trial_is_open }
+  if not 1 <= seconds <= max_trial_seconds { fail :bad_limit }
+  if commit.first_change(plan, now) is some(path) {
+    return TrialOutcome { outcome: :stale(path), seconds }
+  }
+
+  kept = record.write(plan)
+  if Storage.keep(kept) is :refused(code) { fail :not_kept(code) }
+
+  outcome = commit.commit(plan, now)
+  phase: Phase = if outcome is :committed {
+    :waiting(Countdown { started_at: Uptime.milliseconds(), seconds })
+  } else {
+    :going_back(:step_failed)
+  }
+
+  @trial = Trial { record: kept, phase }
+  drop_code = if outcome is :rolled_back(_) { @end_trial() } else { none }
+  TrialOutcome { outcome, seconds, drop_code }
+}
+
+// Ends the trial, and keeps its settings for good.
+export fn Committer.confirm(edit self) fails Denial {
+  edit trial = @trial else fail :no_trial
+  if trial.reason_to_go_back() is some(cause) {
+    trial.phase = :going_back(cause)
+    fail :too_late(cause)
+  }
+
+  if @end_trial() is some(code) { fail :not_confirmed(code) }
+}
+
+// Ends any open trial, and leaves the switch as it is.
+export fn Committer.abandon(edit self) fails Denial {
+  if not @is_trial_open() { fail :no_trial }
+  if @end_trial() is some(code) { fail :not_abandoned(code) }
+}
+
+// Returns the daemon's code if it refuses to drop the record, and the trial then stays open.
+fn Committer.end_trial(edit self) -> Int? {
+  if Storage.drop() is :refused(code) { return code }
+  @trial = none
+  none
+}

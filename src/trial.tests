@@ -1,0 +1,181 @@
+import ./commit { Failure }
+import ./daemon { Stored }
+import ./fake_switch { FakeSwitch }
+import ./hardware { Answer, Hardware, Request }
+import ./sample { edits_of, office, replace_vlan, replace_vlan_undos, running_of }
+
+shared type FakeDaemon {
+  switch: FakeSwitch = FakeSwitch.of(office),
+  record: List<u8>? = none,
+  is_storage_broken: Bool = false,
+  clock: Int = 5000,
+  ms_per_call: Int = 0,
+}
+
+FakeDaemon is Hardware {
+  fn apply(edit self, request: Request) -> Answer {
+    @clock += @ms_per_call
+    with Hardware = edit @switch { Hardware.apply(request) }
+  }
+}
+
+FakeDaemon is Uptime {
+  fn milliseconds(self) -> Int { @clock }
+}
+
+FakeDaemon is Storage {
+  fn keep(edit self, record: [u8]) -> Stored {
+    if @is_storage_broken { return :refused(28) }
+    expect @switch.calls == []
+    @record = copy record
+    :done
+  }
+
+  fn drop(edit self) -> Stored {
+    if @is_storage_broken { return :refused(30) }
+    @record = none
+    :done
+  }
+}
+
+with Hardware, Uptime, Storage = FakeDaemon {}
+
+fn running() -> Running { Hardware.switch.running() }
+
+fn plan_for(edits: Str) -> Plan {
+  Plan.new(running(), edits_of(edits)) catch _ { panic("refused") }
+}
+
+fn calls() -> List<Text> { Hardware.switch.take_calls() }
+
+fn on_trial(seconds: Int = 60) -> Committer {
+  var committer = Committer.new(none)
+  expect committer.start_trial(plan_for(replace_vlan), running(), seconds)
+    == TrialOutcome { outcome: :committed, seconds }
+  expect calls().size == 5 and Storage.record is not none
+  committer
+}
+
+fn has_ended(committer: Committer) -> Bool {
+  not committer.is_trial_open() and Storage.record is none
+}
+
+fn is_open(committer: Committer) -> Bool {
+  committer.is_trial_open() and Storage.record is not none
+}
+
+test "she can confirm until the limit, which is counted from the last step" {
+  Hardware.ms_per_call = each(0, 20_000)
+  seconds = each(1, 60, 86_400)
+  var committer = on_trial(seconds)
+  Uptime.clock += seconds * 1000 - 1
+  committer.confirm()
+  expect has_ended(committer) and calls() == []
+}
+
+test "she can't confirm once the time is up, even before a check, or if the clock goes backward" {
+  var committer = on_trial()
+  start = Uptime.clock
+  Uptime.clock = each(start + 60_000, Int.max_value(), start - 1, Int.min_value())
+  expect committer.confirm() fails :too_late(:time_ran_out)
+
+  Uptime.clock = start
+  expect committer.confirm() fails :too_late(:time_ran_out)
+  expect is_open(committer) and calls() == []
+}
+
+test "a bad limit opens no trial" {
+  var committer = Committer.new(none)
+  seconds = each(0, 86_401, -1, Int.min_value(), Int.max_value())
+  expect committer.start_trial(plan_for(replace_vlan), running(), seconds) fails :bad_limit
+  expect has_ended(committer) and calls() == []
+}
+
+test "nor does a stale plan" {
+  var committer = Committer.new(none)
+  planned = plan_for(replace_vlan)
+  Hardware.switch.change("vlan[30]")
+  expect committer.start_trial(planned, running(), 60).outcome == :stale("vlan[30]")
+  expect Storage.keep never called
+  expect has_ended(committer) and calls() == []
+}
+
+test "nor does a record that can't be kept" {
+  var committer = Committer.new(none)
+  Storage.is_storage_broken = true
+  expect committer.start_trial(plan_for(replace_vlan), running(), 60) fails :not_kept(28)
+  expect has_ended(committer) and calls() == []
+}
+
+test "an ordinary commit has no record" {
+  expect Committer.new(none).commit(plan_for(replace_vlan), running()) == :committed
+  expect Storage.keep never called and Storage.drop never called
+}
+
+test "every other commit is refused until the trial ends" {
+  var committer = on_trial(86_400)
+  kept = copy Storage.record
+  planned = plan_for("system/hostname depot")
+  expect committer.commit(planned, running()) fails :trial_is_open
+  expect committer.start_trial(planned, running(), 60) fails :trial_is_open
+  expect calls() == [] and Storage.record == kept
+
+  if each(true, false) { committer.confirm() } else { committer.abandon() }
+  expect committer.commit(planned, running()) == :committed
+  expect calls() == ["system/hostname depot"]
+}
+
+test "with no trial open, there's nothing to confirm or abandon" {
+  var committer = Committer.new(none)
+  expect committer.confirm() fails :no_trial
+  expect committer.abandon() fails :no_trial
+  expect Storage.drop never called
+}
+
+test "the trial stays open if its record can't be dropped, and she can try again" {
+  var committer = on_trial()
+  Storage.is_storage_broken = true
+  expect committer.confirm() fails :not_confirmed(30)
+  expect committer.abandon() fails :not_abandoned(30)
+  expect is_open(committer)
+
+  Storage.is_storage_broken = false
+  committer.confirm()
+  expect has_ended(committer)
+}
+
+test "a trial ends if a step fails and everything is rolled back" {
+  var committer = Committer.new(none)
+  Hardware.switch.answers[4] = :refused(5)
+  expect committer.start_trial(plan_for(replace_vlan), running(), 60)
+    == TrialOutcome { outcome: :rolled_back(Failure { step: 4, code: 5 }), seconds: 60 }
+  expect has_ended(committer) and Hardware.switch.has_just(office)
+}
+
+test "it stays open if its record can't be dropped then, and can't be confirmed" {
+  var committer = Committer.new(none)
+  Hardware.switch.answers[4] = :refused(5)
+  Storage.drop.answer_next(:refused(30))
+  expect committer.start_trial(plan_for(replace_vlan), running(), 60).drop_code == 30
+  expect committer.confirm() fails :too_late(:step_failed)
+  expect is_open(committer)
+}
+
+// Step 5 is refused, and then the undo of step 2.
+fn stuck_on_trial() -> Committer {
+  var committer = Committer.new(none)
+  Hardware.switch.answers = Map.of_pairs([(4, Answer.refused(5)), (7, Answer.refused(5))])
+  :stuck(stuck) = committer.start_trial(plan_for(replace_vlan), running(), 60).outcome
+    else panic("it isn't stuck")
+  expect stuck.leftovers.map(leftover => leftover.step) == [1, 0] and calls().size == 8
+  committer
+}
+
+test "a trial whose rollback is stuck can't be confirmed, but can be abandoned" {
+  var committer = stuck_on_trial()
+  expect committer.confirm() fails :too_late(:step_failed)
+  expect is_open(committer)
+
+  committer.abandon()
+  expect has_ended(committer) and calls() == []
+}
