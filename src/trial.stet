@@ -2,6 +2,7 @@
 
 import ./commit { Outcome }
 import ./daemon { Storage, Uptime }
+import ./going_back { Restoration }
 import ./plan { Plan }
 import ./reading { Running }
 import ./record
@@ -21,7 +22,7 @@ type Phase =
   | going_back(Cause)
 
 // Why the switch has to go back.
-pub type Cause = time_ran_out | step_failed | restarted
+pub type Cause = cancelled | time_ran_out | step_failed | restarted
 
 data Countdown { started_at: Int, seconds: Int }
 
@@ -109,6 +110,35 @@ export fn Committer.confirm(edit self) fails Denial {
 export fn Committer.abandon(edit self) fails Denial {
   if not @is_trial_open() { fail :no_trial }
   if @end_trial() is some(code) { fail :not_abandoned(code) }
+}
+
+// One try at going back. The trial has ended if the restoration is `complete`, unless `drop_code`
+// has the code with which the daemon refused to drop the record.
+pub data Reversal { cause: Cause, restoration: Restoration, drop_code: Int? = none }
+
+// Puts the switch back at once, starting from the running settings in `now`.
+export fn Committer.cancel(edit self, now: Running) -> Reversal fails Denial {
+  trial = @trial else fail :no_trial
+  cause = trial.reason_to_go_back() else :cancelled
+  @go_back(cause, now)
+}
+
+// Returns whether a check would go back, so that the daemon needn't read the settings for each.
+export fn Committer.is_due(self) -> Bool { @trial?.reason_to_go_back() is not none }
+
+// Puts the switch back if the time is up, the daemon has restarted, or an earlier try or a rollback
+// has left anything. Otherwise it does nothing, and returns none.
+export fn Committer.check(edit self, now: Running) -> Reversal? {
+  cause = try @trial?.reason_to_go_back()
+  @go_back(cause, now)
+}
+
+fn Committer.go_back(edit self, cause: Cause, now: Running) -> Reversal {
+  edit trial = @trial else panic("only an open trial goes back")
+  trial.phase = :going_back(cause)
+  restoration = going_back.go_back(trial.record, now)
+  drop_code = if restoration is :complete { @end_trial() } else { none }
+  Reversal { cause, restoration, drop_code }
 }
 
 // Returns the daemon's code if it refuses to drop the record, and the trial then stays open.

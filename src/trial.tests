@@ -2,6 +2,7 @@ import ./commit { Failure }
 import ./daemon { Stored }
 import ./fake_switch { FakeSwitch }
 import ./hardware { Answer, Hardware, Request }
+import ./record { BadRecord }
 import ./sample { edits_of, office, replace_vlan, replace_vlan_undos, running_of }
 
 shared type FakeDaemon {
@@ -125,8 +126,9 @@ test "every other commit is refused until the trial ends" {
   expect calls() == ["system/hostname depot"]
 }
 
-test "with no trial open, there's nothing to confirm or abandon" {
+test "with no trial open, there's nothing to confirm, cancel or abandon" {
   var committer = Committer.new(none)
+  expect committer.cancel(running()) fails :no_trial
   expect committer.confirm() fails :no_trial
   expect committer.abandon() fails :no_trial
   expect Storage.drop never called
@@ -178,4 +180,107 @@ test "a trial whose rollback is stuck can't be confirmed, but can be abandoned" 
 
   committer.abandon()
   expect has_ended(committer) and calls() == []
+}
+
+fn restarted() -> Committer { Committer.new(Storage.record) }
+
+// Moves the clock on, and checks.
+fn Committer.wait(edit self, seconds: Int) -> Reversal? {
+  Uptime.clock += seconds * 1000
+  is_due = @is_due()
+  reversal = @check(running())
+  expect is_due == (reversal is not none)
+  reversal
+}
+
+fn all_back(cause: Cause) -> Reversal { Reversal { cause, restoration: :complete } }
+
+test "a trial that's confirmed or abandoned is never undone" {
+  var committer = on_trial()
+  expect committer.wait(59) is none
+  if each(true, false) { committer.confirm() } else { committer.abandon() }
+  expect committer.wait(600) is none
+
+  committer = restarted()
+  expect committer.wait(0) is none and calls() == []
+}
+
+test "the switch goes back when the time is up, when she cancels, or when the daemon restarts" {
+  var committer = on_trial()
+  cause = each(Cause.time_ran_out, Cause.cancelled, Cause.restarted)
+  if cause is :restarted { committer = restarted() }
+  reversal: Reversal? = match cause {
+    :cancelled => committer.cancel(running())
+    :time_ran_out => committer.wait(60)
+    else => committer.wait(0)
+  }
+
+  expect reversal == all_back(cause) and calls() == replace_vlan_undos
+  expect has_ended(committer) and Hardware.switch.has_just(office)
+  expect committer.confirm() fails :no_trial
+}
+
+test "it goes back when the time is up if a confirm couldn't drop the record" {
+  var committer = on_trial()
+  Storage.drop.answer_next(:refused(30))
+  expect committer.confirm() fails :not_confirmed(30)
+  expect committer.wait(59) is none
+  expect committer.wait(1) == all_back(:time_ran_out) and calls() == replace_vlan_undos
+}
+
+test "a trial that's found at a start can't be confirmed, even before the first check" {
+  _ = on_trial()
+  var committer = restarted()
+  expect committer.confirm() fails :too_late(:restarted)
+  expect committer.commit(plan_for("vlan[30]"), running()) fails :trial_is_open
+}
+
+test "if anything is left, the trial stays open, and each check, cancel or start tries again" {
+  var committer = on_trial()
+  Hardware.switch.answers[3] = :refused(5)
+  expect committer.cancel(running()).restoration is :partial(_)
+  expect calls() == replace_vlan_undos[..4] and is_open(committer)
+  expect committer.confirm() fails :too_late(:cancelled)
+
+  way = each("check", "cancel", "start")
+  if way == "start" { committer = restarted() }
+  reversal: Reversal? = if way == "cancel" {
+    committer.cancel(running())
+  } else {
+    committer.wait(1)
+  }
+
+  expect reversal == all_back(if way == "start" { :restarted } else { :cancelled })
+  expect calls() == replace_vlan_undos[3..] and has_ended(committer)
+}
+
+test "the next check tries again after a rollback that's stuck" {
+  var committer = stuck_on_trial()
+  expect committer.wait(1) == all_back(:step_failed) and calls() == replace_vlan_undos[3..]
+  expect has_ended(committer)
+}
+
+test "if the record can't be dropped once everything is back, the next check tries again" {
+  var committer = on_trial()
+  Storage.drop.answer_next(:refused(30))
+  expect committer.wait(60) == Reversal { ..all_back(:time_ran_out), drop_code: 30 }
+  expect calls() == replace_vlan_undos and is_open(committer)
+  expect committer.wait(1) == all_back(:time_ran_out) and calls() == [] and has_ended(committer)
+}
+
+test "a bad record touches nothing, and commits are refused until she abandons the trial" {
+  _ = on_trial()
+  var kept = copy Storage.record else panic("there's no record")
+  at = each(0, 20, kept.size - 1)
+  bad = each(BadRecord.cut_short, BadRecord.damaged)
+  if bad is :cut_short { kept.truncate(at) } else { kept[at] ^= 1 }
+
+  var committer = Committer.new(kept)
+  refused = Reversal { cause: :restarted, restoration: :bad_record(bad) }
+  expect committer.wait(0) == refused and committer.cancel(running()) == refused
+  expect committer.commit(plan_for("vlan[30]"), running()) fails :trial_is_open
+  expect is_open(committer) and calls() == []
+
+  committer.abandon()
+  expect committer.commit(plan_for("vlan[30]"), running()) == :committed
 }
