@@ -1,0 +1,94 @@
+// Tells the engineer how a trial went, and how going back did.
+
+import ./commit { Leftover }
+import ./going_back { Remains }
+import ./plan { Plan, Step }
+import ./record { BadRecord }
+import ./report { report }
+import ./trial { Cause, Denial, Reversal, TrialOutcome, max_trial_seconds }
+
+const still_open: Str = "\nThe trial is still open, and each check will try again."
+
+// Returns one line for the engineer.
+export fn report_denial(denial: Denial) -> Text {
+  match denial {
+    :trial_is_open => "Nothing was done, because a trial is open."
+    :no_trial => "There's no trial open."
+    :bad_limit => "Nothing was done, because the limit has to be 1 to {max_trial_seconds} seconds."
+    :too_late(cause) => "The trial isn't confirmed, because {cause_clause(cause)}."
+    :not_kept(code) => "Nothing was done, because keeping the record failed with code {code}."
+    :not_confirmed(code) => "The trial isn't confirmed, because {drop_clause(code)}."
+    :not_abandoned(code) => "The trial is still open, because {drop_clause(code)}."
+  }
+}
+
+// Returns what `report` does, and a line about the trial if that's open. `tried` has to have come
+// from putting this plan on trial.
+export fn report_trial(plan: Plan, tried: TrialOutcome) -> Text {
+  limit = tried.seconds.with_noun("second", "seconds")
+  report(plan, tried.outcome) + match tried.outcome {
+    :committed => "\nThis is a trial. The switch goes back unless it's confirmed within {limit}."
+    :stuck(_) => still_open
+    :stale(_) | :rolled_back(_) => drop_line(tried.drop_code)
+  }
+}
+
+// Says why the switch went back, with a line for each setting that isn't back or may not be.
+export fn report_reversal(reversal: Reversal) -> Text {
+  "Going back because {cause_clause(reversal.cause)}. " + match reversal.restoration {
+    :complete => "Everything is back as it was.{drop_line(reversal.drop_code)}"
+    :partial(remains) =>
+      "Everything is back as it was, except:{leftover_lines(remains)}{still_open}"
+    :bad_record(bad) => "Nothing was done, because the record {record_fault(bad)}{still_open}"
+  }
+}
+
+table cause_clause(cause: Cause) -> Str {
+  :cancelled    => "the trial was cancelled"
+  :time_ran_out => "the time ran out"
+  :step_failed  => "a step failed"
+  :restarted    => "the daemon restarted"
+}
+
+fn drop_clause(code: Int) -> Text { "dropping the record failed with code {code}" }
+
+fn drop_line(drop_code: Int?) -> Text {
+  code = drop_code else return ""
+  "\nThe trial is still open, because {drop_clause(code)}."
+}
+
+fn record_fault(bad: BadRecord) -> Text {
+  match bad {
+    :cut_short => "is cut short."
+    :damaged => "is damaged."
+    :misfit(refusal) =>
+      "doesn't fit the schema:" + refusal.complaints.map(one => "\n  {one.message()}").join("")
+  }
+}
+
+fn leftover_lines(remains: Remains) -> Text {
+  var text = ""
+  for leftover in remains.leftovers {
+    text.add("\n  {leftover_sentence(remains.changes, leftover)}")
+  }
+
+  text
+}
+
+fn leftover_sentence(changes: [Step], leftover: Leftover) -> Text {
+  change = changes[leftover.step]
+  was = match change.before {
+    none => "it wasn't there"
+    some(:entry) => "it was there"
+    some(value) => "it was {value.word()}"
+  }
+
+  state = match leftover.reason {
+    :undo_refused(code) => "isn't back ({was}): its undo was refused with code {code}"
+    :unknown(code) => "may or may not be back ({was}): its undo failed with code {code}"
+    :needed_by(later) =>
+      "isn't back ({was}): it's needed as it is until {changes[later].target.path} is back"
+  }
+
+  "{change.target.path} {state}."
+}
