@@ -6,5 +6,6 @@ pub module
 import ./src/schema
 import ./src/reading
 import ./src/plan
-import ./src/commit
+import ./src/trial
 import ./src/report
+import ./src/trial_report

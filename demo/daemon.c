@@ -6,6 +6,7 @@
 #include <string.h>
 #include <sys/stat.h>
 #include <unistd.h>
+#include "board.h"
 #include "hardware.h"
 #include "schema.h"
 
@@ -14,6 +15,7 @@ static const char help[] =
   "and to make the Nth hardware call of the next commit go wrong, refuse N or timeout N.";
 
 static switchset_Schema schema;
+static switchset_Committer committer;
 
 // Her edits so far. Each one's path begins a block from malloc, which also holds its value.
 static switchset_Edit *edits;
@@ -133,20 +135,29 @@ static bool show_plan(void) {
   return true;
 }
 
-// After a failure her edits are kept, so that she can plan again from wherever the switch is.
-static bool commit(void) {
-  switchset_Running now;
-  if (!read_running(&now)) return false;
-  switchset_Outcome outcome = switchset_commit(&plan, &now);
-  print_line(switchset_report(&plan, &outcome));
+static bool deny(switchset_Denial denial) {
+  print_line(switchset_report_denial(&denial));
+  return false;
+}
 
+// After a failure her edits are kept, so that she can plan again from wherever the switch is.
+static bool finish_commit(switchset_Outcome outcome) {
   bool is_committed = outcome.kind == switchset_Outcome_committed;
   if (is_committed) discard();
   forget_plan();
   hardware_clear_faults();
   switchset_drop_Outcome(&outcome);
-  switchset_drop_Running(&now);
   return is_committed;
+}
+
+static bool commit(void) {
+  switchset_Running now;
+  if (!read_running(&now)) return false;
+  switchset_OutcomeOrDenial made = switchset_Committer_commit(&committer, &plan, &now);
+  switchset_drop_Running(&now);
+  if (made.kind == switchset_OutcomeOrDenial_failed) return deny(made.failed);
+  print_line(switchset_report(&plan, &made.ok));
+  return finish_commit(made.ok);
 }
 
 static mode_t new_file_mode(void) {
@@ -254,10 +265,12 @@ int main(int argc, char **argv) {
   }
 
   schema = made.ok;
+  switchset_Committer_new(board_record(), &committer);
   bool is_ok = (argc < 2 || load(argv[1])) && each_line(stdin, run_command);
   if (!flush_output()) fputs("switchd: can't write its output\n", stderr);
   discard();
   free(edits);
+  switchset_drop_Committer(&committer);
   switchset_drop_Schema(&schema);
   return is_ok ? 0 : 1;
 }

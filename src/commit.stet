@@ -6,8 +6,6 @@ import ./plan { Plan }
 import ./reading { Running }
 import ./settings { Items }
 
-claim never uses Hardware.apply except [make, undo]
-
 pub type Outcome =
   // Every step was made.
   | committed
@@ -82,7 +80,7 @@ spec fn did_fail(failure: Failure) -> Bool {
 
 // Makes the plan's steps, or if one fails, undoes the earlier ones. `now` is the running settings
 // as they are at this moment, which may not be as they were when she was shown the plan.
-export fn commit(plan: Plan, now: Running) -> Outcome {
+pub fn commit(plan: Plan, now: Running) -> Outcome {
   // A stale plan touches nothing, and the setting that's named has changed.
   claim (result is :stale(_)) == (plan.before.items != now.settings.items)
   claim if result is :stale(_) { make never called and undo never called }

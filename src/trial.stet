@@ -3,9 +3,12 @@
 import ./commit { Outcome }
 import ./daemon { Storage, Uptime }
 import ./going_back { Restoration }
+import ./hardware { Hardware }
 import ./plan { Plan }
 import ./reading { Running }
 import ./record
+
+claim never uses Hardware.apply except [commit.make, commit.undo]
 
 export const max_trial_seconds = 86_400
 

@@ -86,10 +86,10 @@ for command in plan show help commit 'refuse 0' "save $work/saves/folder"; do
 done
 run_failing demo/office.conf < /dev/null 2>&1 > /dev/full | grep -qx "switchd: can't write its output"
 
-build test/c/memory.c demo/schema.c -o "$work/memory"
+build test/c/memory.c demo/board.c demo/schema.c -o "$work/memory"
 "$work/memory"
 
-build test/c/access_lists.c -o "$work/access_lists"
+build test/c/access_lists.c demo/board.c -o "$work/access_lists"
 "$work/access_lists"
 
 # The largest settings that the sample switch can have: all 48 ports carry all 4,094 virtual

@@ -6,7 +6,7 @@
 #include <stdio.h>
 #include <stdlib.h>
 #include <string.h>
-#include "switchset.h"
+#include "board.h"
 
 enum { PORT_COUNT = 4094, RULE_COUNT = 9999, ACL_SIZE = 1 + 2 * RULE_COUNT, STEP_COUNT = 2 * ACL_SIZE + PORT_COUNT };
 
@@ -89,11 +89,16 @@ int main(void) {
   assert(plan.kind == switchset_PlanOrRefusal_ok && switchset_Plan_planned_steps(&plan.ok).size == STEP_COUNT);
 
   // One old rule can't be restored, so every port stays on the new list, and that stays whole.
-  switchset_Outcome outcome = switchset_commit(&plan.ok, &running.ok);
+  switchset_Committer committer;
+  switchset_Committer_new(board_record(), &committer);
+  switchset_OutcomeOrDenial made = switchset_Committer_commit(&committer, &plan.ok, &running.ok);
+  assert(made.kind == switchset_OutcomeOrDenial_ok);
+  switchset_Outcome outcome = made.ok;
   assert(outcome.kind == switchset_Outcome_stuck && outcome.stuck.leftovers.size == 2 + PORT_COUNT + ACL_SIZE);
   assert(bytes_asked_for < 500 << 20);
 
   switchset_drop_Outcome(&outcome);
+  switchset_drop_Committer(&committer);
   switchset_drop_Plan(&plan.ok);
   switchset_drop_Running(&running.ok);
   switchset_drop_Schema(&schema.ok);

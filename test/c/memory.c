@@ -5,12 +5,14 @@
 #include <stdio.h>
 #include <stdlib.h>
 #include <string.h>
+#include "board.h"
 #include "schema.h"
 
 #define BYTES(literal) {(const uint8_t *)literal, sizeof literal - 1}
 #define SET(path, value) {.kind = switchset_Edit_set, .set = {BYTES(path), BYTES(value)}}
 #define ALL(array) {array, sizeof array / sizeof *array}
 
+static switchset_Committer committer;
 static int call_count, first_failure, allocation_count;
 static switchset_Answer failure, undo_answer;
 
@@ -41,7 +43,9 @@ static void test_failures_at(int step, const switchset_Plan *plan, const switchs
     for (int u = 0; u < 3; u++) {
       first_failure = step, failure = answers[f], undo_answer = answers[u];
       int left = undo_answer.kind == done.kind ? 0 : step + (failure.kind == unsure.kind);
-      switchset_Outcome outcome = switchset_commit(plan, running);
+      switchset_OutcomeOrDenial made = switchset_Committer_commit(&committer, plan, running);
+      assert(made.kind == switchset_OutcomeOrDenial_ok);
+      switchset_Outcome outcome = made.ok;
       if (step == (int)switchset_Plan_planned_steps(plan).size) assert(outcome.kind == switchset_Outcome_committed);
       else if (left == 0) assert(outcome.kind == switchset_Outcome_rolled_back);
       else assert(outcome.kind == switchset_Outcome_stuck && (int)outcome.stuck.leftovers.size == left);
@@ -101,8 +105,10 @@ int main(void) {
   assert(running.kind == switchset_RunningOrRefusal_ok);
   switchset_drop_Schema(&schema.ok);
 
+  switchset_Committer_new(board_record(), &committer);
   test_commits(&running.ok);
   test_a_long_commit(&running.ok);
   test_bad_bytes(&running.ok);
+  switchset_drop_Committer(&committer);
   switchset_drop_Running(&running.ok);
 }
