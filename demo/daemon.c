@@ -12,7 +12,9 @@
 
 static const char help[] =
   "The commands are: set PATH [VALUE], delete PATH, plan, commit, discard, show, save FILE,\n"
-  "and to make the Nth hardware call of the next commit go wrong, refuse N or timeout N.";
+  "trial SECONDS in place of commit, and then confirm, cancel or abandon. To simulate, there are\n"
+  "wait SECONDS, restart, and to make the Nth hardware call of the next commit, trial or going back\n"
+  "go wrong, refuse N or timeout N.";
 
 static switchset_Schema schema;
 static switchset_Committer committer;
@@ -160,6 +162,67 @@ static bool commit(void) {
   return finish_commit(made.ok);
 }
 
+static bool start_trial(int64_t seconds) {
+  switchset_Running now;
+  if (!read_running(&now)) return false;
+  switchset_TrialOutcomeOrDenial tried = switchset_Committer_start_trial(&committer, &plan, &now, seconds);
+  switchset_drop_Running(&now);
+  if (tried.kind == switchset_TrialOutcomeOrDenial_failed) return deny(tried.failed);
+  print_line(switchset_report_trial(&plan, &tried.ok));
+  return finish_commit(tried.ok.outcome);
+}
+
+static bool end_trial(switchset_NothingOrDenial ended, const char *words) {
+  if (ended.kind == switchset_NothingOrDenial_failed) return deny(ended.failed);
+  puts(words);
+  return true;
+}
+
+static bool finish_going_back(switchset_Reversal reversal) {
+  print_line(switchset_report_reversal(&reversal));
+  hardware_clear_faults();
+  switchset_drop_Reversal(&reversal);
+  return !switchset_Committer_is_trial_open(&committer);
+}
+
+static bool cancel(void) {
+  switchset_Running now;
+  if (!read_running(&now)) return false;
+  switchset_ReversalOrDenial went = switchset_Committer_cancel(&committer, &now);
+  switchset_drop_Running(&now);
+  return went.kind == switchset_ReversalOrDenial_ok ? finish_going_back(went.ok) : deny(went.failed);
+}
+
+// A real daemon would call this every second or so.
+static bool check(void) {
+  switchset_Running now;
+  if (!switchset_Committer_is_due(&committer)) return true;
+  if (!read_running(&now)) return false;
+  switchset_ReversalOrNone went = switchset_Committer_check(&committer, &now);
+  switchset_drop_Running(&now);
+  return !went.is_some || finish_going_back(went.value);
+}
+
+static bool start(void) {
+  switchset_Committer_new(board_record(), &committer);
+  return check();
+}
+
+static void stop(void) {
+  discard();
+  switchset_drop_Committer(&committer);
+}
+
+static bool restart(void) {
+  stop();
+  return start();
+}
+
+static bool refuse_command(const char *reason) {
+  puts(reason);
+  return false;
+}
+
 static mode_t new_file_mode(void) {
   mode_t mask = umask(0);
   umask(mask);
@@ -186,7 +249,9 @@ static const char *replace_file(const char *path) {
   return reason;
 }
 
+// Settings that are on trial mustn't be saved, or loading the file would bring them back.
 static bool save(const char *path) {
+  if (switchset_Committer_is_trial_open(&committer)) return refuse_command("Can't save while a trial is open.");
   char *behind_links = realpath(path, NULL);
   const char *reason = replace_file(behind_links ? behind_links : path);
   if (reason) printf("Can't save %s: %s\n", path, reason);
@@ -194,17 +259,30 @@ static bool save(const char *path) {
   return !reason;
 }
 
-static bool refuse_command(const char *reason) {
-  puts(reason);
-  return false;
+// A number that's too large is read as the largest, which no command takes.
+static bool read_number(const char *word, int64_t *number) {
+  char *end;
+  *number = strtoll(word, &end, 10);
+  return end > word && !*end;
 }
 
-static bool add_fault(const char *number, Fault fault) {
-  char *end;
-  long call = strtol(number, &end, 10);
-  if (*end || call < 1 || call > MAX_FAULT_CALL) return refuse_command(help);
+static bool add_fault(const char *word, Fault fault) {
+  int64_t call;
+  if (!read_number(word, &call) || call < 1 || call > MAX_FAULT_CALL) return refuse_command(help);
   hardware_add_fault(call, fault);
   return true;
+}
+
+static bool expect_plan(void) { return has_plan || refuse_command("There's no plan to commit."); }
+
+static bool trial(const char *word) {
+  int64_t seconds;
+  return read_number(word, &seconds) ? expect_plan() && start_trial(seconds) : refuse_command(help);
+}
+
+static bool let_time_pass(const char *word) {
+  int64_t seconds;
+  return read_number(word, &seconds) && board_wait(seconds) ? check() : refuse_command(help);
 }
 
 static const char *after(const char *prefix, const char *line) {
@@ -219,8 +297,14 @@ static bool run_command(const char *line, size_t size) {
   if ((rest = after("save ", line))) return save(rest);
   if ((rest = after("refuse ", line))) return add_fault(rest, REFUSE);
   if ((rest = after("timeout ", line))) return add_fault(rest, TIME_OUT);
+  if ((rest = after("trial ", line))) return trial(rest);
+  if ((rest = after("wait ", line))) return let_time_pass(rest);
   if (strcmp(line, "plan") == 0) return show_plan();
-  if (strcmp(line, "commit") == 0) return has_plan ? commit() : refuse_command("There's no plan to commit.");
+  if (strcmp(line, "commit") == 0) return expect_plan() && commit();
+  if (strcmp(line, "confirm") == 0) return end_trial(switchset_Committer_confirm(&committer), "The trial is confirmed.");
+  if (strcmp(line, "abandon") == 0) return end_trial(switchset_Committer_abandon(&committer), "The trial is abandoned.");
+  if (strcmp(line, "cancel") == 0) return cancel();
+  if (strcmp(line, "restart") == 0) return restart();
   if (strcmp(line, "discard") == 0) return discard();
   if (strcmp(line, "show") == 0) hardware_print(stdout);
   else if (strcmp(line, "help") == 0) puts(help);
@@ -265,12 +349,10 @@ int main(int argc, char **argv) {
   }
 
   schema = made.ok;
-  switchset_Committer_new(board_record(), &committer);
-  bool is_ok = (argc < 2 || load(argv[1])) && each_line(stdin, run_command);
+  bool is_ok = start() && (argc < 2 || load(argv[1])) && each_line(stdin, run_command);
   if (!flush_output()) fputs("switchd: can't write its output\n", stderr);
-  discard();
+  stop();
   free(edits);
-  switchset_drop_Committer(&committer);
   switchset_drop_Schema(&schema);
   return is_ok ? 0 : 1;
 }

@@ -14,7 +14,7 @@ export fn report_denial(denial: Denial) -> Text {
   match denial {
     :trial_is_open => "Nothing was done, because a trial is open."
     :no_trial => "There's no trial open."
-    :bad_limit => "Nothing was done, because the limit has to be 1 to {max_trial_seconds} seconds."
+    :bad_limit => "Nothing was done, because the limit has to be 1 to {max_trial_seconds.with_commas()} seconds."
     :too_late(cause) => "The trial isn't confirmed, because {cause_clause(cause)}."
     :not_kept(code) => "Nothing was done, because keeping the record failed with code {code}."
     :not_confirmed(code) => "The trial isn't confirmed, because {drop_clause(code)}."
