@@ -15,7 +15,7 @@ import ./model { Model, Slot, State }
 import ./waits { Transition, Wait }
 
 // With no value, it's a removal.
-data Change { slot: Slot, value: Text? }
+pub data Change { slot: Slot, value: Text? }
 
 fn changes_between(model: Model, from: State, goal: State) -> List<Change> {
   model.slots()
@@ -24,7 +24,7 @@ fn changes_between(model: Model, from: State, goal: State) -> List<Change> {
 }
 
 // Returns edits that lead to other random settings, in a random order, with a few stray ones.
-fn random_changes(model: Model, from: State, edit rng: random.Rng) -> List<Change> {
+pub fn random_changes(model: Model, from: State, edit rng: random.Rng) -> List<Change> {
   slots = model.slots()
   var changes = changes_between(model, from, model.random_state(edit rng))
   while rng.below(3) == 0 and rng.choice(slots) is some(slot) {
@@ -48,12 +48,12 @@ fn after_changes(model: Model, take state: State, changes: [Change]) -> State {
   state
 }
 
-fn running_of(model: Model, state: State) -> Running {
+pub fn running_of(model: Model, state: State) -> Running {
   lines = state.map((slot, value) => (model.path(slot), copy value))
   Running.new(Schema.new(model.tree()), lines.map(line => Setting { path: line.0, value: line.1 }))
 }
 
-fn plan_for(model: Model, running: Running, changes: [Change]) -> Plan {
+pub fn plan_for(model: Model, running: Running, changes: [Change]) -> Plan {
   lines = changes.map(change => (model.path(change.slot), copy change.value))
   Plan.new(running, lines.map(line => {
     if line.1 is some(value) {
@@ -88,7 +88,7 @@ fn with_value(model: Model, take state: State, slot: Slot, value: Value?) -> Sta
   state
 }
 
-fn slot_of(model: Model, step: Step) -> Slot {
+pub fn slot_of(model: Model, step: Step) -> Slot {
   slot_at(model, step.target.path, step.target.id, step.target.keys)
 }
 
@@ -96,8 +96,22 @@ fn with_step(model: Model, state: State, step: Step, is_made: Bool) -> State {
   with_value(model, state, slot_of(model, step), if is_made { step.after } else { step.before })
 }
 
+// Returns the slot that a request is for, and the settings once it's done.
+pub fn as_requested(model: Model, state: State, request: Request) -> (Slot, State) {
+  slot = slot_at(model, request.path, request.id, request.keys)
+  changed = with_value(model, state, slot, match request.wanted {
+    :removed => none
+    :entry => :entry
+    :flag(is_on) => :flag(is_on)
+    :number(number) => :number(number)
+    :text(text) => :text(text)
+  })
+
+  (slot, changed)
+}
+
 // A setting lacks what it depends on, or uses an entry that's half made.
-fn is_harmful(model: Model, transition: Transition, state: State) -> Bool {
+pub fn is_harmful(model: Model, transition: Transition, state: State) -> Bool {
   not model.broken(state).is_empty()
     or not transition.users_of_half_made_entries(model, state).is_empty()
 }
@@ -114,15 +128,7 @@ type FlakySwitch {
 
 FlakySwitch is Hardware {
   fn apply(edit self, request: Request) -> Answer {
-    slot = slot_at(@model, request.path, request.id, request.keys)
-    changed = with_value(@model, @state, slot, match request.wanted {
-      :removed => none
-      :entry => :entry
-      :flag(is_on) => :flag(is_on)
-      :number(number) => :number(number)
-      :text(text) => :text(text)
-    })
-
+    (_, changed) = as_requested(@model, @state, request)
     if is_harmful(@model, @transition, changed) { @was_misused = true }
     if @rng.below(@odds) > 0 {
       @state = changed

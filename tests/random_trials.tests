@@ -1,0 +1,245 @@
+// Tries random trials against the model, with failures, other changes and a daemon that dies.
+
+import random
+import /src/complaints { Refusal }
+import /src/daemon { Storage, Stored, Uptime }
+import /src/hardware { Answer, Hardware, Request }
+import /src/trial { Committer, Denial, Reversal }
+import /src/trial_report { report_reversal }
+import ./model { Model, Slot, State }
+import ./random_changes { as_requested, is_harmful, plan_for, random_changes, running_of, slot_of }
+import ./waits { Transition }
+
+data Call { slot: Slot, value: Text?, answer: Answer }
+
+// All that's outside the library. Once the daemon has died, its calls reach nothing.
+data World {
+  model: Model,
+  before: State,
+  state: State,
+  // The change that's under way, whose waits the hardware checks.
+  transition: Transition,
+  rng: random.Rng,
+  record: List<u8>? = none,
+  clock: Int = 0,
+  calls: List<Call> = [],
+  is_flaky: Bool = true,
+  is_dead: Bool = false,
+  is_asked_to_end: Bool = false,
+}
+
+fn World.goes_wrong(edit self, odds: Int) -> Bool { @is_flaky and @rng.below(odds) == 0 }
+
+// The daemon can die just before any call takes effect, or just after.
+fn World.is_reached(edit self) -> Bool {
+  if @is_dead { return false }
+  @is_dead = @goes_wrong(12)
+  not @is_dead or @rng.below(2) == 0
+}
+
+World is Hardware {
+  fn apply(edit self, request: Request) -> Answer {
+    if not @is_reached() { return :done }
+    (slot, changed) = as_requested(@model, @state, request)
+    expect @record is not none and not is_harmful(@model, @transition, changed)
+
+    answer: Answer = if @goes_wrong(10) {
+      [Answer.refused(1), :unsure(2)][@rng.below(2)]
+    } else {
+      :done
+    }
+
+    @calls.push(Call { slot, value: changed.get(slot), answer })
+    if answer is :done or (answer is :unsure(_) and @rng.below(2) == 0) { @state = changed }
+    answer
+  }
+}
+
+World is Uptime {
+  fn milliseconds(self) -> Int { @clock }
+}
+
+World is Storage {
+  fn keep(edit self, record: [u8]) -> Stored {
+    if @goes_wrong(20) { return :refused(3) }
+    if @is_reached() { @record = copy record }
+    :done
+  }
+
+  fn drop(edit self) -> Stored {
+    if @goes_wrong(4) { return :refused(4) }
+    if @is_reached() {
+      expect @is_asked_to_end or @state == @before
+      @record = none
+    }
+
+    :done
+  }
+}
+
+// Something else changes a few settings, and leaves none without what it depends on.
+fn World.meddle(edit self) {
+  other = @model.random_state(edit @rng)
+  for slot in @rng.sample(@model.slots(), 4) {
+    var changed = @state
+    if other.get(slot) is some(value) { changed[slot] = value } else { changed.swap_remove(slot) }
+    if @model.broken(changed).is_empty() { @state = changed }
+  }
+}
+
+// Each step of the trial, with the value that it gives.
+type Steps = List<(Slot, Text?)>
+
+// Checks that each call put back a setting that differed and had nothing left to wait for, that
+// those came in the order that the ticket gives, and that none was left untried.
+fn World.expect_the_right_calls(self, steps: Steps) {
+  start = @transition.before
+  urgency = Map.of(@model.slots(), slot => {
+    (copy slot, steps.find((copy slot, start.get(slot))) else steps.size)
+  })
+
+  var untried = @model.slots().filter(slot => start.get(slot) != @before.get(slot))
+  var undone = Set<Slot>()
+  for call in @calls {
+    ready = untried.filter(slot => @is_ready(slot, undone))
+    expect ready.has(call.slot) and call.value == @before.get(call.slot)
+    expect ready.all(slot => urgency[slot] <= urgency[call.slot])
+    untried.retain(slot => slot != call.slot)
+    if call.answer is :done { undone.add(call.slot) }
+  }
+
+  expect @is_dead or not untried.any(slot => @is_ready(slot, undone))
+}
+
+fn World.is_ready(self, slot: Slot, undone: Set<Slot>) -> Bool {
+  @transition.waits.all(wait => wait.later != slot or undone.has(wait.earlier))
+}
+
+// Checks the words that she's given against the switch itself.
+fn World.expect_the_truth(self, words: Str) {
+  lines = words.lines()
+  var named_count = 0
+  for slot in @model.slots() {
+    name = "  {@model.path(slot)}"
+    is_left = lines.any(line => line.starts_with("{name} isn't back ("))
+    is_in_doubt = lines.any(line => line.starts_with("{name} may or may not be back ("))
+    expect is_in_doubt == @calls.any(call => call.slot == slot and call.answer is :unsure(_))
+    expect is_in_doubt or is_left == (@state.get(slot) != @before.get(slot))
+    if is_left or is_in_doubt { named_count += 1 }
+  }
+
+  expect named_count == lines.count(line => line.starts_with("  "))
+  expect lines[0].ends_with(if named_count == 0 { "as it was." } else { "as it was, except:" })
+  expect words.contains("\nThe trial is still open") == (@record is not none)
+}
+
+// Cancels or checks, and returns whether that tried to go back.
+fn World.try_going_back(
+  edit self,
+  edit committer: Committer,
+  steps: Steps,
+  is_cancel: Bool,
+) -> Bool {
+  now = running_of(@model, @state)
+  @transition = Transition.of(@model, @state, @before)
+  @calls.clear()
+  reversal: Reversal? = with Hardware, Uptime, Storage = edit self {
+    if is_cancel { committer.cancel(now) } else { committer.check(now) }
+  }
+
+  went = reversal else {
+    expect @calls == []
+    return false
+  }
+
+  @expect_the_right_calls(steps)
+  if not @is_dead { @expect_the_truth(report_reversal(went)) }
+  true
+}
+
+// Confirms or abandons, and returns why that was refused.
+fn World.try_ending(edit self, edit committer: Committer, is_confirm: Bool) -> Denial? {
+  @is_asked_to_end = true
+  var refusal: Denial? = none
+  with Uptime, Storage = edit self {
+    (if is_confirm { committer.confirm() } else { committer.abandon() }) catch denial {
+      refusal = denial
+    }
+  }
+
+  @is_asked_to_end = false
+  refusal
+}
+
+fn try_one_trial(model: Model, edit rng: random.Rng) {
+  before = model.random_state(edit rng)
+  running = running_of(model, before)
+  planned = plan_for(model, running, random_changes(model, before, edit rng)) catch Refusal(_) {
+    return
+  }
+
+  steps: Steps =
+    planned.steps.map(step => (slot_of(model, step), step.after.map(value => value.word())))
+  var goal = copy before
+  for (slot, value) in steps {
+    if value is some(word) { goal[slot] = word } else { goal.swap_remove(slot) }
+  }
+
+  var world = World {
+    model,
+    before,
+    state: before,
+    transition: Transition.of(model, before, goal),
+    rng: random.new(u64(rng.below(1_000_000))),
+    is_flaky: rng.below(2) == 0,
+  }
+
+  var committer = Committer.new(none)
+  tried = with Hardware, Uptime, Storage = edit world {
+    committer.start_trial(planned, running, 60)
+  } catch _ {
+    expect world.record is none and world.state == before
+    return
+  }
+
+  var can_confirm = tried.outcome is :committed
+  for round in 0..6 {
+    if world.is_dead or rng.below(6) == 0 {
+      committer = Committer.new(world.record)
+      (world.is_dead, can_confirm) = (false, false)
+    }
+
+    expect committer.is_trial_open() == (world.record is not none)
+    if world.record is none { break }
+
+    // By the last round the time is up, and nothing goes wrong any more.
+    world.is_flaky = round < 5
+    world.clock += if round < 5 { rng.below(3) * 20_000 } else { 60_000 }
+    if world.clock >= 60_000 { can_confirm = false }
+    if rng.below(3) == 0 { world.meddle() }
+
+    if round < 5 and rng.below(5) == 0 {
+      is_confirm = rng.below(3) > 0
+      refusal = world.try_ending(edit committer, is_confirm)
+      expect (refusal is some(:too_late(_))) == (is_confirm and not can_confirm)
+      expect world.is_dead or (refusal is none) == (world.record is none)
+    } else {
+      is_cancel = rng.below(3) == 0
+      if is_cancel { can_confirm = false }
+      expect world.try_going_back(edit committer, steps, is_cancel) == not can_confirm
+    }
+  }
+
+  // The record is only ever dropped at her word, or with the switch just as it was.
+  expect world.record is none
+  expect not world.try_going_back(edit committer, steps, is_cancel: false)
+}
+
+test "unless she ends a trial, the switch goes back in a working order, or she's told what hasn't" (
+  seed: u64,
+) {
+  set_time_limit(120s)
+  var rng = random.new(seed)
+  model = Model.random(edit rng)
+  for _ in 0..8 { try_one_trial(model, edit rng) }
+}
