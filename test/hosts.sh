@@ -99,17 +99,9 @@ build test/c/memory.c demo/board.c demo/schema.c -o "$work/memory"
 build test/c/access_lists.c demo/board.c -o "$work/access_lists"
 "$work/access_lists"
 
-# The largest settings that the sample switch can have: all 48 ports carry all 4,094 virtual
-# networks. Everything is deleted, networks first, and the last step fails. Then she tries
+# The largest settings are all deleted, networks first, and the last step fails. Then she tries
 # again, and every undo fails too.
-awk 'BEGIN {
-  print "system/hostname core"
-  for (v = 1; v <= 4094; v++) print "vlan[" v "]\nvlan[" v "]/name net" v
-  for (p = 1; p <= 48; p++) {
-    print "port[" p "]\nport[" p "]/mode trunk"
-    for (v = 1; v <= 4094; v++) print "port[" p "]/tagged[" v "]"
-  }
-}' > "$work/full.conf"
+awk -f test/full.awk > "$work/full.conf"
 awk -v saved="$work/after.conf" 'BEGIN {
   for (v = 1; v <= 4094; v++) print "delete vlan[" v "]"
   for (p = 1; p <= 48; p++) print "delete port[" p "]"
