@@ -5,6 +5,7 @@
 // try got.
 
 import ./commit { Leftover }
+import ./ordering
 import ./plan { Plan, Step }
 import ./reading { Running }
 import ./record { BadRecord, Record }
@@ -31,13 +32,14 @@ pub fn go_back(kept: [u8], now: Running) -> Restoration {
 }
 
 // The trial's steps keep their order. Any other change comes after them, and so is undone first.
-fn changes_since(take trial: Record, now: Running) -> Plan {
+fn changes_since(trial: Record, now: Running) -> Plan {
   var turns = Map<Text, Size>()
   for turn, step in trial.steps {
     is_in_effect = now.settings.items.get(step.path).map(item => item.value.word()) == step.word
     if is_in_effect { turns[step.path] = turn }
   }
 
-  last_turn = trial.steps.size
-  Plan.between(now.schema, take trial.before, now.settings, path => turns.get(path) else last_turn)
+  var changed = ordering.changed_paths(trial.before.items, now.settings.items)
+  changed.sort_by_int(path => turns.get(path) else trial.steps.size)
+  Plan.between(now.schema, trial.before, now.settings, changed)
 }

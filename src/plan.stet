@@ -124,29 +124,31 @@ export fn Plan.new(running: Running, edits: [Edit]) -> Plan fails Refusal {
   }
 
   batch = Batch.read(running.schema, edits)
-  Plan.between(running.schema, running.settings, batch.propose(running), path => {
-    batch.last_edit(path) else panic("only an edit changes a setting")
-  })
+  before = running.settings
+  after = batch.propose(running)
+
+  var changed = ordering.changed_paths(before.items, after.items)
+  changed.sort_by_int(path => batch.last_edit(path) else panic("only an edit changes a setting"))
+  Plan.between(running.schema, before, after, changed)
 }
 
-// Plans a step for each setting that differs. Where the waits allow, a lower turn comes first.
+// Plans a step for each of the settings that differ, and keeps their order where the waits allow.
 pub fn Plan.between(
   schema: Schema,
-  take before: Settings,
+  before: Settings,
   after: Settings,
-  turn_of: pure fn(Str) -> Int,
+  take changed: List<Text>,
 ) -> Plan {
-  var changed = ordering.changed_paths(before.items, after.items)
-  changed.sort_by_int(path => turn_of(path))
+  proved require are_the_changes(changed, before.items, after.items)
+
   ordering.put_in_order(edit changed, before, after)
 
   waits_for = ordering.prerequisites(changed, before, after)
   untangled = ordering.barriers_among(changed, waits_for, before.items, after.items)
-  steps = build_steps(changed, waits_for, schema, before, after)
   Plan {
     before,
     after: proof_only(after),
-    steps,
+    steps: build_steps(changed, waits_for, schema, before, after),
     barriers: Barriers.of(untangled.barriers, changed.size),
     circles: untangled.circles,
   }
