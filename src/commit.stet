@@ -189,6 +189,38 @@ pub fn first_change(plan: Plan, now: Running) -> Text? {
 
 // Undoes a plan whose steps are all in effect, and returns those that are left, latest first.
 pub fn undo_all(plan: Plan) -> List<Leftover> {
+  // No step is made again. Each is undone at most once, and only after all that wait for it.
+  claim never uses Hardware except [undo]
+  claim before undo(undone, at) {
+    identical(undone, plan) and not undo(at: at) called and every later: Size {
+      if plan.waits(later, at) { undo(at: later) returned :done }
+    }
+  }
+
+  // The switch works before, during and after each undo, however those in doubt have gone.
+  claim before undo(_, at) {
+    every state: Items {
+      if could_be_left(plan, state, plan.steps.size, plan.steps.size, at) { plan.works_in(state) }
+    }
+  }
+
+  claim every state: Items {
+    if could_be_left(plan, state, plan.steps.size, plan.steps.size, none) { plan.works_in(state) }
+  }
+
+  // The leftovers are the truth, and with none, the switch has just the old settings.
+  claim every leftover in result { was_left(leftover, plan, plan.steps.size, plan.steps.size) }
+  claim every step: Size {
+    result.any(leftover => leftover.step == step)
+      == (step < plan.steps.size and not undo(at: step) returned :done)
+  }
+
+  claim if result.is_empty() {
+    every state: Items {
+      could_be_left(plan, state, plan.steps.size, plan.steps.size, none) == plan.is_the_start(state)
+    }
+  }
+
   count = plan.steps.size
   var needed_by = List<Size?>.filled(count, none), leftovers = List<Leftover>()
   leftovers.reserve(count)

@@ -5,6 +5,7 @@
 // try got.
 
 import ./commit { Leftover }
+import ./hardware { Hardware }
 import ./ordering
 import ./plan { Plan, Step }
 import ./reading { Running }
@@ -22,6 +23,30 @@ pub type Restoration =
 pub data Remains { changes: List<Step>, leftovers: List<Leftover> }
 
 pub fn go_back(kept: [u8], now: Running) -> Restoration {
+  // A record that's refused touches nothing.
+  claim never uses Hardware except [commit.undo_all]
+  claim commit.undo_all.calls.size <= 1
+  claim (result is :bad_record(_)) == record.read failed _
+  claim if result is :bad_record(bad) { record.read failed bad and commit.undo_all never called }
+
+  // What's undone is the whole way from the record's settings to the running ones.
+  claim before record.read(schema, given) { identical(schema, now.schema) and given == kept }
+  claim before commit.undo_all(undone) {
+    undone.is_the_proposal(now.settings.items)
+      and any record.read(_, _) returned found { identical(undone.before, found.before) }
+  }
+
+  // The result has just what that left.
+  claim if result is :complete {
+    any commit.undo_all(_) returned left { left.is_empty() }
+  }
+
+  claim if result is :partial(remains) {
+    any commit.undo_all(undone) returned left {
+      not left.is_empty() and remains.leftovers == left and remains.changes == undone.steps
+    }
+  }
+
   trial = record.read(now.schema, kept) catch bad { return :bad_record(bad) }
 
   // Running out of memory would stop the call, so nothing asks for any after the first undo.
@@ -33,6 +58,8 @@ pub fn go_back(kept: [u8], now: Running) -> Restoration {
 
 // The trial's steps keep their order. Any other change comes after them, and so is undone first.
 fn changes_since(trial: Record, now: Running) -> Plan {
+  claim identical(result.before, trial.before) and result.is_the_proposal(now.settings.items)
+
   var turns = Map<Text, Size>()
   for turn, step in trial.steps {
     is_in_effect = now.settings.items.get(step.path).map(item => item.value.word()) == step.word

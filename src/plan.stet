@@ -140,6 +140,10 @@ pub fn Plan.between(
   take changed: List<Text>,
 ) -> Plan {
   proved require are_the_changes(changed, before.items, after.items)
+  claim identical(result.before, before) and identical(result.after, after)
+  claim every state: Items {
+    result.is_the_proposal(state) == every path: Text { state.get(path) == after.items.get(path) }
+  }
 
   ordering.put_in_order(edit changed, before, after)
 
@@ -208,4 +212,8 @@ export fn Plan.planned_steps(self) -> [Step] {
 }
 
 // Gives up the plan for its steps, which takes no memory.
-pub fn Plan.into_steps(take self) -> List<Step> { take @steps }
+pub fn Plan.into_steps(take self) -> List<Step> {
+  claim result == old @steps
+
+  take @steps
+}
