@@ -9,11 +9,34 @@ import ./reading { Running }
 import ./record
 
 claim never uses Hardware.apply except [commit.make, commit.undo]
+claim never uses Storage.keep except [Committer.start_trial]
+
+claim never uses Storage.drop except [
+  Committer.start_trial,
+  Committer.confirm,
+  Committer.abandon,
+  Committer.cancel,
+  Committer.check,
+]
+
+claim never uses Uptime.milliseconds except [Committer.start_trial, Trial.reason_to_go_back]
 
 export const max_trial_seconds = 86_400
 
 // A daemon has one of these, and makes every commit through it.
 pub type Committer { trial: Trial? }
+  // A trial ends just when its record is dropped. Until then it keeps that record, and its time is
+  // never extended.
+  claim every pub method except [start_trial] {
+    match (old @trial, @trial) {
+      (some(was), some(trial)) => not Storage.drop returned :done
+        and trial.record == was.record
+        and (trial.phase == was.phase or trial.phase is :going_back(_))
+      (some(_), none) => Storage.drop returned :done
+      (none, some(_)) => false
+      (none, none) => Storage.drop never called
+    }
+  }
 
 // A trial is open for as long as the daemon has its record.
 data Trial { record: List<u8>, phase: Phase }
@@ -42,6 +65,17 @@ fn Trial.reason_to_go_back(self) -> Cause? {
   }
 }
 
+spec fn Committer.is_waiting(self) -> Bool { @trial is some(trial) and trial.phase is :waiting(_) }
+
+// It's waiting for her, and the clock has just shown that there's time left.
+spec fn Committer.is_in_time(self) -> Bool {
+  @trial is some(trial)
+    and trial.phase is :waiting(countdown)
+    and any Uptime.milliseconds() returned now {
+      countdown.started_at <= now < countdown.started_at + countdown.seconds * 1000
+    }
+}
+
 // Why a call was refused. It hasn't touched the hardware, or opened or ended a trial.
 pub type Denial =
   | trial_is_open
@@ -57,6 +91,12 @@ pub type Denial =
 // The daemon calls this as it starts, with the record if it finds one, however damaged that is. Its
 // first check then puts the switch back.
 export fn Committer.new(found: [u8]?) -> Committer {
+  claim if found is some(kept) {
+    result.trial is some(trial) and trial.record == kept and not result.is_waiting()
+  } else {
+    result.trial is none
+  }
+
   Committer { trial: found.map(record => Trial { record, phase: :going_back(:restarted) }) }
 }
 
@@ -65,8 +105,20 @@ export fn Committer.is_trial_open(self) -> Bool { @trial is not none }
 // Makes the plan's steps, or if one fails, undoes the earlier ones. `now` is the running settings
 // as they are at this moment, which may not be as they were when she was shown the plan.
 export fn Committer.commit(self, plan: Plan, now: Running) -> Outcome fails Denial {
+  claim fails == @is_trial_open()
+  claim never uses Storage
+  claim never uses Hardware except [commit.commit]
+  claim commit.commit.calls.size == if @is_trial_open() { 0 } else { 1 }
+  claim if succeeds { has_committed(plan, now, result) }
+
   if @is_trial_open() { fail :trial_is_open }
   commit.commit(plan, now)
+}
+
+spec fn has_committed(plan: Plan, now: Running, outcome: Outcome) -> Bool {
+  any commit.commit(made, over) returned told {
+    identical(made, plan) and identical(over, now) and told == outcome
+  }
 }
 
 // How a trial's steps went. The trial is open if they're `committed` or `stuck`, or if they were
@@ -77,6 +129,37 @@ pub data TrialOutcome { outcome: Outcome, seconds: Int, drop_code: Int? = none }
 // switch goes back.
 export fn Committer.start_trial(edit self, plan: Plan, now: Running, seconds: Int) -> TrialOutcome
     fails Denial {
+  spec is_allowed =
+    old @trial is none and 1 <= seconds <= 86_400 and plan.before.items == now.settings.items
+
+  // Just a trial that's allowed has its record kept, and nothing is touched until it has been.
+  claim Storage.keep.calls.size == if is_allowed { 1 } else { 0 }
+  claim before Storage.keep(kept) {
+    any record.write(written) returned bytes { identical(written, plan) and bytes == kept }
+  }
+
+  claim never uses Hardware except [commit.commit]
+  claim before commit.commit(_, _) { Storage.keep returned :done and commit.commit never called }
+  claim if succeeds and is_allowed { has_committed(plan, now, result.outcome) }
+  claim if succeeds and not is_allowed { result.outcome is :stale(_) }
+
+  // It's open from then on, unless everything is rolled back and the record is dropped.
+  claim before Storage.drop { commit.commit returned :rolled_back(_) }
+  claim if Storage.keep returned :done {
+    succeeds and (@trial is none) == Storage.drop returned :done
+  } else {
+    @trial == old @trial
+  }
+
+  claim if is_allowed and @trial is some(trial) { Storage.keep(trial.record) returned :done }
+
+  // She can only confirm it if every step was made, and its time is counted from the last.
+  claim before Uptime.milliseconds { commit.commit returned :committed }
+  claim if succeeds and is_allowed { @is_waiting() == (result.outcome is :committed) }
+  claim if is_allowed and @trial is some(trial) and trial.phase is :waiting(countdown) {
+    countdown.seconds == seconds and Uptime.milliseconds returned (countdown.started_at)
+  }
+
   if @is_trial_open() { fail :trial_is_open }
   if not 1 <= seconds <= max_trial_seconds { fail :bad_limit }
   if commit.first_change(plan, now) is some(path) {
@@ -100,6 +183,14 @@ export fn Committer.start_trial(edit self, plan: Plan, now: Running, seconds: In
 
 // Ends the trial, and keeps its settings for good.
 export fn Committer.confirm(edit self) fails Denial {
+  claim never uses Hardware
+  claim Uptime.milliseconds.calls.size == if (old self).is_waiting() { 1 } else { 0 }
+  claim Storage.drop called == (old self).is_in_time()
+
+  // Once she's told that it's confirmed, neither this daemon nor the next has anything to undo.
+  claim succeeds == Storage.drop returned :done
+  claim if succeeds { @trial is none }
+
   edit trial = @trial else fail :no_trial
   if trial.reason_to_go_back() is some(cause) {
     trial.phase = :going_back(cause)
@@ -111,6 +202,10 @@ export fn Committer.confirm(edit self) fails Denial {
 
 // Ends any open trial, and leaves the switch as it is.
 export fn Committer.abandon(edit self) fails Denial {
+  claim never uses Hardware
+  claim Storage.drop called == (old self).is_trial_open()
+  claim succeeds == Storage.drop returned :done
+
   if not @is_trial_open() { fail :no_trial }
   if @end_trial() is some(code) { fail :not_abandoned(code) }
 }
@@ -119,19 +214,52 @@ export fn Committer.abandon(edit self) fails Denial {
 // has the code with which the daemon refused to drop the record.
 pub data Reversal { cause: Cause, restoration: Restoration, drop_code: Int? = none }
 
+// It has gone back by the trial's record, and says so truly. It has asked to drop the record just
+// if everything is back.
+spec fn has_gone_back(was: Committer, now: Running, reversal: Reversal) -> Bool {
+  was.trial is some(trial)
+    and (any going_back.go_back(kept, from) returned restoration {
+      kept == trial.record and identical(from, now) and restoration == reversal.restoration
+    })
+    and Storage.drop called == (reversal.restoration is :complete)
+    and (reversal.drop_code is not none) == Storage.drop returned :refused(_)
+}
+
 // Puts the switch back at once, starting from the running settings in `now`.
 export fn Committer.cancel(edit self, now: Running) -> Reversal fails Denial {
+  claim never uses Hardware except [going_back.go_back]
+  claim going_back.go_back.calls.size == if old @trial is none { 0 } else { 1 }
+  claim before Storage.drop { going_back.go_back returned :complete }
+  claim succeeds == (old self).is_trial_open()
+  claim if succeeds { has_gone_back(old self, now, result) and not @is_waiting() }
+
   trial = @trial else fail :no_trial
   cause = trial.reason_to_go_back() else :cancelled
   @go_back(cause, now)
 }
 
 // Returns whether a check would go back, so that the daemon needn't read the settings for each.
-export fn Committer.is_due(self) -> Bool { @trial?.reason_to_go_back() is not none }
+export fn Committer.is_due(self) -> Bool {
+  claim Uptime.milliseconds.calls.size == if @is_waiting() { 1 } else { 0 }
+  claim result == (@is_trial_open() and not @is_in_time())
+
+  @trial?.reason_to_go_back() is not none
+}
 
 // Puts the switch back if the time is up, the daemon has restarted, or an earlier try or a rollback
 // has left anything. Otherwise it does nothing, and returns none.
 export fn Committer.check(edit self, now: Running) -> Reversal? {
+  claim never uses Hardware except [going_back.go_back]
+  claim going_back.go_back.calls.size == if result is none { 0 } else { 1 }
+  claim before Storage.drop { going_back.go_back returned :complete }
+  claim Uptime.milliseconds.calls.size == if (old self).is_waiting() { 1 } else { 0 }
+  claim (result is none) == (old @trial is none or (old self).is_in_time())
+  claim if result is some(reversal) {
+    has_gone_back(old self, now, reversal) and not @is_waiting()
+  } else {
+    @trial == old @trial
+  }
+
   cause = try @trial?.reason_to_go_back()
   @go_back(cause, now)
 }
