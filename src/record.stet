@@ -7,7 +7,7 @@ import ./plan { Plan }
 import ./proposal { Batch, Edit }
 import ./reading { Running, Setting }
 import ./schema { Schema }
-import ./settings { Settings }
+import ./settings { Items, Settings }
 
 pub type BadRecord =
   | cut_short
@@ -32,31 +32,59 @@ pub data Record { before: Settings, steps: List<SavedStep> }
 const checksum_size = 8
 const header_size = 8 + checksum_size
 
-pub fn write(plan: Plan) -> List<u8> {
-  body = sealed(bytes.encode(Saved {
+pub fn write(plan: Plan) -> List<u8> { framed(bytes.encode(Saved.of(plan))) }
+
+pub fn read(schema: Schema, record: [u8]) -> Record fails BadRecord {
+  saved = bytes.try_decode<Saved>(unframed(record)) else fail BadRecord.damaged
+  fit(schema, saved) catch refusal { fail BadRecord.misfit(refusal) }
+}
+
+// A record that's whole can only be refused by the schema. Otherwise it gives back each setting
+// from before the trial, spelled as it was, and no other.
+pub proof fn reads_back(plan: Plan, schema: Schema) {
+  claim if write(plan) returns kept {
+    if read(schema, kept) fails bad { bad is :misfit(_) }
+  }
+
+  claim if write(plan) returns kept {
+    if read(schema, kept) returns found {
+      is_among(found.before.items, plan.before.items)
+        and is_among(plan.before.items, found.before.items)
+    }
+  }
+}
+
+spec fn is_among(items: Items, others: Items) -> Bool {
+  every path, item in items {
+    others.get(path) is some(other)
+      and any word: Text { item.value.is_spelled(word) and other.value.is_spelled(word) }
+  }
+}
+
+spec fn Saved.holds(self, items: Items) -> Bool {
+  (every setting in @before {
+    items.get(setting.path) is some(item) and item.value.is_spelled(setting.word)
+  })
+    and every path, _ in items {
+      any setting in @before { setting.path == path }
+    }
+}
+
+fn Saved.of(plan: Plan) -> Saved {
+  claim result.holds(plan.before.items)
+
+  Saved {
     before: plan.before.items.map((path, item) => SavedSetting { path, word: item.value.word() }),
     steps: plan.steps.map(step => SavedStep {
       path: step.target.path,
       word: step.after.map(value => value.word()),
     }),
-  }))
-
-  sealed(u64(body.size).le_bytes()) + body
-}
-
-pub fn read(schema: Schema, record: [u8]) -> Record fails BadRecord {
-  if record.size < header_size { fail BadRecord.cut_short }
-  body = record[header_size..]
-  size = unsealed(record[..header_size])?.le64(0) else fail BadRecord.damaged
-  if u64(body.size) < size { fail BadRecord.cut_short }
-  if u64(body.size) > size { fail BadRecord.damaged }
-
-  contents = unsealed(body) else fail BadRecord.damaged
-  saved = bytes.try_decode<Saved>(contents) else fail BadRecord.damaged
-  fit(schema, saved) catch refusal { fail BadRecord.misfit(refusal) }
+  }
 }
 
 fn fit(schema: Schema, take saved: Saved) -> Record fails Refusal {
+  claim if succeeds { (old saved).holds(result.before.items) }
+
   before = Running.new(schema, saved.before.map(old_setting => old_setting.as_given()))
 
   // The daemon can't see a setting that its schema lacks, so it couldn't tell that it isn't back.
@@ -70,7 +98,25 @@ fn SavedStep.as_edit(self) -> Edit {
   if @word is some(value) { :set(Setting { path: @path, value }) } else { :remove(@path) }
 }
 
+fn framed(take contents: List<u8>) -> List<u8> {
+  claim unframed(result) == old contents
+
+  body = sealed(contents)
+  sealed(u64(body.size).le_bytes()) + body
+}
+
+fn unframed(record: [u8]) -> [u8] fails BadRecord {
+  if record.size < header_size { fail BadRecord.cut_short }
+  body = record[header_size..]
+  size = unsealed(record[..header_size])?.le64(0) else fail BadRecord.damaged
+  if u64(body.size) < size { fail BadRecord.cut_short }
+  if u64(body.size) > size { fail BadRecord.damaged }
+  unsealed(body) else fail BadRecord.damaged
+}
+
 fn sealed(take contents: List<u8>) -> List<u8> {
+  claim result.size == old contents.size + checksum_size and unsealed(result) == old contents
+
   contents.put_le64(crc.crc64(0, contents))
   contents
 }

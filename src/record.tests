@@ -40,8 +40,7 @@ test "a record with any one byte changed or added is refused" {
 }
 
 test "good checksums don't make a record of something else" {
-  body = sealed([1, 2, 3])
-  expect read(switch_schema(), sealed(u64(body.size).le_bytes()) + body) fails :damaged
+  expect read(switch_schema(), framed([1, 2, 3])) fails :damaged
 }
 
 fn misfits(record: [u8]) -> List<Text> {

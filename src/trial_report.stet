@@ -35,6 +35,15 @@ export fn report_trial(plan: Plan, tried: TrialOutcome) -> Text {
 
 // Says why the switch went back, with a line for each setting that isn't back or may not be.
 export fn report_reversal(reversal: Reversal) -> Text {
+  // She's only told that it's all back when it is, and otherwise there's a line for each leftover.
+  spec why = "Going back because {cause_clause(reversal.cause)}. "
+  claim match reversal.restoration {
+    :complete => result == why + "Everything is back as it was." + drop_line(reversal.drop_code)
+    :partial(remains) =>
+      result == why + "Everything is back as it was, except:" + leftover_lines(remains) + still_open
+    :bad_record(_) => result.starts_with(why + "Nothing was done")
+  }
+
   "Going back because {cause_clause(reversal.cause)}. " + match reversal.restoration {
     :complete => "Everything is back as it was.{drop_line(reversal.drop_code)}"
     :partial(remains) =>
@@ -67,6 +76,10 @@ fn record_fault(bad: BadRecord) -> Text {
 }
 
 fn leftover_lines(remains: Remains) -> Text {
+  claim result == remains.leftovers.flat_map(
+    leftover => "\n  {leftover_sentence(remains.changes, leftover)}".bytes
+  )
+
   var text = ""
   for leftover in remains.leftovers {
     text.add("\n  {leftover_sentence(remains.changes, leftover)}")
@@ -76,6 +89,14 @@ fn leftover_lines(remains: Remains) -> Text {
 }
 
 fn leftover_sentence(changes: [Step], leftover: Leftover) -> Text {
+  // It names the setting, and is only sure of it if the outcome is.
+  spec path = changes[leftover.step].target.path
+  claim if leftover.reason is :unknown(_) {
+    result.starts_with(path + " may or may not be back")
+  } else {
+    result.starts_with(path + " isn't back")
+  }
+
   change = changes[leftover.step]
   was = match change.before {
     none => "it wasn't there"
