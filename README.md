@@ -1,8 +1,9 @@
 # switchset
 
 A library for a switch daemon in C. It checks a batch of network switch settings as a whole, plans
-steps in an order that works, and undoes them if one fails. The command line, saved files and
-hardware stay with the daemon.
+steps in an order that works, and undoes them if one fails. A commit can be made on trial, so that
+the switch goes back unless she confirms it. The command line, saved files and hardware stay with
+the daemon.
 
 ## Try it
 This builds the library and demo/, a small daemon with a simulated switch.
@@ -37,6 +38,34 @@ Step 5 (delete vlan[10]) failed with code 5. Everything is back as it was, excep
 ```
 The first line is from loading the saved file. `help` lists the commands.
 
+Here she makes the same change on trial, and never confirms it. `wait` moves a simulated clock on,
+and checks. One undo is refused, so the next check tries again.
+
+    dist/switchd demo/office.conf <<'END'
+    delete vlan[10]
+    set port[1]/vlan 20
+    delete port[2]/tagged[10]
+    set vlan[20]
+    plan
+    trial 60
+    refuse 4
+    wait 60
+    wait 1
+    END
+
+After the plan, that prints:
+```text
+Committed 5 steps.
+This is a trial. The switch goes back unless it's confirmed within 60 seconds.
+Going back because the time ran out. Everything is back as it was, except:
+  port[1]/vlan isn't back (it was 10): its undo was refused with code 5.
+  vlan[20] isn't back (it wasn't there): it's needed as it is until port[1]/vlan is back.
+The trial is still open, and each check will try again.
+Going back because the time ran out. Everything is back as it was.
+```
+She could have typed `confirm`, `cancel` or `abandon`. `restart` has the daemon forget everything
+but the hardware and the trial's record.
+
 ## Calling it
 Every name begins with `switchset_`. dist/c/switchset.h documents each, and demo/daemon.c uses them
 in this order. Free each result with its `drop_` function.
@@ -44,19 +73,52 @@ in this order. Free each result with its `drop_` function.
 | Call | What it does |
 |-|-|
 | `Schema_new(nodes)` | Checks the schema's tree. |
+| `Committer_new(record)` | Makes the daemon's one committer, with any trial's record that it found. |
 | `Running_new(schema, settings)` | Checks and copies the running settings. |
 | `Plan_new(running, edits)` | Gives a plan, or complaints that each name a setting (`Complaint_message`). |
 | `Plan_planned_steps(plan)` | Gives the steps to show her (`Step_description`). |
-| `commit(plan, now)` | Calls the daemon's `Hardware_apply` for each step, and rolls back if one fails. |
+| `Committer_commit(plan, now)` | Calls the daemon's `Hardware_apply` for each step, and rolls back if one fails. |
 | `report(plan, outcome)` | Puts the outcome into words. |
 
-The daemon has three duties.
+The daemon has three duties, and those under Trials.
 - **Define `Hardware_apply`, and answer truthfully:** `done`, `refused` if nothing changed, or
   `unsure`, as after a timeout. An unsure step is undone too, so a request for what's so already
   should be `done`.
-- **Give `commit` the running settings as they are then.** If they've changed since the plan was
+- **Give a commit the running settings as they are then.** If they've changed since the plan was
   made, it does nothing. The library never updates a `Running`, so make a new one after each commit.
 - **Run one commit at a time.** With several threads, hold a lock from reading `now` until it returns.
+
+## Trials
+| Call | What it does |
+|-|-|
+| `Committer_start_trial(plan, now, seconds)` | Has the daemon keep a record, and then commits. The limit is 1 to 86,400 seconds from the last step. |
+| `Committer_confirm()` | Ends the trial, unless the time is up, a step has failed or going back has begun. |
+| `Committer_abandon()` | Ends any open trial, and leaves the switch as it is. |
+| `Committer_cancel(now)` | Goes back at once. |
+| `Committer_check(now)` | Goes back if the time is up, the daemon has restarted, or anything was left. `Committer_is_due` says whether it would. |
+| `report_trial`, `report_reversal`, `report_denial` | Put a trial's outcome, going back and a refused call into words. |
+
+A trial is open until its record is dropped. Meanwhile she can plan, but other commits are refused.
+
+Going back starts from the running settings as they are then, and restores all those from before the
+trial, including any that something else has changed. It touches each setting that differs, once.
+Where the waits allow, it undoes the other changes first, and then the trial's steps, latest first.
+After a failed undo it goes on as a rollback does, and the trial stays open until a later try gets
+everything back. A record that's cut short, damaged or doesn't fit the schema is refused, and nothing
+is touched. She then has to abandon the trial before she can commit.
+
+The daemon has these duties too. demo/board.c simulates the first two.
+- **Define `Storage_keep` and `Storage_drop`.** Only answer `done` once the change would last through
+  a power cut, and `refused` if nothing changed. So keep a record by syncing a new file and renaming
+  it. A daemon that can't tell, as after a failed sync of the folder, should exit and not answer.
+- **Define `Uptime_milliseconds`,** by a clock that nobody sets.
+- **At each start, give `Committer_new` the record, and check at once,** before loading any saved
+  file. If there's a record that can't be read, give it an empty one, and not none. Start again in
+  the same way if `switchset_TRY` stops a call that changes the committer.
+- **Check every second or so,** whether or not she's connected. The library has no timer.
+- **Read `now` back from the hardware,** so that it's right after a crash or an `unsure` answer. The
+  lock for commits has to cover every call of the committer.
+- **Don't save the settings while `Committer_is_trial_open`.**
 
 ## Schemas
 A schema is a tree of groups, lists and settings, as in demo/schema.c. A path such as
@@ -96,7 +158,8 @@ The rule has two limits, where an entry can still be used half made.
 ## What's proved
 The proofs take it as given what each setting depends on and refers to, which required ones are
 missing, and which steps are on a circle together. Working those out is only tested. They also go by
-the daemon's answers, and suppose that nothing else changes the switch during a commit.
+the daemon's answers, and suppose that nothing else changes the switch during a commit or while it's
+going back.
 
 - **Planning never touches the hardware,** and no plan leads to settings in which one lacks something
   that it depends on.
@@ -124,6 +187,24 @@ the daemon's answers, and suppose that nothing else changes the switch during a 
   everything is back, with no exceptions, after a full rollback.
 - **A stale plan touches nothing,** and no other plan is called stale. The setting that the outcome
   names has changed.
+- **A trial touches nothing until its record is kept.** The daemon is asked to keep one just if no
+  trial is open, the limit is in range and the plan isn't stale. Other commits are refused just while
+  a trial is open, and have no record.
+- **A trial is open until its record is dropped.** That's only asked for when she confirms or
+  abandons it, or when the rollback or going back has left nothing.
+- **She can only confirm if every step was made, going back hasn't begun and there's time left,**
+  counted from the last step. She's told that it's confirmed just if the record was dropped. No
+  trial is open then, so no check or cancel touches the hardware. Nor does confirming or abandoning.
+- **A cancel goes back, and so does every check once she can't confirm,** as after a start that
+  found a record. No other check does, and a record that's refused touches nothing.
+- **A whole record gives back each setting from before the trial,** spelled as it was, and no other,
+  unless the schema refuses it.
+- **The switch works at every moment of going back,** in the same sense as in a commit, from any
+  running settings that are accepted. Each call asks for a setting as the record has it, and is made
+  at most once in a try, and only if the setting differs.
+- **What's left after going back is the truth.** With no leftovers, the switch has just the record's
+  settings. Otherwise they're exactly the settings that may not be back, each with its true reason.
+  The report has a line that names each, and only says that everything is back if there are none.
 
 ## What's checked at run time
 That each step comes after those that it waits for is checked as every plan is made. The search for
@@ -138,14 +219,24 @@ and that's tested. If it were wrong, `Plan_new` would abort the process before a
 - Which waits lie on a circle, and so that no others are given up.
 - That the steps follow the order of her edits, and the id and keys that go with a step's path.
 - That she can plan again from whatever a failed rollback leaves.
-- That a commit asks for no memory once it has touched the hardware, so that a shortage can't stop
-  it half way. Elsewhere a shortage aborts the process, unless the call is in `switchset_TRY`.
+- That going back takes other changes first, and then the trial's steps, latest first.
+- That a record that's cut short or damaged is refused, which rests on its size and a CRC-64, and
+  which records fit a schema.
+- The cause that's given for going back, and whether the report says that the trial is still open.
+- That the switch goes back wherever the daemon dies. The proofs are about one call at a time.
+- That a commit, a trial or going back asks for no memory once it has touched the hardware, so that
+  a shortage can't stop it half way. Elsewhere a shortage aborts the process, unless the call is in
+  `switchset_TRY`.
 - The rest of the wording of steps, complaints and reports, and all of demo/.
 
 tests/ tries random schemas, edits and failures against a plain model. Those schemas have up to ten
-nodes, of every type, with several conditions to a node and lists up to four deep. test/hosts.sh runs
-the C. That includes 48 ports that each carry 4,094 VLANs, which is 205,000 settings. Loading those,
-deleting them all and rolling back takes the demo 2 to 4 seconds and about 300 MB. It also moves
-4,094 ports between two access lists of 9,999 rules.
+nodes, of every type, with several conditions to a node and lists up to four deep. In its trials,
+other things change the switch, the storage fails, and the daemon dies at any call. test/hosts.sh
+runs the C. That includes 48 ports that each carry 4,094 VLANs, which is 205,000 settings. Loading
+those, deleting them all and rolling back takes the demo 2 to 4 seconds and about 300 MB. It also
+moves 4,094 ports between two access lists of 9,999 rules.
 
-The library keeps no journal. If the daemon dies during a commit, nothing is undone.
+test/largest_trial.sh deletes those 205,000 settings on trial and restarts. Going back takes the demo
+under 2 seconds.
+
+An ordinary commit has no record. If the daemon dies during one, nothing is undone.
