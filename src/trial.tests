@@ -228,6 +228,17 @@ test "it goes back when the time is up if a confirm couldn't drop the record" {
   expect committer.wait(1) == all_back(:time_ran_out) and calls() == replace_vlan_undos
 }
 
+test "a start undoes just what's in effect, wherever the daemon died" {
+  _ = on_trial()
+  (in_effect, undo_count) = each(("", 0), ("vlan[20]", 1), ("vlan[20]\nport[1/1]/vlan 20", 2))
+  Hardware.switch = FakeSwitch.of(office)
+  Hardware.switch.change(in_effect)
+
+  var committer = restarted()
+  expect committer.wait(0) == all_back(:restarted)
+  expect calls() == replace_vlan_undos[5 - undo_count..] and has_ended(committer)
+}
+
 test "a trial that's found at a start can't be confirmed, even before the first check" {
   _ = on_trial()
   var committer = restarted()
