@@ -68,8 +68,8 @@
   again. If everything is back and it can't be dropped, each later check goes back again.
 - The demo only commits a plan that it has shown, and keeps her edits if the commit fails. It stops
   if its output can't be written, but goes on after a command that it doesn't know.
-- The demo keeps her plan if a commit or a trial is refused before it starts. It forgets her edits
-  once a trial's steps are made, and going back leaves any new ones alone.
+- The demo keeps her plan if it's refused for an open trial, a bad limit or a record that can't be
+  kept. It forgets her edits once a trial's steps are made, and going back leaves any new ones alone.
 - The demo's `refuse` and `timeout` count the calls of the next commit, trial or try at going back.
   They belong to the hardware, so they last through `restart`, which doesn't load the saved file.
 - The demo's `save` follows links and keeps a file's permissions. It only replaces a plain file.

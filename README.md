@@ -209,7 +209,8 @@ going back.
 ## What's checked at run time
 That each step comes after those that it waits for is checked as every plan is made. The search for
 that order isn't proved. src/ordering.stet says why a valid proposal always has one, circles or not,
-and that's tested. If it were wrong, `Plan_new` would abort the process before any step.
+and that's tested. If it were wrong, `Plan_new` or going back would abort the process before it
+touched the hardware.
 
 ## What's only tested
 - Which schemas are accepted, what each setting depends on, and which required ones are missing.
