@@ -1,10 +1,16 @@
 # Notes
 
 ## Open questions
-- **Should a trial go back from running settings that break the schema?** Something else could leave
-  a setting without what it depends on. No order could then work at every step, so those settings
-  are refused, as they are for a plan. She's told which is at fault, nothing is touched, and the
-  trial stays open. A cancel isn't taken until they can be read, but the time still runs out.
+- **Is it right to refuse a commit that the trial couldn't go back around?** It can have none of the
+  trial's paths, and still put a port on a virtual network that the trial created, or delete one that
+  the trial moved a port off. It couldn't stay without breaking rule 2, 7 or 9, so it's refused, and
+  she's told which settings would lack what. So is one that relies on what something else changed.
+- **Should a commit be refused if going back would then leave a required setting missing?** That can
+  happen if the setting has two conditions, and the trial ends one and the commit meets the other.
+  It goes ahead unless something depends on that setting, since the switch can still go back. Her
+  next proposal then has to set it.
+- **Should an edit stay if it needs no step?** Say that a failed commit left the hostname as `depot`,
+  and she commits the same edits again. Only a commit's steps stay, so the hostname goes back.
 
 ## Rules that must always hold
 1. An invalid proposal never touches the hardware, and the complaint points to the setting at fault.
@@ -17,10 +23,12 @@
 6. Apart from circles, nothing uses an entry that's coming into use before it's finished, or one
    that's going out of use once it's been touched. That's so at every step and undo, and in whatever
    a failed rollback leaves.
-7. Unless I confirm or abandon a trial, the switch ends up just as it was before, or I'm told exactly
-   what isn't back. That's so wherever the daemon dies.
+7. Unless I confirm or abandon a trial, the switch ends up just as it was before, apart from the
+   commits that stay, or I'm told exactly what isn't back. That's so wherever the daemon dies.
 8. Once I'm told that a trial is confirmed, it's never undone.
 9. The order works at every step of going back, and a shortage of memory can't stop it half way.
+10. Once I'm told that a commit stays, going back never undoes it, even after a restart.
+11. A commit that's refused touches neither the hardware nor the record.
 
 ## Other rules
 - Edits take effect in turn, so the last edit of a path wins. One that doesn't fit the schema
@@ -66,10 +74,15 @@
   restarted goes back by its own copy of the record, even if the stored one has been damaged.
 - If a confirm or an abandon can't drop the record, the trial carries on as it was, and she can try
   again. If everything is back and it can't be dropped, each later check goes back again.
+- A commit that begins in time can stay, even if the trial's time runs out during its steps. It stays
+  once its record is kept, even if the daemon dies before she's told.
+- During a trial, a commit with no steps gets a new record like any other, and she's told that going
+  back will undo as much as before. One that puts back what an earlier one changed counts as a change.
 - The demo only commits a plan that it has shown, and keeps her edits if the commit fails. It stops
   if its output can't be written, but goes on after a command that it doesn't know.
 - The demo keeps her plan if it's refused for an open trial, a bad limit or a record that can't be
   kept. It forgets her edits once a trial's steps are made, and going back leaves any new ones alone.
+- If a commit's steps will go back with the trial, the demo forgets her edits and counts it as failed.
 - The demo's `refuse` and `timeout` count the calls of the next commit, trial or try at going back.
   They belong to the hardware, so they last through `restart`, which doesn't load the saved file.
 - The demo's `save` follows links and keeps a file's permissions. It only replaces a plain file.
