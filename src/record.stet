@@ -3,7 +3,7 @@
 import bytes { Bytes }
 import crc
 import ./complaints { Refusal }
-import ./plan { Plan }
+import ./plan { Plan, Step }
 import ./proposal { Batch, Edit }
 import ./reading { Running, Setting }
 import ./schema { Schema }
@@ -15,8 +15,16 @@ pub type BadRecord =
   // It's whole, but doesn't fit the schema, which must have changed since it was written.
   | misfit(Refusal)
 
+// Why a commit couldn't stay if the trial went back.
+pub type Clash =
+  // This is the first path in its plan that one of the trial's steps has too.
+  | on_trial(Text)
+  // The settings to go back to would have these faults, as when it puts a port on a virtual network
+  // that the trial created.
+  | no_way_back(Refusal)
+
 // Values are saved as she'd type them, so they're checked against whatever the schema is by then.
-data Saved { before: List<SavedSetting>, steps: List<SavedStep> }
+data Saved { before: List<SavedSetting>, steps: List<SavedStep>, later_commits: Size = 0 }
 Saved is Bytes
 
 data SavedSetting { path: Text, word: Text }
@@ -24,8 +32,14 @@ data SavedSetting { path: Text, word: Text }
 // `word` is none if the step removes the setting.
 pub data SavedStep { path: Text, word: Text? }
 
-// The settings from before a trial, and its steps in order.
-pub data Record { before: Settings, steps: List<SavedStep> }
+pub data Record {
+  // The settings from before the trial, with the changes of each later commit that stays.
+  before: Settings,
+  // The trial's own steps, in order.
+  steps: List<SavedStep>,
+  // How many of those later commits changed a setting.
+  later_commits: Size,
+}
 
 // The header is the size of what's saved. Each of the two is followed by its own checksum, so a
 // damaged size isn't taken for a record that's cut short.
@@ -35,8 +49,25 @@ const header_size = 8 + checksum_size
 pub fn write(plan: Plan) -> List<u8> { framed(bytes.encode(Saved.of(plan))) }
 
 pub fn read(schema: Schema, record: [u8]) -> Record fails BadRecord {
-  saved = bytes.try_decode<Saved>(unframed(record)) else fail BadRecord.damaged
+  saved = decoded(record)
   fit(schema, saved) catch refusal { fail BadRecord.misfit(refusal) }
+}
+
+// Returns a record in which each setting that the plan changes was that way before the trial.
+pub fn amend(schema: Schema, record: [u8], plan: Plan) -> List<u8> fails Clash {
+  var saved = decoded(record) catch _ { panic("a record that was found at a start isn't amended") }
+  if saved.first_on_trial(plan.steps) is some(path) { fail Clash.on_trial(path) }
+
+  saved.add_commit(plan.steps)
+  amended = framed(bytes.encode(saved))
+
+  // Going back would refuse a record that doesn't fit, and the whole trial would then be left.
+  _ = fit(schema, saved) catch refusal { fail Clash.no_way_back(refusal) }
+  amended
+}
+
+fn decoded(record: [u8]) -> Saved fails BadRecord {
+  bytes.try_decode<Saved>(unframed(record)) else fail BadRecord.damaged
 }
 
 // A record that's whole can only be refused by the schema. Otherwise it gives back each setting
@@ -82,6 +113,23 @@ fn Saved.of(plan: Plan) -> Saved {
   }
 }
 
+fn Saved.first_on_trial(self, steps: [Step]) -> Text? {
+  on_trial = Set.of(@steps.map(step => copy step.path))
+  steps.first_where(step => on_trial.has(step.target.path))?.target.path
+}
+
+fn Saved.add_commit(edit self, steps: [Step]) {
+  changed = Set.of(steps.map(step => copy step.target.path))
+  @before.retain(setting => not changed.has(setting.path))
+  for step in steps {
+    if step.after is some(value) {
+      @before.push(SavedSetting { path: step.target.path, word: value.word() })
+    }
+  }
+
+  if not steps.is_empty() { @later_commits += 1 }
+}
+
 fn fit(schema: Schema, take saved: Saved) -> Record fails Refusal {
   claim if succeeds { (old saved).holds(result.before.items) }
 
@@ -89,7 +137,7 @@ fn fit(schema: Schema, take saved: Saved) -> Record fails Refusal {
 
   // The daemon can't see a setting that its schema lacks, so it couldn't tell that it isn't back.
   _ = Batch.read(schema, saved.steps.map(step => step.as_edit()))
-  Record { before: before.settings, steps: take saved.steps }
+  Record { before: before.settings, steps: take saved.steps, later_commits: saved.later_commits }
 }
 
 fn SavedSetting.as_given(self) -> Setting { Setting { path: @path, value: @word } }
