@@ -7,7 +7,7 @@
 // Returns false, and leaves the clock as it is, if it can't count that far.
 bool board_wait(int64_t seconds);
 
-// Returns the record if there is one. It lasts until it's dropped.
+// Returns the record if there is one. It lasts until it's replaced or dropped.
 switchset_BytesOrNone board_record(void);
 
 #endif

@@ -139,6 +139,7 @@ static bool show_plan(void) {
 
 static bool deny(switchset_Denial denial) {
   print_line(switchset_report_denial(&denial));
+  switchset_drop_Denial(&denial);
   return false;
 }
 
@@ -155,11 +156,12 @@ static bool finish_commit(switchset_Outcome outcome) {
 static bool commit(void) {
   switchset_Running now;
   if (!read_running(&now)) return false;
-  switchset_OutcomeOrDenial made = switchset_Committer_commit(&committer, &plan, &now);
+  switchset_CommitOutcomeOrDenial made = switchset_Committer_commit(&committer, &plan, &now);
   switchset_drop_Running(&now);
-  if (made.kind == switchset_OutcomeOrDenial_failed) return deny(made.failed);
-  print_line(switchset_report(&plan, &made.ok));
-  return finish_commit(made.ok);
+  if (made.kind == switchset_CommitOutcomeOrDenial_failed) return deny(made.failed);
+  print_line(switchset_report_commit(&plan, &made.ok));
+  bool goes_back = made.ok.fate.is_some && made.ok.fate.value.kind == switchset_Fate_goes_back;
+  return finish_commit(made.ok.outcome) && !goes_back;
 }
 
 static bool start_trial(int64_t seconds) {

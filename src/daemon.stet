@@ -8,8 +8,8 @@ pub port Uptime {
 
 // The daemon provides this too. It holds at most one record.
 pub port Storage {
-  // Stores the record. Once this is `done`, every later start has to find it, even after a power
-  // cut.
+  // Stores the record, in place of any old one. Once this is `done`, every later start has to find
+  // it, even after a power cut. If the daemon dies sooner, it has to find one of the two whole.
   keep(record: [u8]) keeps -> Stored
 
   // Removes the record. Once this is `done`, no later start may find it.

@@ -6,10 +6,10 @@ import ./going_back { Restoration }
 import ./hardware { Hardware }
 import ./plan { Plan }
 import ./reading { Running }
-import ./record
+import ./record { Clash }
 
 claim never uses Hardware.apply except [commit.make, commit.undo]
-claim never uses Storage.keep except [Committer.start_trial]
+claim never uses Storage.keep except [Committer.start_trial, Committer.commit]
 
 claim never uses Storage.drop except [
   Committer.start_trial,
@@ -25,12 +25,16 @@ export const max_trial_seconds = 86_400
 
 // A daemon has one of these, and makes every commit through it.
 pub type Committer { trial: Trial? }
-  // A trial ends just when its record is dropped. Until then it keeps that record, and its time is
-  // never extended.
+  // A trial ends just when its record is dropped. Until then it goes by the record that the daemon
+  // has, and its time is never extended.
   claim every pub method except [start_trial] {
     match (old @trial, @trial) {
       (some(was), some(trial)) => not Storage.drop returned :done
-        and trial.record == was.record
+        and (if Storage.keep returned :done {
+          Storage.keep(trial.record) returned :done
+        } else {
+          trial.record == was.record
+        })
         and (trial.phase == was.phase or trial.phase is :going_back(_))
       (some(_), none) => Storage.drop returned :done
       (none, some(_)) => false
@@ -65,6 +69,13 @@ fn Trial.reason_to_go_back(self) -> Cause? {
   }
 }
 
+// The same, but once it has found that the time is up, that stays so whatever the clock reads.
+fn Trial.note_reason_to_go_back(edit self) -> Cause? {
+  cause = try @reason_to_go_back()
+  @phase = :going_back(cause)
+  cause
+}
+
 spec fn Committer.is_waiting(self) -> Bool { @trial is some(trial) and trial.phase is :waiting(_) }
 
 // It's waiting for her, and the clock has just shown that there's time left.
@@ -76,13 +87,15 @@ spec fn Committer.is_in_time(self) -> Bool {
     }
 }
 
-// Why a call was refused. It hasn't touched the hardware, or opened or ended a trial.
+// Why a call was refused. It hasn't touched the hardware or the record.
 pub type Denial =
   | trial_is_open
   | no_trial
   | bad_limit
   // The trial can't be confirmed any more.
   | too_late(Cause)
+  // A commit couldn't stay if the trial went back.
+  | clash(Clash)
   // The rest hold the code with which the daemon refused to keep the record, or to drop it.
   | not_kept(Int)
   | not_confirmed(Int)
@@ -102,17 +115,42 @@ export fn Committer.new(found: [u8]?) -> Committer {
 
 export fn Committer.is_trial_open(self) -> Bool { @trial is not none }
 
-// Makes the plan's steps, or if one fails, undoes the earlier ones. `now` is the running settings
-// as they are at this moment, which may not be as they were when she was shown the plan.
-export fn Committer.commit(self, plan: Plan, now: Running) -> Outcome fails Denial {
-  claim fails == @is_trial_open()
-  claim never uses Storage
-  claim never uses Hardware except [commit.commit]
-  claim commit.commit.calls.size == if @is_trial_open() { 0 } else { 1 }
-  claim if succeeds { has_committed(plan, now, result) }
+// `fate` is none unless every step was made while a trial was open.
+pub data CommitOutcome { outcome: Outcome, fate: Fate? = none }
 
-  if @is_trial_open() { fail :trial_is_open }
-  commit.commit(plan, now)
+// What becomes of a commit if the trial goes back.
+pub type Fate =
+  | stays
+  // It's undone too, because the daemon refused to keep the new record, with this code.
+  | goes_back(Int)
+
+// Makes the plan's steps, or if one fails, undoes the earlier ones. `now` is the running settings
+// as they are at this moment, which may not be as they were when she was shown the plan. During a
+// trial it's refused if she can't confirm that any more, or if the two clash.
+export fn Committer.commit(edit self, plan: Plan, now: Running) -> CommitOutcome fails Denial {
+  claim if old @trial is none { succeeds and Storage.keep never called }
+  claim never uses Storage.drop
+  claim never uses Hardware except [commit.commit]
+  claim commit.commit.calls.size <= 1
+  claim if fails { commit.commit never called and Storage.keep never called }
+  claim if succeeds and (old @trial is none or plan.before.items == now.settings.items) {
+    has_committed(plan, now, result.outcome)
+  }
+
+  edit trial = @trial else return CommitOutcome { outcome: commit.commit(plan, now) }
+  if trial.note_reason_to_go_back() is not none { fail :trial_is_open }
+  if commit.first_change(plan, now) is some(path) { return CommitOutcome { outcome: :stale(path) } }
+
+  // Running out of memory would stop the call, so the new record is made before the first step.
+  amended = record.amend(now.schema, trial.record, plan) catch clash { fail :clash(clash) }
+  outcome = commit.commit(plan, now)
+  if outcome is not :committed { return CommitOutcome { outcome } }
+  if Storage.keep(amended) is :refused(code) {
+    return CommitOutcome { outcome, fate: :goes_back(code) }
+  }
+
+  trial.record = amended
+  CommitOutcome { outcome, fate: :stays }
 }
 
 spec fn has_committed(plan: Plan, now: Running, outcome: Outcome) -> Bool {
@@ -192,11 +230,7 @@ export fn Committer.confirm(edit self) fails Denial {
   claim if succeeds { @trial is none }
 
   edit trial = @trial else fail :no_trial
-  if trial.reason_to_go_back() is some(cause) {
-    trial.phase = :going_back(cause)
-    fail :too_late(cause)
-  }
-
+  if trial.note_reason_to_go_back() is some(cause) { fail :too_late(cause) }
   if @end_trial() is some(code) { fail :not_confirmed(code) }
 }
 

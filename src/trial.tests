@@ -27,7 +27,7 @@ FakeDaemon is Uptime {
 FakeDaemon is Storage {
   fn keep(edit self, record: [u8]) -> Stored {
     if @is_storage_broken { return :refused(28) }
-    expect @switch.calls == []
+    expect @record is not none or @switch.calls == []
     @record = copy record
     :done
   }
@@ -108,22 +108,29 @@ test "nor does a record that can't be kept" {
   expect has_ended(committer) and calls() == []
 }
 
+const for_good = CommitOutcome { outcome: :committed }
+
 test "an ordinary commit has no record" {
-  expect Committer.new(none).commit(plan_for(replace_vlan), running()) == :committed
+  var committer = Committer.new(none)
+  expect committer.commit(plan_for(replace_vlan), running()) == for_good
   expect Storage.keep never called and Storage.drop never called
 }
 
-test "every other commit is refused until the trial ends" {
+test "a second trial, or a commit of a setting that's on trial, is refused until the trial ends" {
   var committer = on_trial(86_400)
   kept = copy Storage.record
-  planned = plan_for("system/hostname depot")
-  expect committer.commit(planned, running()) fails :trial_is_open
-  expect committer.start_trial(planned, running(), 60) fails :trial_is_open
+  planned = plan_for("vlan[10]")
+  expect committer.commit(planned, running()) fails :clash(:on_trial("vlan[10]"))
+  expect committer.start_trial(
+    plan_for("system/hostname depot"),
+    running(),
+    60,
+  ) fails :trial_is_open
   expect calls() == [] and Storage.record == kept
 
   if each(true, false) { committer.confirm() } else { committer.abandon() }
-  expect committer.commit(planned, running()) == :committed
-  expect calls() == ["system/hostname depot"]
+  expect committer.commit(planned, running()) == for_good
+  expect calls() == ["vlan[10]"]
 }
 
 test "with no trial open, there's nothing to confirm, cancel or abandon" {
@@ -293,5 +300,161 @@ test "a bad record touches nothing, and commits are refused until she abandons t
   expect is_open(committer) and calls() == []
 
   committer.abandon()
-  expect committer.commit(plan_for("vlan[30]"), running()) == :committed
+  expect committer.commit(plan_for("vlan[30]"), running()) == for_good
+}
+
+const rename: Str = "system/hostname depot"
+const rename_and_trial_undos: List<Text> = ["system/hostname annex"] + replace_vlan_undos
+
+// Returns the calls of a commit that has to stay.
+fn Committer.commit_to_stay(edit self, edits: Str) -> List<Text> {
+  expect @commit(plan_for(edits), running()) == CommitOutcome { outcome: :committed, fate: :stays }
+  calls()
+}
+
+fn is_the_office_with(changes: Str) -> Bool {
+  var expected = FakeSwitch.of(office)
+  expected.change(changes)
+  Hardware.switch.has_just(expected.lines.join("\n"))
+}
+
+test "a commit during a trial stays, however the trial goes back, and doesn't move its limit" {
+  var committer = on_trial()
+  expect committer.wait(30) is none
+  expect committer.commit_to_stay(rename) == [rename]
+  expect committer.wait(29) is none
+
+  cause = each(Cause.time_ran_out, Cause.cancelled, Cause.restarted)
+  if cause is :restarted { committer = restarted() }
+  reversal: Reversal? = if cause is :cancelled {
+    committer.cancel(running())
+  } else {
+    committer.wait(1)
+  }
+
+  expect reversal == all_back(cause) and calls() == replace_vlan_undos
+  expect has_ended(committer) and is_the_office_with(rename)
+}
+
+test "she can still confirm the trial after it" {
+  var committer = on_trial()
+  _ = committer.commit_to_stay(rename)
+  committer.confirm()
+  expect has_ended(committer) and calls() == []
+  expect Hardware.switch.lines.has(rename) and Hardware.switch.lines.has("port[1/1]/vlan 20")
+}
+
+test "several commits can build on each other, and the latest wins" {
+  var committer = on_trial()
+  port = "port[1/3]\nport[1/3]/mode access\nport[1/3]/vlan 30"
+  expect committer.commit_to_stay("vlan[30]\nvlan[30]/name guests\nvlan[40]").size == 3
+  expect committer.commit_to_stay(port).size == 3
+  expect committer.commit_to_stay("vlan[30]/name visitors\nno vlan[40]").size == 2
+
+  committer = restarted()
+  expect committer.wait(0) == all_back(:restarted) and calls() == replace_vlan_undos
+  expect is_the_office_with("vlan[30]\nvlan[30]/name visitors\n{port}")
+}
+
+test "a commit that has one of the trial's paths touches nothing, and is called stale first" {
+  var committer = on_trial()
+  planned = plan_for("{rename}\nvlan[10]\nport[1/2]/tagged[10]")
+  expect committer.commit(planned, running()) fails :clash(:on_trial("vlan[10]"))
+
+  Hardware.switch.change("vlan[30]")
+  expect committer.commit(planned, running()) == CommitOutcome { outcome: :stale("vlan[30]") }
+  expect calls() == [] and Storage.keep.calls.size == 1
+  committer.confirm()
+}
+
+test "nor does one that relies on what going back will remove, whoever made that" {
+  var committer = on_trial()
+  Hardware.switch.change("vlan[30]")
+  planned = plan_for(each("port[1/2]/tagged[20]", "vlan[20]/name guests", "port[1/2]/tagged[30]"))
+  expect committer.commit(planned, running()) fails :clash(:no_way_back(_))
+  expect calls() == [] and Storage.keep.calls.size == 1
+  expect committer.cancel(running()) == all_back(:cancelled) and Hardware.switch.has_just(office)
+}
+
+test "what a failed commit leaves goes back with the trial, which she could still confirm" {
+  var committer = on_trial()
+  Hardware.switch.answers = Map.of_pairs([(1, Answer.refused(5)), (2, Answer.refused(5))])
+  made = committer.commit(plan_for("{rename}\nvlan[30]"), running())
+  expect made.outcome is :stuck(_) and made.fate is none and calls().size == 3
+  expect Storage.keep.calls.size == 1
+
+  if each(true, false) {
+    committer.confirm()
+  } else {
+    expect committer.cancel(running()) == all_back(:cancelled) and calls() == rename_and_trial_undos
+  }
+}
+
+test "so does a commit whose record is refused, or whose daemon dies before keeping it" {
+  var committer = on_trial()
+  has_died = each(false, true)
+  Storage.keep.answer_next(if has_died { :done } else { :refused(28) })
+  made = committer.commit(plan_for(rename), running())
+  expect calls() == [rename]
+
+  if has_died {
+    committer = restarted()
+    expect committer.wait(0) == all_back(:restarted)
+  } else {
+    expect made == CommitOutcome { outcome: :committed, fate: :goes_back(28) }
+    expect committer.cancel(running()) == all_back(:cancelled)
+  }
+
+  expect calls() == rename_and_trial_undos
+}
+
+test "a later commit that stays doesn't take that one with it" {
+  var committer = on_trial()
+  Storage.keep.answer_next(:refused(28))
+  _ = committer.commit(plan_for(rename), running())
+  _ = committer.commit_to_stay("{rename}\nvlan[30]")
+  _ = committer.cancel(running())
+  expect calls() == rename_and_trial_undos and is_the_office_with("vlan[30]")
+}
+
+test "if something else changes what she committed, it goes back to what she committed" {
+  var committer = on_trial()
+  _ = committer.commit_to_stay(rename)
+  Hardware.switch.change("system/hostname lab\nvlan[30]")
+  _ = committer.cancel(running())
+  undos = calls()
+  expect undos[..2].sorted() == ["no vlan[30]", rename] and undos[2..] == replace_vlan_undos
+}
+
+test "every commit is refused once the time is up, even before a check, and it stays up" {
+  var committer = on_trial()
+  planned = plan_for(rename)
+  if each(false, true) { Hardware.switch.change("vlan[30]") }
+
+  start = Uptime.clock
+  Uptime.clock = each(start + 60_000, start - 1)
+  expect committer.commit(planned, running()) fails :trial_is_open
+
+  Uptime.clock = start
+  expect committer.commit(planned, running()) fails :trial_is_open
+  expect calls() == [] and Storage.keep.calls.size == 1
+}
+
+test "or once a step has failed, or going back has begun" {
+  var committer = if each(true, false) { stuck_on_trial() } else { on_trial() }
+  if not committer.is_due() {
+    Hardware.switch.answers[3] = :refused(5)
+    expect committer.cancel(running()).restoration is :partial(_) and calls().size == 4
+  }
+
+  expect committer.commit(plan_for(rename), running()) fails :trial_is_open
+  expect calls() == [] and Storage.keep.calls.size == 1
+}
+
+test "a commit that begins in time stays, even if the time runs out during its steps" {
+  var committer = on_trial()
+  Uptime.clock += 59_999
+  Hardware.ms_per_call = 20_000
+  _ = committer.commit_to_stay(rename)
+  expect committer.wait(0) is not none and is_the_office_with(rename)
 }

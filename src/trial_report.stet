@@ -1,24 +1,43 @@
 // Tells the engineer how a trial went, and how going back did.
 
 import ./commit { Leftover }
+import ./complaints { Refusal }
 import ./going_back { Remains }
 import ./plan { Plan, Step }
 import ./record { BadRecord }
 import ./report { report }
-import ./trial { Cause, Denial, Reversal, TrialOutcome, max_trial_seconds }
+import ./trial { Cause, CommitOutcome, Denial, Reversal, TrialOutcome, max_trial_seconds }
 
 const still_open: Str = "\nThe trial is still open, and each check will try again."
 
-// Returns one line for the engineer.
+// Returns a line for the engineer, and one more for each complaint that the denial has.
 export fn report_denial(denial: Denial) -> Text {
   match denial {
     :trial_is_open => "Nothing was done, because a trial is open."
     :no_trial => "There's no trial open."
     :bad_limit => "Nothing was done, because the limit has to be 1 to {max_trial_seconds.with_commas()} seconds."
     :too_late(cause) => "The trial isn't confirmed, because {cause_clause(cause)}."
-    :not_kept(code) => "Nothing was done, because keeping the record failed with code {code}."
+    :clash(:on_trial(path)) => "Nothing was done, because {path} is on trial."
+    :clash(:no_way_back(refusal)) =>
+      "Nothing was done, because going back from the trial would then break these settings:"
+        + complaint_lines(refusal)
+    :not_kept(code) => "Nothing was done, because {keep_clause(code)}."
     :not_confirmed(code) => "The trial isn't confirmed, because {drop_clause(code)}."
     :not_abandoned(code) => "The trial is still open, because {drop_clause(code)}."
+  }
+}
+
+// Returns what `report` does, and if the steps were made during a trial, a line that says whether
+// they stay. `made` has to have come from committing this plan.
+export fn report_commit(plan: Plan, made: CommitOutcome) -> Text {
+  report(plan, made.outcome) + match made.fate {
+    none => ""
+    // She may have asked for what's so already, but wasn't before the trial.
+    some(:stays) if plan.steps.is_empty() =>
+      "\nThis commit stays, but it changed nothing, so going back will undo as much as before."
+    some(:stays) => "\nThis commit stays, whatever becomes of the trial."
+    some(:goes_back(code)) =>
+      "\nThe steps are made, but will go back with the trial, because {keep_clause(code)}."
   }
 }
 
@@ -59,6 +78,8 @@ table cause_clause(cause: Cause) -> Str {
   :restarted    => "the daemon restarted"
 }
 
+fn keep_clause(code: Int) -> Text { "keeping the record failed with code {code}" }
+
 fn drop_clause(code: Int) -> Text { "dropping the record failed with code {code}" }
 
 fn drop_line(drop_code: Int?) -> Text {
@@ -70,9 +91,12 @@ fn record_fault(bad: BadRecord) -> Text {
   match bad {
     :cut_short => "is cut short."
     :damaged => "is damaged."
-    :misfit(refusal) =>
-      "doesn't fit the schema:" + refusal.complaints.map(one => "\n  {one.message()}").join("")
+    :misfit(refusal) => "doesn't fit the schema:" + complaint_lines(refusal)
   }
+}
+
+fn complaint_lines(refusal: Refusal) -> Text {
+  refusal.complaints.map(one => "\n  {one.message()}").join("")
 }
 
 fn leftover_lines(remains: Remains) -> Text {

@@ -2,6 +2,7 @@ import ./commit { Failure, Outcome, Stuck }
 import ./complaints { Complaint, Refusal }
 import ./going_back { Restoration }
 import ./sample { edits_of, office, replace_vlan, running_of }
+import ./trial { Fate }
 
 fn office_plan() -> Plan { Plan.new(running_of(office), edits_of(replace_vlan)) }
 
@@ -16,6 +17,24 @@ expect report_denial(:not_confirmed(30))
 
 expect report_denial(:not_abandoned(30))
   == "The trial is still open, because dropping the record failed with code 30."
+
+expect report_denial(:clash(:on_trial("vlan[10]")))
+  == "Nothing was done, because vlan[10] is on trial."
+
+test "a commit's report says whether it stays, if it was made during a trial" {
+  words = report_commit(office_plan(), CommitOutcome { outcome: :committed })
+  expect words == "Committed 5 steps."
+  expect fate_line(office_plan(), :stays) == "This commit stays, whatever becomes of the trial."
+  expect fate_line(office_plan(), :goes_back(28))
+    == "The steps are made, but will go back with the trial, because keeping the record failed with code 28."
+  expect fate_line(Plan.new(running_of(office), []), :stays)
+    == "This commit stays, but it changed nothing, so going back will undo as much as before."
+}
+
+fn fate_line(plan: Plan, fate: Fate) -> Text {
+  words = report_commit(plan, CommitOutcome { outcome: :committed, fate })
+  words.strip_prefix("{report(plan, :committed)}\n") else panic("{words}")
+}
 
 fn trial_lines(outcome: Outcome, drop_code: Int? = none) -> Text {
   words = report_trial(office_plan(), TrialOutcome { outcome, seconds: 60, drop_code })

@@ -91,9 +91,9 @@ int main(void) {
   // One old rule can't be restored, so every port stays on the new list, and that stays whole.
   switchset_Committer committer;
   switchset_Committer_new(board_record(), &committer);
-  switchset_OutcomeOrDenial made = switchset_Committer_commit(&committer, &plan.ok, &running.ok);
-  assert(made.kind == switchset_OutcomeOrDenial_ok);
-  switchset_Outcome outcome = made.ok;
+  switchset_CommitOutcomeOrDenial made = switchset_Committer_commit(&committer, &plan.ok, &running.ok);
+  assert(made.kind == switchset_CommitOutcomeOrDenial_ok);
+  switchset_Outcome outcome = made.ok.outcome;
   assert(outcome.kind == switchset_Outcome_stuck && outcome.stuck.leftovers.size == 2 + PORT_COUNT + ACL_SIZE);
   assert(bytes_asked_for < 500 << 20);
 

@@ -39,9 +39,9 @@ switchset_Answer switchset_Hardware_apply(const switchset_Request *request) {
 }
 
 static switchset_Outcome commit(const switchset_Plan *plan, const switchset_Running *running) {
-  switchset_OutcomeOrDenial made = switchset_Committer_commit(&committer, plan, running);
-  assert(made.kind == switchset_OutcomeOrDenial_ok);
-  return made.ok;
+  switchset_CommitOutcomeOrDenial made = switchset_Committer_commit(&committer, plan, running);
+  assert(made.kind == switchset_CommitOutcomeOrDenial_ok);
+  return made.ok.outcome;
 }
 
 static switchset_Outcome start_trial(const switchset_Plan *plan, const switchset_Running *running) {

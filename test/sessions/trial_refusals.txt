@@ -21,8 +21,6 @@ This is a trial. The switch goes back unless it's confirmed within 86,400 second
 > set system/hostname depot
 > plan
 1. change system/hostname from annex to depot
-> commit
-Nothing was done, because a trial is open.
 > trial 60
 Nothing was done, because a trial is open.
 > save missing/office.conf

@@ -20,6 +20,11 @@ Going back because the time ran out. Everything is back as it was, except:
 The trial is still open, and each check will try again.
 > confirm
 The trial isn't confirmed, because the time ran out.
+> set system/hostname depot
+> plan
+1. change system/hostname from annex to depot
+> commit
+Nothing was done, because a trial is open.
 > wait 1
 Going back because the time ran out. Everything is back as it was.
 > show
