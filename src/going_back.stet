@@ -12,7 +12,7 @@ import ./reading { Running }
 import ./record { BadRecord, Record }
 
 pub type Restoration =
-  // Everything is back as it was before the trial.
+  // Everything is back as it was before the trial, apart from the commits that stay.
   | complete
   | partial(Remains)
   // Nothing was touched, because the record was refused.
@@ -22,12 +22,17 @@ pub type Restoration =
 // ones that couldn't be undone, by their positions there. Everything else is back as it was.
 pub data Remains { changes: List<Step>, leftovers: List<Leftover> }
 
-pub fn go_back(kept: [u8], now: Running) -> Restoration {
+// `later_commits` is the record's count of them, or 0 if that was refused.
+pub data Attempt { restoration: Restoration, later_commits: Size = 0 }
+
+pub fn go_back(kept: [u8], now: Running) -> Attempt {
   // A record that's refused touches nothing.
   claim never uses Hardware except [commit.undo_all]
   claim commit.undo_all.calls.size <= 1
-  claim (result is :bad_record(_)) == record.read failed _
-  claim if result is :bad_record(bad) { record.read failed bad and commit.undo_all never called }
+  claim (result.restoration is :bad_record(_)) == record.read failed _
+  claim if result.restoration is :bad_record(bad) {
+    record.read failed bad and commit.undo_all never called
+  }
 
   // What's undone is the whole way from the record's settings to the running ones.
   claim before record.read(schema, given) { identical(schema, now.schema) and given == kept }
@@ -37,23 +42,30 @@ pub fn go_back(kept: [u8], now: Running) -> Restoration {
   }
 
   // The result has just what that left.
-  claim if result is :complete {
+  claim if result.restoration is :complete {
     any commit.undo_all(_) returned left { left.is_empty() }
   }
 
-  claim if result is :partial(remains) {
+  claim if result.restoration is :partial(remains) {
     any commit.undo_all(undone) returned left {
       not left.is_empty() and remains.leftovers == left and remains.changes == undone.steps
     }
   }
 
-  trial = record.read(now.schema, kept) catch bad { return :bad_record(bad) }
+  trial = record.read(now.schema, kept) catch bad {
+    return Attempt { restoration: :bad_record(bad) }
+  }
 
   // Running out of memory would stop the call, so nothing asks for any after the first undo.
   changes = changes_since(trial, now)
   leftovers = commit.undo_all(changes)
-  if leftovers.is_empty() { return :complete }
-  :partial(Remains { changes: changes.into_steps(), leftovers })
+  restoration: Restoration = if leftovers.is_empty() {
+    :complete
+  } else {
+    :partial(Remains { changes: changes.into_steps(), leftovers })
+  }
+
+  Attempt { restoration, later_commits: trial.later_commits }
 }
 
 // The trial's steps keep their order. Any other change comes after them, and so is undone first.

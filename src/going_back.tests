@@ -27,7 +27,7 @@ data Try { calls: List<Text>, left: List<(Text, Reason)> = [] }
 fn Scene.go_back(edit self, answers: [(Int, Answer)] = []) -> Try {
   now = @switch.running()
   @switch.answers = Map.of_pairs(answers)
-  restoration = with Hardware = edit @switch { go_back(@kept, now) }
+  restoration = with Hardware = edit @switch { go_back(@kept, now).restoration }
   left: List<(Text, Reason)> = match restoration {
     :complete => []
     :partial(remains) =>

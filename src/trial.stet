@@ -2,7 +2,7 @@
 
 import ./commit { Outcome }
 import ./daemon { Storage, Uptime }
-import ./going_back { Restoration }
+import ./going_back { Attempt, Restoration }
 import ./hardware { Hardware }
 import ./plan { Plan }
 import ./reading { Running }
@@ -246,24 +246,37 @@ export fn Committer.abandon(edit self) fails Denial {
 
 // One try at going back. The trial has ended if the restoration is `complete`, unless `drop_code`
 // has the code with which the daemon refused to drop the record.
-pub data Reversal { cause: Cause, restoration: Restoration, drop_code: Int? = none }
+pub data Reversal {
+  cause: Cause,
+  restoration: Restoration,
+  drop_code: Int? = none,
+  // How many commits during the trial changed a setting, and were kept.
+  later_commits: Size = 0,
+}
 
 // It has gone back by the trial's record, and says so truly. It has asked to drop the record just
 // if everything is back.
 spec fn has_gone_back(was: Committer, now: Running, reversal: Reversal) -> Bool {
   was.trial is some(trial)
-    and (any going_back.go_back(kept, from) returned restoration {
-      kept == trial.record and identical(from, now) and restoration == reversal.restoration
+    and (any going_back.go_back(kept, from) returned attempt {
+      kept == trial.record
+        and identical(from, now)
+        and attempt.restoration == reversal.restoration
+        and attempt.later_commits == reversal.later_commits
     })
     and Storage.drop called == (reversal.restoration is :complete)
     and (reversal.drop_code is not none) == Storage.drop returned :refused(_)
+}
+
+spec fn is_everything_back() -> Bool {
+  any going_back.go_back(_, _) returned attempt { attempt.restoration is :complete }
 }
 
 // Puts the switch back at once, starting from the running settings in `now`.
 export fn Committer.cancel(edit self, now: Running) -> Reversal fails Denial {
   claim never uses Hardware except [going_back.go_back]
   claim going_back.go_back.calls.size == if old @trial is none { 0 } else { 1 }
-  claim before Storage.drop { going_back.go_back returned :complete }
+  claim before Storage.drop { is_everything_back() }
   claim succeeds == (old self).is_trial_open()
   claim if succeeds { has_gone_back(old self, now, result) and not @is_waiting() }
 
@@ -285,7 +298,7 @@ export fn Committer.is_due(self) -> Bool {
 export fn Committer.check(edit self, now: Running) -> Reversal? {
   claim never uses Hardware except [going_back.go_back]
   claim going_back.go_back.calls.size == if result is none { 0 } else { 1 }
-  claim before Storage.drop { going_back.go_back returned :complete }
+  claim before Storage.drop { is_everything_back() }
   claim Uptime.milliseconds.calls.size == if (old self).is_waiting() { 1 } else { 0 }
   claim (result is none) == (old @trial is none or (old self).is_in_time())
   claim if result is some(reversal) {
@@ -301,9 +314,9 @@ export fn Committer.check(edit self, now: Running) -> Reversal? {
 fn Committer.go_back(edit self, cause: Cause, now: Running) -> Reversal {
   edit trial = @trial else panic("only an open trial goes back")
   trial.phase = :going_back(cause)
-  restoration = going_back.go_back(trial.record, now)
+  Attempt { restoration, later_commits } = going_back.go_back(trial.record, now)
   drop_code = if restoration is :complete { @end_trial() } else { none }
-  Reversal { cause, restoration, drop_code }
+  Reversal { cause, restoration, drop_code, later_commits }
 }
 
 // Returns the daemon's code if it refuses to drop the record, and the trial then stays open.

@@ -200,7 +200,9 @@ fn Committer.wait(edit self, seconds: Int) -> Reversal? {
   reversal
 }
 
-fn all_back(cause: Cause) -> Reversal { Reversal { cause, restoration: :complete } }
+fn all_back(cause: Cause, later_commits: Size = 0) -> Reversal {
+  Reversal { cause, restoration: :complete, later_commits }
+}
 
 test "a trial that's confirmed or abandoned is never undone" {
   var committer = on_trial()
@@ -332,7 +334,7 @@ test "a commit during a trial stays, however the trial goes back, and doesn't mo
     committer.wait(1)
   }
 
-  expect reversal == all_back(cause) and calls() == replace_vlan_undos
+  expect reversal == all_back(cause, later_commits: 1) and calls() == replace_vlan_undos
   expect has_ended(committer) and is_the_office_with(rename)
 }
 
@@ -352,8 +354,25 @@ test "several commits can build on each other, and the latest wins" {
   expect committer.commit_to_stay("vlan[30]/name visitors\nno vlan[40]").size == 2
 
   committer = restarted()
-  expect committer.wait(0) == all_back(:restarted) and calls() == replace_vlan_undos
+  expect committer.wait(0) == all_back(:restarted, later_commits: 3)
+  expect calls() == replace_vlan_undos
   expect is_the_office_with("vlan[30]\nvlan[30]/name visitors\n{port}")
+}
+
+test "only the commits that changed a setting are counted, even if one put back another's" {
+  var committer = on_trial()
+  (batches, count): (List<Text>, Size) = each(([""], 0), ([rename, "", "system/hostname annex"], 2))
+  for edits in batches { _ = committer.commit_to_stay(edits) }
+  expect committer.cancel(running()) == all_back(:cancelled, later_commits: count)
+  expect calls() == replace_vlan_undos
+}
+
+test "each try at going back says that the commit was kept" {
+  var committer = on_trial()
+  _ = committer.commit_to_stay(rename)
+  Hardware.switch.answers[3] = :refused(5)
+  expect committer.cancel(running()).later_commits == 1 and calls() == replace_vlan_undos[..4]
+  expect committer.wait(1) == all_back(:cancelled, later_commits: 1) and is_the_office_with(rename)
 }
 
 test "a commit that has one of the trial's paths touches nothing, and is called stale first" {

@@ -52,23 +52,37 @@ export fn report_trial(plan: Plan, tried: TrialOutcome) -> Text {
   }
 }
 
-// Says why the switch went back, with a line for each setting that isn't back or may not be.
+// Says why the switch went back, with a line for each setting that isn't back or may not be, and
+// one for any later commits that were kept.
 export fn report_reversal(reversal: Reversal) -> Text {
   // She's only told that it's all back when it is, and otherwise there's a line for each leftover.
   spec why = "Going back because {cause_clause(reversal.cause)}. "
+  spec later = kept_line(reversal.later_commits)
   claim match reversal.restoration {
-    :complete => result == why + "Everything is back as it was." + drop_line(reversal.drop_code)
-    :partial(remains) =>
-      result == why + "Everything is back as it was, except:" + leftover_lines(remains) + still_open
+    :complete =>
+      result == why + "Everything is back as it was." + later + drop_line(reversal.drop_code)
+    :partial(remains) => result
+      == why
+        + "Everything is back as it was, except:"
+        + leftover_lines(remains)
+        + later
+        + still_open
     :bad_record(_) => result.starts_with(why + "Nothing was done")
   }
 
+  kept = kept_line(reversal.later_commits)
   "Going back because {cause_clause(reversal.cause)}. " + match reversal.restoration {
-    :complete => "Everything is back as it was.{drop_line(reversal.drop_code)}"
+    :complete => "Everything is back as it was.{kept}{drop_line(reversal.drop_code)}"
     :partial(remains) =>
-      "Everything is back as it was, except:{leftover_lines(remains)}{still_open}"
+      "Everything is back as it was, except:{leftover_lines(remains)}{kept}{still_open}"
     :bad_record(bad) => "Nothing was done, because the record {record_fault(bad)}{still_open}"
   }
+}
+
+table kept_line(later_commits: Size) -> Str {
+  0    => ""
+  1    => "\nThe later commit was kept."
+  else => "\nThe later commits were kept."
 }
 
 table cause_clause(cause: Cause) -> Str {

@@ -81,6 +81,18 @@ test "each setting that isn't back is named, with what it was and the reason" {
     """
 }
 
+test "she's told that her later commits were kept, even if something isn't back" {
+  leftovers: List<Leftover> = [Leftover { step: 0, reason: :undo_refused(16) }]
+  restoration = Restoration.partial(Remains { changes: office_plan().into_steps(), leftovers })
+  (later_commits, kept) = each((1, "commit was"), (2, "commits were"))
+  expect report_reversal(Reversal { cause: :cancelled, restoration, later_commits }) == """
+    Going back because the trial was cancelled. Everything is back as it was, except:
+      vlan[20] isn't back (it wasn't there): its undo was refused with code 16.
+    The later {kept} kept.
+    The trial is still open, and each check will try again.
+    """
+}
+
 test "she's told what's wrong with a record" {
   misfit = Refusal { complaints: [Complaint { path: "vlan[10]", problem: :unknown }] }
   (bad, fault) = each(
