@@ -17,7 +17,7 @@ import ./waits { Transition, Wait }
 // With no value, it's a removal.
 pub data Change { slot: Slot, value: Text? }
 
-fn changes_between(model: Model, from: State, goal: State) -> List<Change> {
+pub fn changes_between(model: Model, from: State, goal: State) -> List<Change> {
   model.slots()
     .filter(slot => from.get(slot) != goal.get(slot))
     .map(slot => Change { slot, value: goal.get(slot) })

@@ -1,13 +1,17 @@
-// Tries random trials against the model, with failures, other changes and a daemon that dies.
+// Tries random trials against the model, with failures, later commits, other changes and a daemon
+// that dies.
 
 import random
 import /src/complaints { Refusal }
 import /src/daemon { Storage, Stored, Uptime }
 import /src/hardware { Answer, Hardware, Request }
+import /src/plan { Plan }
 import /src/trial { Committer, Denial, Reversal }
-import /src/trial_report { report_reversal }
+import /src/trial_report { report_commit, report_denial, report_reversal }
 import ./model { Model, Slot, State }
-import ./random_changes { as_requested, is_harmful, plan_for, random_changes, running_of, slot_of }
+import ./random_changes {
+  as_requested, changes_between, is_harmful, plan_for, random_changes, running_of, slot_of,
+}
 import ./waits { Transition }
 
 data Call { slot: Slot, value: Text?, answer: Answer }
@@ -15,7 +19,11 @@ data Call { slot: Slot, value: Text?, answer: Answer }
 // All that's outside the library. Once the daemon has died, its calls reach nothing.
 data World {
   model: Model,
+  // What going back has to lead to, and how many commits have changed that.
   before: State,
+  later_commits: Int = 0,
+  // The steps of the commit that's under way, which stay once its record is kept.
+  staying: Steps = [],
   state: State,
   // The change that's under way, whose waits the hardware checks.
   transition: Transition,
@@ -62,7 +70,13 @@ World is Uptime {
 World is Storage {
   fn keep(edit self, record: [u8]) -> Stored {
     if @goes_wrong(20) { return :refused(3) }
-    if @is_reached() { @record = copy record }
+    if @is_reached() {
+      expect after_steps(@state, @staying) == @state
+      @record = copy record
+      @before = after_steps(@before, @staying)
+      if not @staying.is_empty() { @later_commits += 1 }
+    }
+
     :done
   }
 
@@ -77,18 +91,33 @@ World is Storage {
   }
 }
 
-// Something else changes a few settings, and leaves none without what it depends on.
-fn World.meddle(edit self) {
+// Returns the settings with a few changes, which leave none without what it depends on.
+fn World.nearby_state(edit self) -> State {
   other = @model.random_state(edit @rng)
+  var state = @state
   for slot in @rng.sample(@model.slots(), 4) {
-    var changed = @state
+    var changed = state
     if other.get(slot) is some(value) { changed[slot] = value } else { changed.swap_remove(slot) }
-    if @model.broken(changed).is_empty() { @state = changed }
+    if @model.broken(changed).is_empty() { state = changed }
   }
+
+  state
 }
 
-// Each step of the trial, with the value that it gives.
+// Each step of a plan, with the value that it gives.
 type Steps = List<(Slot, Text?)>
+
+fn steps_of(model: Model, plan: Plan) -> Steps {
+  plan.steps.map(step => (slot_of(model, step), step.after.map(value => value.word())))
+}
+
+fn after_steps(take state: State, steps: Steps) -> State {
+  for (slot, value) in steps {
+    if value is some(word) { state[slot] = word } else { state.swap_remove(slot) }
+  }
+
+  state
+}
 
 // Checks that each call put back a setting that differed and had nothing left to wait for, that
 // those came in the order that the ticket gives, and that none was left untried.
@@ -131,6 +160,8 @@ fn World.expect_the_truth(self, words: Str) {
   expect named_count == lines.count(line => line.starts_with("  "))
   expect lines[0].ends_with(if named_count == 0 { "as it was." } else { "as it was, except:" })
   expect words.contains("\nThe trial is still open") == (@record is not none)
+  expect lines.has("The later commit was kept.") == (@later_commits == 1)
+  expect lines.has("The later commits were kept.") == (@later_commits > 1)
 }
 
 // Cancels or checks, and returns whether that tried to go back.
@@ -171,6 +202,45 @@ fn World.try_ending(edit self, edit committer: Committer, is_confirm: Bool) -> D
   refusal
 }
 
+// The lines with which a commit during the trial should be refused, if it should be.
+fn World.reasons_to_refuse(self, steps: Steps, on_trial: Steps, can_confirm: Bool) -> List<Text> {
+  if not can_confirm { return ["Nothing was done, because a trial is open."] }
+  if steps.first_where(step => on_trial.any(tried => tried.0 == step.0)) is some(step) {
+    return ["Nothing was done, because {@model.path(step.0)} is on trial."]
+  }
+
+  faults = @model.complaints(after_steps(@before, steps), missing: []).map(line => "  {line}")
+  if faults.is_empty() { return [] }
+  faults + ["Nothing was done, because going back from the trial would then break these settings:"]
+}
+
+// Commits a few changes while the trial is open.
+fn World.try_committing(edit self, edit committer: Committer, on_trial: Steps, can_confirm: Bool) {
+  if @is_dead { return }
+  now = running_of(@model, @state)
+  goal = @nearby_state()
+  planned = plan_for(@model, now, changes_between(@model, @state, goal)) catch Refusal(_) { return }
+
+  @staying = steps_of(@model, planned)
+  @transition = Transition.of(@model, @state, goal)
+  @calls.clear()
+  reasons = @reasons_to_refuse(@staying, on_trial, can_confirm)
+  old_record = copy @record
+  made = with Hardware, Uptime, Storage = edit self {
+    committer.commit(planned, now)
+  } catch denial {
+    expect report_denial(denial).lines().sorted().join("\n") == reasons.sorted().join("\n")
+    expect @calls == [] and @record == old_record
+    return
+  }
+
+  expect reasons == []
+  if not @is_dead and not @staying.is_empty() {
+    expect report_commit(planned, made).contains("This commit stays") == (@record != old_record)
+    expect (made.fate is not none) == @calls.all(call => call.answer is :done)
+  }
+}
+
 fn try_one_trial(model: Model, edit rng: random.Rng) {
   before = model.random_state(edit rng)
   running = running_of(model, before)
@@ -178,18 +248,12 @@ fn try_one_trial(model: Model, edit rng: random.Rng) {
     return
   }
 
-  steps: Steps =
-    planned.steps.map(step => (slot_of(model, step), step.after.map(value => value.word())))
-  var goal = copy before
-  for (slot, value) in steps {
-    if value is some(word) { goal[slot] = word } else { goal.swap_remove(slot) }
-  }
-
+  steps = steps_of(model, planned)
   var world = World {
     model,
     before,
     state: before,
-    transition: Transition.of(model, before, goal),
+    transition: Transition.of(model, before, after_steps(before, steps)),
     rng: random.new(u64(rng.below(1_000_000))),
     is_flaky: rng.below(2) == 0,
   }
@@ -216,7 +280,10 @@ fn try_one_trial(model: Model, edit rng: random.Rng) {
     world.is_flaky = round < 5
     world.clock += if round < 5 { rng.below(3) * 20_000 } else { 60_000 }
     if world.clock >= 60_000 { can_confirm = false }
-    if rng.below(3) == 0 { world.meddle() }
+    if rng.below(3) == 0 { world.state = world.nearby_state() }
+    for _ in 0..rng.below(if can_confirm { 5 } else { 2 }) {
+      world.try_committing(edit committer, steps, can_confirm)
+    }
 
     if round < 5 and rng.below(5) == 0 {
       is_confirm = rng.below(3) > 0
