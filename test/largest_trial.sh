@@ -1,6 +1,7 @@
 #!/bin/sh
 # Deletes every port and virtual network of the largest settings on trial, and goes back after a
-# restart. It's built without the sanitizers, which hosts.sh has and which would take a minute here.
+# restart. Then it deletes them during another trial. It's built without the sanitizers, which
+# hosts.sh has and which would take a minute here.
 set -eu
 
 work=$(mktemp -d)
@@ -34,3 +35,18 @@ try "$(seq -f 'refuse %.0f' 204796)" cancel 'wait 1'
 test "$status" = 1
 sed '1d; s/ .*//' "$work/full.conf" | sort > "$work/deleted"
 sed -n "s/^  \([^ ]*\) isn't back .*/\1/p" "$work/printed" | sort | cmp "$work/deleted" -
+
+# The same steps stay if they're committed while a new hostname is on trial.
+{
+  printf '%s\n' 'set system/hostname lab' plan 'trial 60'
+  seq -f 'delete vlan[%.0f]' 4094
+  seq -f 'delete port[%.0f]' 48
+  printf '%s\n' plan commit restart show
+} | "$work/switchd" "$work/full.conf" | tail -n 5 > "$work/printed"
+diff -u - "$work/printed" <<'END'
+Committed 204,796 steps.
+This commit stays, whatever becomes of the trial.
+Going back because the daemon restarted. Everything is back as it was.
+The later commit was kept.
+system/hostname core
+END

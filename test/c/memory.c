@@ -55,14 +55,25 @@ static void abandon_any_trial(void) {
   assert(switchset_Committer_abandon(&committer).kind == switchset_NothingOrDenial_ok);
 }
 
+// The trial has no steps, so no plan clashes with it.
+static switchset_Outcome commit_during_a_trial(const switchset_Plan *plan, const switchset_Running *running) {
+  switchset_PlanOrRefusal empty = switchset_Plan_new(running, (switchset_EditSlice){NULL, 0});
+  assert(empty.kind == switchset_PlanOrRefusal_ok);
+  assert(start_trial(&empty.ok, running).kind == switchset_Outcome_committed);
+  switchset_drop_Plan(&empty.ok);
+  return commit(plan, running);
+}
+
+typedef switchset_Outcome Way(const switchset_Plan *plan, const switchset_Running *running);
+
 // Fails one step in each way, with each answer to the undos. If those fail, every step is left over.
-static void test_failures_at(int step, const switchset_Plan *plan, const switchset_Running *running, bool is_trial) {
+static void test_failures_at(int step, const switchset_Plan *plan, const switchset_Running *running, Way *way) {
   const switchset_Answer answers[] = {done, refused, unsure};
   for (int f = 1; f < 3; f++) {
     for (int u = 0; u < 3; u++) {
       first_failure = step, failure = answers[f], undo_answer = answers[u];
       int left = undo_answer.kind == done.kind ? 0 : step + (failure.kind == unsure.kind);
-      switchset_Outcome outcome = is_trial ? start_trial(plan, running) : commit(plan, running);
+      switchset_Outcome outcome = way(plan, running);
       if (step == (int)switchset_Plan_planned_steps(plan).size) assert(outcome.kind == switchset_Outcome_committed);
       else if (left == 0) assert(outcome.kind == switchset_Outcome_rolled_back);
       else assert(outcome.kind == switchset_Outcome_stuck && (int)outcome.stuck.leftovers.size == left);
@@ -125,8 +136,9 @@ static void test_commits(const switchset_Running *running) {
   assert(plan.kind == switchset_PlanOrRefusal_ok && call_count == 0);
 
   for (int step = 0; step <= 6; step++) {
-    test_failures_at(step, &plan.ok, running, false);
-    test_failures_at(step, &plan.ok, running, true);
+    test_failures_at(step, &plan.ok, running, commit);
+    test_failures_at(step, &plan.ok, running, start_trial);
+    test_failures_at(step, &plan.ok, running, commit_during_a_trial);
   }
   test_going_back(&plan.ok, running, (switchset_EditSlice)ALL(edits));
   switchset_drop_Plan(&plan.ok);
@@ -143,8 +155,9 @@ static void test_a_long_commit(const switchset_Running *running) {
   switchset_PlanOrRefusal plan = switchset_Plan_new(running, (switchset_EditSlice)ALL(edits));
   assert(plan.kind == switchset_PlanOrRefusal_ok);
 
-  test_failures_at(MAX_VLAN - 1, &plan.ok, running, false);
-  test_failures_at(MAX_VLAN - 1, &plan.ok, running, true);
+  test_failures_at(MAX_VLAN - 1, &plan.ok, running, commit);
+  test_failures_at(MAX_VLAN - 1, &plan.ok, running, start_trial);
+  test_failures_at(MAX_VLAN - 1, &plan.ok, running, commit_during_a_trial);
   test_going_back(&plan.ok, running, (switchset_EditSlice)ALL(edits));
   switchset_drop_Plan(&plan.ok);
 }
