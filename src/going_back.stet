@@ -41,6 +41,8 @@ pub fn go_back(kept: [u8], now: Running) -> Attempt {
       and any record.read(_, _) returned found { identical(undone.before, found.before) }
   }
 
+  claim every record.read(_, _) returned found { result.later_commits == found.later_commits }
+
   // The result has just what that left.
   claim if result.restoration is :complete {
     any commit.undo_all(_) returned left { left.is_empty() }

@@ -8,6 +8,7 @@ import ./proposal { Batch, Edit }
 import ./reading { Running, Setting }
 import ./schema { Schema }
 import ./settings { Items, Settings }
+import ./values { Value }
 
 pub type BadRecord =
   | cut_short
@@ -55,6 +56,23 @@ pub fn read(schema: Schema, record: [u8]) -> Record fails BadRecord {
 
 // Returns a record in which each setting that the plan changes was that way before the trial.
 pub fn amend(schema: Schema, record: [u8], plan: Plan) -> List<u8> fails Clash {
+  // It's refused for the first path that's on trial, if any is.
+  claim if decoded(record) returns was {
+    if plan.steps.first_where(step => was.is_on_trial(step.target.path)) is some(step) {
+      fails clash and clash == :on_trial(step.target.path)
+    } else {
+      never fails :on_trial(_)
+    }
+  }
+
+  // No commit costs the trial its way back.
+  claim if succeeds { read(schema, result) succeeds }
+
+  // The trial's steps are as they were, and its old settings have just the plan's changes.
+  claim if succeeds and decoded(record) returns was {
+    decoded(result) returns now and now.steps == was.steps and now.is_after(was, plan.steps)
+  }
+
   var saved = decoded(record) catch _ { panic("a record that was found at a start isn't amended") }
   if saved.first_on_trial(plan.steps) is some(path) { fail Clash.on_trial(path) }
 
@@ -66,8 +84,54 @@ pub fn amend(schema: Schema, record: [u8], plan: Plan) -> List<u8> fails Clash {
   amended
 }
 
-fn decoded(record: [u8]) -> Saved fails BadRecord {
-  bytes.try_decode<Saved>(unframed(record)) else fail BadRecord.damaged
+// An amended record gives each setting that the commit changed as the commit left it, and every
+// other as the old record did.
+pub proof fn a_commit_stays(schema: Schema, record: [u8], plan: Plan, later_schema: Schema) {
+  claim if amend(schema, record, plan) returns amended
+      and read(later_schema, amended) returns found {
+    every step in plan.steps {
+      are_spelled_alike(found.before.items.get(step.target.path)?.value, step.after)
+    }
+  }
+
+  claim if amend(schema, record, plan) returns amended
+      and read(later_schema, amended) returns found
+      and read(schema, record) returns was {
+    every path: Text {
+      plan.steps.any(step => step.target.path == path)
+        or are_spelled_alike(found.before.items.get(path)?.value, was.before.items.get(path)?.value)
+    }
+  }
+}
+
+spec fn are_spelled_alike(one: Value?, other: Value?) -> Bool {
+  match (one, other) {
+    (some(a), some(b)) => any word: Text { a.is_spelled(word) and b.is_spelled(word) }
+    (none, none) => true
+    else => false
+  }
+}
+
+spec fn Saved.is_on_trial(self, path: Text) -> Bool {
+  any step in @steps { step.path == path }
+}
+
+// It has the settings that the steps give, and the old ones that they don't touch, and no other.
+spec fn Saved.is_after(self, was: Saved, steps: [Step]) -> Bool {
+  (every setting in @before {
+    (any step in steps { setting.is_given_by(step) })
+      or (was.before.has(setting) and every step in steps { step.target.path != setting.path })
+  })
+    and (every setting in was.before {
+      @before.has(setting) or any step in steps { step.target.path == setting.path }
+    })
+    and every step in steps {
+      step.after is none or any setting in @before { setting.is_given_by(step) }
+    }
+}
+
+spec fn SavedSetting.is_given_by(self, step: Step) -> Bool {
+  @path == step.target.path and step.after is some(value) and value.is_spelled(@word)
 }
 
 // A record that's whole can only be refused by the schema. Otherwise it gives back each setting
@@ -103,6 +167,7 @@ spec fn Saved.holds(self, items: Items) -> Bool {
 
 fn Saved.of(plan: Plan) -> Saved {
   claim result.holds(plan.before.items)
+  claim result.steps.map(step => step.path) == plan.steps.map(step => step.target.path)
 
   Saved {
     before: plan.before.items.map((path, item) => SavedSetting { path, word: item.value.word() }),
@@ -119,6 +184,8 @@ fn Saved.first_on_trial(self, steps: [Step]) -> Text? {
 }
 
 fn Saved.add_commit(edit self, steps: [Step]) {
+  claim @is_after(old self, steps) and @steps == old @steps
+
   changed = Set.of(steps.map(step => copy step.target.path))
   @before.retain(setting => not changed.has(setting.path))
   for step in steps {
@@ -144,6 +211,10 @@ fn SavedSetting.as_given(self) -> Setting { Setting { path: @path, value: @word 
 
 fn SavedStep.as_edit(self) -> Edit {
   if @word is some(value) { :set(Setting { path: @path, value }) } else { :remove(@path) }
+}
+
+fn decoded(record: [u8]) -> Saved fails BadRecord {
+  bytes.try_decode<Saved>(unframed(record)) else fail BadRecord.damaged
 }
 
 fn framed(take contents: List<u8>) -> List<u8> {

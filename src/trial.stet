@@ -128,13 +128,61 @@ pub type Fate =
 // as they are at this moment, which may not be as they were when she was shown the plan. During a
 // trial it's refused if she can't confirm that any more, or if the two clash.
 export fn Committer.commit(edit self, plan: Plan, now: Running) -> CommitOutcome fails Denial {
-  claim if old @trial is none { succeeds and Storage.keep never called }
+  spec is_stale = plan.before.items != now.settings.items
+
+  // It's refused just if she can't confirm an open trial, or a plan that isn't stale clashes.
+  claim Uptime.milliseconds.calls.size == if (old self).is_waiting() { 1 } else { 0 }
+  claim record.amend.calls.size == if (old self).is_in_time() and not is_stale { 1 } else { 0 }
+  claim succeeds == (old @trial is none or ((old self).is_in_time() and not record.amend failed _))
+  claim if fails denial {
+    if denial is :clash(clash) {
+      record.amend failed clash
+    } else {
+      denial is :trial_is_open and not (old self).is_in_time()
+    }
+  }
+
+  // One that's refused touches neither the hardware nor the record.
   claim never uses Storage.drop
   claim never uses Hardware except [commit.commit]
-  claim commit.commit.calls.size <= 1
   claim if fails { commit.commit never called and Storage.keep never called }
-  claim if succeeds and (old @trial is none or plan.before.items == now.settings.items) {
-    has_committed(plan, now, result.outcome)
+
+  // Any other is made as it would be with no trial.
+  claim commit.commit.calls.size
+    == if old @trial is none or record.amend returned _ { 1 } else { 0 }
+  claim if succeeds {
+    if commit.commit called {
+      has_committed(plan, now, result.outcome)
+    } else {
+      result.outcome is :stale(path) and plan.before.items.get(path) != now.settings.items.get(path)
+    }
+  }
+
+  // The trial's record is amended with this plan, and kept just if every step has been made.
+  claim before record.amend(schema, kept, made) {
+    identical(schema, now.schema)
+      and identical(made, plan)
+      and old @trial is some(was)
+      and kept == was.record
+  }
+
+  claim before Storage.keep(kept) {
+    commit.commit returned :committed and any record.amend(_, _, _) returned bytes { bytes == kept }
+  }
+
+  claim Storage.keep.calls.size
+    == if old @trial is not none and commit.commit returned :committed { 1 } else { 0 }
+
+  // However it goes, it doesn't cost her the chance to confirm.
+  claim @is_waiting() == (old self).is_in_time()
+
+  // She's told that it stays just if the daemon has the new record.
+  claim if succeeds {
+    match result.fate {
+      none => Storage.keep never called
+      some(:stays) => Storage.keep returned :done
+      some(:goes_back(code)) => Storage.keep returned :refused(code)
+    }
   }
 
   edit trial = @trial else return CommitOutcome { outcome: commit.commit(plan, now) }

@@ -30,6 +30,15 @@ export fn report_denial(denial: Denial) -> Text {
 // Returns what `report` does, and if the steps were made during a trial, a line that says whether
 // they stay. `made` has to have come from committing this plan.
 export fn report_commit(plan: Plan, made: CommitOutcome) -> Text {
+  // She's only told that it stays when that's its fate.
+  spec steps_report = report(plan, made.outcome)
+  claim match made.fate {
+    none => result == steps_report
+    some(:stays) => result.starts_with(steps_report + "\nThis commit stays")
+    some(:goes_back(_)) =>
+      result.starts_with(steps_report + "\nThe steps are made, but will go back")
+  }
+
   report(plan, made.outcome) + match made.fate {
     none => ""
     // She may have asked for what's so already, but wasn't before the trial.
