@@ -1,5 +1,6 @@
 import codec
 import ./fake_switch { FakeSwitch }
+import ./nodes { Condition, Leaf, Node }
 import ./sample { acl_schema, edits_of, office, replace_vlan, running_of, switch_schema }
 
 fn office_record() -> List<u8> { write(Plan.new(running_of(office), edits_of(replace_vlan))) }
@@ -120,4 +121,20 @@ test "a record isn't amended if a setting would lack something once the trial we
   }
 
   expect faults == [fault]
+}
+
+test "it's amended if a required setting would only be missing, since going back allows that" {
+  schema = Schema.new([
+    Node { name: "remote", shape: :setting(Leaf { type: :flag }) },
+    Node { name: "secure", shape: :setting(Leaf { type: :flag }) },
+    Node {
+      name: "strict",
+      shape: :setting(Leaf { type: :flag, is_required: true }),
+      needs: [Condition { setting: "remote" }, Condition { setting: "secure" }],
+    },
+  ])
+
+  record = write(Plan.new(running_of("remote true", schema), edits_of("no remote")))
+  amended = amend(schema, record, Plan.new(running_of("", schema), edits_of("secure true")))
+  expect read(schema, amended).before.items.keys() == ["remote", "secure"]
 }
