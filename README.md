@@ -66,9 +66,33 @@ Going back because the time ran out. Everything is back as it was.
 She could have typed `confirm`, `cancel` or `abandon`. `restart` has the daemon forget everything
 but the hardware and the trial's record.
 
+She can commit other settings during a trial, and they stay however it ends.
+
+    dist/switchd demo/office.conf <<'END'
+    delete vlan[10]
+    set port[1]/vlan 20
+    delete port[2]/tagged[10]
+    set vlan[20]
+    plan
+    trial 60
+    set system/hostname depot
+    plan
+    commit
+    wait 60
+    END
+
+Once the trial has begun, that prints:
+```text
+1. change system/hostname from annex to depot
+Committed 1 step.
+This commit stays, whatever becomes of the trial.
+Going back because the time ran out. Everything is back as it was.
+The later commit was kept.
+```
+
 ## Calling it
 Every name begins with `switchset_`. dist/c/switchset.h documents each, and demo/daemon.c uses them
-in this order. Free each result with its `drop_` function.
+in this order. Free each result, even a `Denial`, with its `drop_` function.
 
 | Call | What it does |
 |-|-|
@@ -78,7 +102,7 @@ in this order. Free each result with its `drop_` function.
 | `Plan_new(running, edits)` | Gives a plan, or complaints that each name a setting (`Complaint_message`). |
 | `Plan_planned_steps(plan)` | Gives the steps to show her (`Step_description`). |
 | `Committer_commit(plan, now)` | Calls the daemon's `Hardware_apply` for each step, and rolls back if one fails. |
-| `report(plan, outcome)` | Puts the outcome into words. |
+| `report_commit(plan, made)` | Puts the outcome into words, and during a trial, says whether the commit stays. |
 
 The daemon has three duties, and those under Trials.
 - **Define `Hardware_apply`, and answer truthfully:** `done`, `refused` if nothing changed, or
@@ -98,7 +122,7 @@ The daemon has three duties, and those under Trials.
 | `Committer_check(now)` | Goes back if the time is up, the daemon has restarted, or anything was left. `Committer_is_due` says whether it would. |
 | `report_trial`, `report_reversal`, `report_denial` | Put a trial's outcome, going back and a refused call into words. |
 
-A trial is open until its record is dropped. Meanwhile she can plan, but other commits are refused.
+A trial is open until its record is dropped. A second one is refused until then.
 
 Going back starts from the running settings as they are then, and restores all those from before the
 trial, including any that something else has changed. It touches each setting that differs, once.
@@ -107,10 +131,15 @@ After a failed undo it goes on as a rollback does, and the trial stays open unti
 everything back. A record that's cut short, damaged or doesn't fit the schema is refused, and nothing
 is touched. She then has to abandon the trial before she can commit.
 
+**Nothing goes back from running settings that break the schema,** as when something else has left a
+port without its virtual network. `Running_new` refuses them and says which is at fault. The trial
+stays open, and its time still runs out, but no cancel or check can be made until they're mended.
+
 The daemon has these duties too. demo/board.c simulates the first two.
 - **Define `Storage_keep` and `Storage_drop`.** Only answer `done` once the change would last through
   a power cut, and `refused` if nothing changed. So keep a record by syncing a new file and renaming
-  it. A daemon that can't tell, as after a failed sync of the folder, should exit and not answer.
+  it over any old one, which also leaves one of the two whole if the daemon dies. A daemon that
+  can't tell, as after a failed sync of the folder, should exit and not answer.
 - **Define `Uptime_milliseconds`,** by a clock that nobody sets.
 - **At each start, give `Committer_new` the record, and check at once,** before loading any saved
   file. If there's a record that can't be read, give it an empty one, and not none. Start again in
@@ -119,6 +148,23 @@ The daemon has these duties too. demo/board.c simulates the first two.
 - **Read `now` back from the hardware,** so that it's right after a crash or an `unsure` answer. The
   lock for commits has to cover every call of the committer.
 - **Don't save the settings while `Committer_is_trial_open`.**
+
+## Commits during a trial
+While she could still confirm a trial, `Committer_commit` goes ahead, and the trial's limit doesn't
+move. A stale plan is called stale first. Otherwise it's refused, and touches nothing, in two cases.
+- **One of its steps has the same path as one of the trial's.** She's told the first in its plan.
+- **The trial couldn't go back if it stayed,** because a setting would lack what it depends on. That's
+  so if it puts a port on a virtual network that the trial created, or deletes one that the trial
+  moved a port off. She's told which settings, and what they'd lack.
+
+After its last step, the daemon gets a new record in place of the old one. Once that's kept, the
+commit's `fate` is `stays`. Going back then treats each setting that it changed as if it had been that
+way before the trial, and the latest commit wins. If the record isn't kept, the fate is `goes_back`.
+Its steps are then undone like any change that something else made, as are a failed commit's
+leftovers. Asking again for what's left in effect makes no step, so that doesn't make it stay.
+
+This version reads an earlier one's record. An earlier one takes any of this one's for damaged, so
+end a trial before you downgrade.
 
 ## Schemas
 A schema is a tree of groups, lists and settings, as in demo/schema.c. A path such as
@@ -188,8 +234,15 @@ going back.
 - **A stale plan touches nothing,** and no other plan is called stale. The setting that the outcome
   names has changed.
 - **A trial touches nothing until its record is kept.** The daemon is asked to keep one just if no
-  trial is open, the limit is in range and the plan isn't stale. Other commits are refused just while
-  a trial is open, and have no record.
+  trial is open, the limit is in range and the plan isn't stale. With no trial open, an ordinary
+  commit is never refused, and has no record.
+- **A commit that's refused touches neither the hardware nor the record.** Each is refused once she
+  can't confirm an open trial. Until then, one that isn't stale is refused for its first path that's
+  on trial, and only goes ahead if going back would accept its new record, under the same schema. No
+  commit moves the trial's limit, or costs her the chance to confirm.
+- **She's told that a commit stays just if its new record was kept,** which is asked for once every
+  step is made. That record gives each setting that the commit changed as the commit left it, and
+  every other as the old record did. Going back goes by the last record that was kept.
 - **A trial is open until its record is dropped.** That's only asked for when she confirms or
   abandons it, or when the rollback or going back has left nothing.
 - **She can only confirm if every step was made, going back hasn't begun and there's time left,**
@@ -223,8 +276,11 @@ touched the hardware.
 - That going back takes other changes first, and then the trial's steps, latest first.
 - That a record that's cut short or damaged is refused, which rests on its size and a CRC-64, and
   which records fit a schema.
-- The cause that's given for going back, and whether the report says that the trial is still open.
-- That the switch goes back wherever the daemon dies. The proofs are about one call at a time.
+- That a commit with none of the trial's paths is only refused if a setting would lack something.
+- The cause that's given for going back, and whether the report says that later commits were kept or
+  that the trial is still open.
+- That the switch goes back, and a commit stays, wherever the daemon dies. The proofs are about one
+  call at a time.
 - That a commit, a trial or going back asks for no memory once it has touched the hardware, so that
   a shortage can't stop it half way. Elsewhere a shortage aborts the process, unless the call is in
   `switchset_TRY`.
@@ -232,12 +288,13 @@ touched the hardware.
 
 tests/ tries random schemas, edits and failures against a plain model. Those schemas have up to ten
 nodes, of every type, with several conditions to a node and lists up to four deep. In its trials,
-other things change the switch, the storage fails, and the daemon dies at any call. test/hosts.sh
-runs the C. That includes 48 ports that each carry 4,094 VLANs, which is 205,000 settings. Loading
-those, deleting them all and rolling back takes the demo 2 to 4 seconds and about 300 MB. It also
-moves 4,094 ports between two access lists of 9,999 rules.
+she commits, other things change the switch, the storage fails, and the daemon dies at any call.
+test/hosts.sh runs the C. That includes 48 ports that each carry 4,094 VLANs, which is 205,000
+settings. Loading those, deleting them all and rolling back takes the demo 2 to 4 seconds and about
+300 MB. It also moves 4,094 ports between two access lists of 9,999 rules.
 
 test/largest_trial.sh deletes those 205,000 settings on trial and restarts. Going back takes the demo
-under 2 seconds.
+under 2 seconds. It also deletes them in a commit that stays. Any commit during a trial rewrites and
+checks the whole record, which adds a second or two at that size.
 
-An ordinary commit has no record. If the daemon dies during one, nothing is undone.
+With no trial open, a commit has no record. If the daemon dies during one, nothing is undone.
