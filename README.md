@@ -125,8 +125,10 @@ The daemon has three duties, and those under Trials.
 A trial is open until its record is dropped. A second one is refused until then.
 
 Going back starts from the running settings as they are then, and restores all those from before the
-trial, including any that something else has changed. It touches each setting that differs, once.
-Where the waits allow, it undoes the other changes first, and then the trial's steps, latest first.
+trial, including any that something else has changed. Only the commits that stay are left in place.
+It touches each setting that differs, once. Where the waits allow, it undoes the other changes first,
+and then the trial's steps, latest first.
+
 After a failed undo it goes on as a rollback does, and the trial stays open until a later try gets
 everything back. A record that's cut short, damaged or doesn't fit the schema is refused, and nothing
 is touched. She then has to abandon the trial before she can commit.

@@ -55,6 +55,8 @@ pub fn read(schema: Schema, record: [u8]) -> Record fails BadRecord {
 }
 
 // Returns a record in which each setting that the plan changes was that way before the trial.
+// `record` has to have come from `write` or from here. One that's found at a start may be damaged,
+// but its trial can't be confirmed, so no commit gets this far.
 pub fn amend(schema: Schema, record: [u8], plan: Plan) -> List<u8> fails Clash {
   // It's refused for the first path that's on trial, if any is.
   claim if decoded(record) returns was {
