@@ -209,6 +209,7 @@ missing, and which steps are on a circle together. Working those out is only tes
 the daemon's answers, and suppose that nothing else changes the switch during a commit or while it's
 going back.
 
+### Plans and commits
 - **Planning never touches the hardware,** and no plan leads to settings in which one lacks something
   that it depends on.
 - **The running settings are copied as the daemon gave them,** with none lost, changed or added.
@@ -230,18 +231,21 @@ going back.
 - **The outcome is the truth.** If it's committed, the switch has just the proposed settings, and if
   it's rolled back, just the old ones. Otherwise the leftovers are exactly the steps that may still
   be in effect, each with its true reason, and an undo is only skipped for the sake of a leftover.
-- **The report tells her the outcome that it's given.** It has a line for each leftover and no other,
-  which names the step as she was shown it and says whether it's in doubt. It only says that
-  everything is back, with no exceptions, after a full rollback.
-- **A stale plan touches nothing,** and no other plan is called stale. The setting that the outcome
-  names has changed.
+- **A commit's report tells her its outcome.** It has a line for each leftover and no other, which
+  names the step as she was shown it and says whether it's in doubt. It only says that everything is
+  back, with no exceptions, after a full rollback. The report of a trial's own steps is only tested.
+- **A stale plan touches nothing,** whether it's committed or put on trial. No other plan is called
+  stale, and the setting that's named has changed. For a trial, those last two are only tested.
+
+### Trials and going back
 - **A trial touches nothing until its record is kept.** The daemon is asked to keep one just if no
   trial is open, the limit is in range and the plan isn't stale. With no trial open, an ordinary
   commit is never refused, and has no record.
-- **A commit that's refused touches neither the hardware nor the record.** Each is refused once she
-  can't confirm an open trial. Until then, one that isn't stale is refused for its first path that's
-  on trial, and only goes ahead if going back would accept its new record, under the same schema. No
-  commit moves the trial's limit, or costs her the chance to confirm.
+- **A commit that's refused touches neither the hardware nor the record.**
+- **A commit only goes ahead during a trial if she could still confirm it,** and going back would
+  accept the new record under the same schema. Unless it's stale, it's refused for its first path
+  that the record lists as on trial. That the record lists just the trial's paths is only tested.
+- **No commit moves the trial's limit.** Even after one fails, she can confirm until the time is up.
 - **She's told that a commit stays just if its new record was kept,** which is asked for once every
   step is made. That record gives each setting that the commit changed as the commit left it, and
   every other as the old record did. Going back goes by the last record that was kept.
@@ -252,11 +256,13 @@ going back.
   trial is open then, so no check or cancel touches the hardware. Nor does confirming or abandoning.
 - **A cancel goes back, and so does every check once she can't confirm,** as after a start that
   found a record. No other check does, and a record that's refused touches nothing.
-- **A whole record gives back each setting from before the trial,** spelled as it was, and no other,
-  unless the schema refuses it.
+- **A trial's first record gives back each setting from before it,** spelled as it was, and no other,
+  unless the record is damaged or the schema refuses it.
 - **The switch works at every moment of going back,** in the same sense as in a commit, from any
   running settings that are accepted. Each call asks for a setting as the record has it, and is made
-  at most once in a try, and only if the setting differs.
+  at most once in a try, and only if the setting differs. A required setting can still be missing
+  at the end, as when the trial turned a feature off and a later commit added a port without that
+  feature's settings. The report doesn't mention it.
 - **What's left after going back is the truth.** With no leftovers, the switch has just the record's
   settings. Otherwise they're exactly the settings that may not be back, each with its true reason.
   The report has a line that names each, and only says that everything is back if there are none.
