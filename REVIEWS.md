@@ -56,3 +56,64 @@ hurt her. "The trial" is README.md's batch on the office's settings.
 6. **The demo loads a saved file that's cut short, with no warning.** The first 48 bytes of
    demo/office.conf give a switch with no ports, and a VLAN named `sta`. Its own `save` never leaves
    such a file.
+
+## 2027-01-06, of bcd7328
+I looked where the review above didn't, and found one small bug in the demo, and none in the library.
+The code hasn't changed since, so that review's bug is still open.
+
+I tried a release build through the demo, and through callers of my own.
+- **Entries in use:** about 150,000 random trials on 31,000 schemas with many references, with
+  refusals, timeouts, and deaths both ways. Every state was checked against the trial's own waits.
+  An entry was only used half made where the trial or going back had a circle (10, below).
+- **Memory:** a trial, a later commit, a cancel, a check and a start each ran out at every allocation
+  in turn, in `switchset_TRY`. None had changed the switch, and starting again put everything back.
+- **Size:** 1.1 million settings, a circle of 200,000 entries, a schema of 11,000 nodes, lists 300
+  deep and a 40 MB value. Planning and going back each took 4 seconds at most.
+- Four threads planning at once, an empty record with a null pointer, and clocks at both ends of
+  their range. In the demo, odd names through `save`, and files that are empty, doubled or CRLF.
+
+### Bugs
+**1. The demo's `save` changes who can read and write her file.** Run this as root.
+
+    cp demo/office.conf my.conf && chown 1234:1234 my.conf && chmod 660 my.conf
+    echo 'save my.conf' | dist/switchd demo/office.conf
+
+- **The right answer:** the same people can use the file afterward, or she's told. NOTES.md says that
+  `save` keeps a file's permissions.
+- **What it did:** the file's owner and group became 0, with mode 660, which shuts out its old owner
+  and group. It said nothing, and exited with 0. It also drops a file's ACL. One with
+  `user:1234:rw-`, `group::---` and `mask::rw-` became a plain 660, so that user lost access, and the
+  group that had none could read and write.
+
+### For the owner to decide
+I saw each of these, and they follow from README.md or NOTES.md. The numbers go on from the list above.
+
+7. **A real start can undo a commit that stays.** README.md has the daemon check, and then load any
+   saved file, but she can't save during a trial. After the commit of the ticket's case 1, I called
+   the demo's `start` and `load` as its `main` does. It printed "The later commit was kept" and
+   "Committed 1 step", and the hostname was `annex` again. The demo's `restart` skips the load.
+8. **A commit that stays can use up the room that going back needs.** The hardware holds two VLANs,
+   10 and 20. A trial moves port 1 to 20 and deletes 10, and she commits `vlan[30]`. No check can then
+   create `vlan[10]` or move the port back. The report says so, but she may be cut off.
+9. **Going back can put a port on an access list that a later commit emptied.** A trial moves port 1
+   from `acl[old]` to `acl[new]`. `delete acl[old]` is refused, but deleting its only rule stays.
+   `cancel` moves the port to the empty list, and says that everything is back. This mirrors 3.
+10. **Going back can lose a wait that the trial had.** The trial of 9 also deletes the old rule, and
+    the first undo is refused. Port 1 rightly stays on `acl[new]`. But if she has since committed
+    `port[2]/acl old`, port 1 is moved to the empty list. Where entries refer to each other, a death
+    or a failure part way can lose a wait too, even if the trial's plan had no circle.
+11. **An access list that's reached through another entry can be used half made.** An unused
+    `policy[p]` refers to an empty `acl[a]`, which therefore counts as in use. She sets
+    `port[1]/policy p` and then writes the rules, and the port joins first. If she writes them first,
+    a later step fails and the port's undo is refused, the rollback removes the rules from under it.
+12. **A trial can start with too little memory to go back.** On test/full.awk's settings, planning
+    `set port[1]/enabled false` and starting its trial took the library 265 MB, and going back 279.
+    With 270 MB allowed, the trial began, and the daemon aborted when the time ran out, with nothing
+    undone. So did a restart. With 20 required settings to a VLAN, a whole run took 2 GB, not 0.4.
+13. **A mistyped `trial` can end in a commit for good.** Paste `set port[1]/enabled false`, `plan`,
+    `trial 60s`, `set system/hostname depot`, `plan` and `commit`. The demo prints its help for the
+    third line, goes on, and commits both edits with no trial.
+14. **If the storage turns read-only during a trial, she can't commit once it has gone back.** The
+    record can't be dropped, so even `abandon` is refused, and each check undoes any change by hand.
+15. **`save /dev/stdout` replaces the demo's log,** if its output is appended to a file. The old log is
+    lost, and later plans are committed though nobody can see them. It exits with 0.
