@@ -4,6 +4,7 @@ import ./fake_switch { FakeSwitch }
 import ./hardware { Answer, Hardware, Request }
 import ./record { BadRecord }
 import ./sample { edits_of, office, replace_vlan, replace_vlan_undos, running_of }
+import ./trial_report { report_denial }
 
 shared type FakeDaemon {
   switch: FakeSwitch = FakeSwitch.of(office),
@@ -476,4 +477,70 @@ test "a commit that begins in time stays, even if the time runs out during its s
   Hardware.ms_per_call = 20_000
   _ = committer.commit_to_stay(rename)
   expect committer.wait(0) is not none and is_the_office_with(rename)
+}
+
+// The second step is refused, and then the undo of the first.
+fn Committer.commit_just_one_step(edit self, edits: Str) {
+  Hardware.switch.answers = Map.of_pairs([(1, Answer.refused(5)), (2, Answer.refused(5))])
+  expect @commit(plan_for(edits), running()).outcome is :stuck(_) and calls().size == 3
+}
+
+test "an edit stays even if a failed commit has left it in effect, so that it needs no step" {
+  var committer = on_trial()
+  committer.commit_just_one_step("{rename}\nvlan[30]")
+  (edits, steps): (Text, List<Text>) = each(("{rename}\nvlan[30]", ["vlan[30]"]), (rename, []))
+  expect committer.commit_to_stay(edits) == steps
+
+  committer = restarted()
+  expect committer.wait(0) == all_back(:restarted, later_commits: 1)
+  expect calls() == replace_vlan_undos and is_the_office_with(edits)
+}
+
+test "what it has left goes back if she doesn't ask for that again" {
+  var committer = on_trial()
+  committer.commit_just_one_step("{rename}\nvlan[30]")
+  expect committer.commit_to_stay("vlan[30]") == ["vlan[30]"]
+  _ = committer.cancel(running())
+  expect calls() == rename_and_trial_undos and is_the_office_with("vlan[30]")
+}
+
+test "she can finish an entry that a failed commit left half made, or half deleted" {
+  var committer = on_trial()
+  committer.commit_just_one_step("vlan[30]\nvlan[30]/name guests")
+  expect committer.commit_to_stay("vlan[30]\nvlan[30]/name guests") == ["vlan[30]/name guests"]
+  committer.commit_just_one_step("no vlan[30]")
+  expect committer.commit_to_stay("no vlan[30]") == ["no vlan[30]"]
+
+  expect committer.cancel(running()) == all_back(:cancelled, later_commits: 2)
+  expect calls() == replace_vlan_undos and Hardware.switch.has_just(office)
+}
+
+// Returns what she's told about a commit that has to be refused, and to touch nothing.
+fn Committer.refusal_of(edit self, edits: Str) -> Text {
+  kept = copy Storage.record
+  _ = @commit(plan_for(edits), running()) catch denial {
+    expect calls() == [] and Storage.record == kept and not @is_due()
+    return report_denial(denial)
+  }
+
+  panic("the commit went ahead")
+}
+
+test "an edit of a setting that's on trial is refused even if it needs no step" {
+  var committer = on_trial()
+  (edits, path) = each(
+    ("port[1/1]/vlan 20", "port[1/1]/vlan"),
+    ("no vlan[10]", "vlan[10]"),
+    ("no port[1/2]", "port[1/2]/tagged[10]"),
+    // One that has a step is named first.
+    ("port[1/1]/vlan 20\nvlan[10]", "vlan[10]"),
+  )
+
+  expect committer.refusal_of("{rename}\n{edits}")
+    == "Nothing was done, because {path} is on trial."
+}
+
+test "an edit that changes nothing doesn't hold up a commit, even around the trial's settings" {
+  var committer = on_trial()
+  expect committer.commit_to_stay("{rename}\nport[1/1]") == [rename]
 }
