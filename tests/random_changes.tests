@@ -36,7 +36,7 @@ pub fn random_changes(model: Model, from: State, edit rng: random.Rng) -> List<C
   changes
 }
 
-fn after_changes(model: Model, take state: State, changes: [Change]) -> State {
+pub fn after_changes(model: Model, take state: State, changes: [Change]) -> State {
   for change in changes {
     if change.value is some(value) {
       state[change.slot] = value

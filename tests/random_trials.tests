@@ -10,7 +10,8 @@ import /src/trial { Committer, Denial, Reversal }
 import /src/trial_report { report_commit, report_denial, report_reversal }
 import ./model { Model, Slot, State }
 import ./random_changes {
-  as_requested, changes_between, is_harmful, plan_for, random_changes, running_of, slot_of,
+  Change, after_changes, as_requested, changes_between, is_harmful, plan_for, random_changes,
+  running_of, slot_of,
 }
 import ./waits { Transition }
 
@@ -22,8 +23,9 @@ data World {
   // What going back has to lead to, and how many commits have changed that.
   before: State,
   later_commits: Int = 0,
-  // The steps of the commit that's under way, which stay once its record is kept.
-  staying: Steps = [],
+  // Her edits in the commit that's under way, which stay once its record is kept.
+  staying: List<Change> = [],
+  has_changes: Bool = false,
   state: State,
   // The change that's under way, whose waits the hardware checks.
   transition: Transition,
@@ -71,10 +73,10 @@ World is Storage {
   fn keep(edit self, record: [u8]) -> Stored {
     if @goes_wrong(20) { return :refused(3) }
     if @is_reached() {
-      expect after_steps(@state, @staying) == @state
+      expect after_changes(@model, @state, @staying) == @state
       @record = copy record
-      @before = after_steps(@before, @staying)
-      if not @staying.is_empty() { @later_commits += 1 }
+      @before = after_changes(@model, @before, @staying)
+      if @has_changes { @later_commits += 1 }
     }
 
     :done
@@ -202,16 +204,66 @@ fn World.try_ending(edit self, edit committer: Committer, is_confirm: Bool) -> D
   refusal
 }
 
-// The lines with which a commit during the trial should be refused, if it should be.
-fn World.reasons_to_refuse(self, steps: Steps, on_trial: Steps, can_confirm: Bool) -> List<Text> {
-  if not can_confirm { return ["Nothing was done, because a trial is open."] }
-  if steps.first_where(step => on_trial.any(tried => tried.0 == step.0)) is some(step) {
-    return ["Nothing was done, because {@model.path(step.0)} is on trial."]
+// The settings that her edits would alter, either on the switch or in what going back restores.
+fn World.changed_by(self, edits: [Change]) -> List<Slot> {
+  goal = after_changes(@model, @state, edits)
+  way_back = after_changes(@model, @before, edits)
+  @model.slots()
+    .filter(slot => goal.get(slot) != @state.get(slot) or way_back.get(slot) != @before.get(slot))
+}
+
+// A refusal's words, with its complaints in sorted order.
+fn nothing_done(reason: Str, complaints: [Text] = []) -> Text {
+  "Nothing was done, because {reason}" + complaints.sorted().map(line => "\n  {line}").join("")
+}
+
+fn with_sorted_complaints(words: Str) -> Text {
+  lines = words.lines()
+  (lines[..1] + lines[1..].sorted()).join("\n")
+}
+
+// A commit during the trial should be refused in one of these ways, or go ahead if there are none.
+fn World.refusals(self, edits: [Change], steps: Steps, on_trial: Steps) -> List<Text> {
+  changed = @changed_by(edits)
+  tried = on_trial.map(step => copy step.0)
+  clashes: List<Slot> = if steps.first_where(step => tried.has(step.0)) is some(step) {
+    [step.0]
+  } else {
+    changed.filter(slot => tried.has(slot))
   }
 
-  faults = @model.complaints(after_steps(@before, steps), missing: []).map(line => "  {line}")
-  if faults.is_empty() { return [] }
-  faults + ["Nothing was done, because going back from the trial would then break these settings:"]
+  if not clashes.is_empty() {
+    return clashes.map(slot => nothing_done("{@model.path(slot)} is on trial."))
+  }
+
+  way_back = after_changes(@model, @before, edits)
+  lacks = @model.complaints(way_back, missing: [])
+  if not lacks.is_empty() {
+    return [nothing_done("going back from the trial would then break these settings:", lacks)]
+  }
+
+  []
+}
+
+// Returns edits that lead to the goal. Some ask for what's so already, and an entry's removal is
+// often left to reach what's in it.
+fn World.edits_for(edit self, goal: State) -> List<Change> {
+  var edits = changes_between(@model, @state, goal)
+  drifted = changes_between(@model, @before, goal).map(change => copy change.slot)
+  for slot in @rng.sample(drifted, @rng.below(3)) + @rng.sample(@model.slots(), @rng.below(2)) {
+    edits.push(Change { slot, value: goal.get(slot) })
+  }
+
+  if @rng.below(2) == 0 {
+    removed = edits.filter(change => change.value is none).map(change => copy change.slot)
+    edits.retain(
+      change => not removed.any(
+        outer => outer != change.slot and @model.is_within(change.slot, outer)
+      )
+    )
+  }
+
+  edits
 }
 
 // Commits a few changes while the trial is open.
@@ -219,24 +271,32 @@ fn World.try_committing(edit self, edit committer: Committer, on_trial: Steps, c
   if @is_dead { return }
   now = running_of(@model, @state)
   goal = @nearby_state()
-  planned = plan_for(@model, now, changes_between(@model, @state, goal)) catch Refusal(_) { return }
+  edits = @edits_for(goal)
+  planned = plan_for(@model, now, edits) catch Refusal(_) { return }
 
-  @staying = steps_of(@model, planned)
+  @staying = edits
+  @has_changes = not @changed_by(edits).is_empty()
   @transition = Transition.of(@model, @state, goal)
   @calls.clear()
-  reasons = @reasons_to_refuse(@staying, on_trial, can_confirm)
+  refusals: List<Text> = if can_confirm {
+    @refusals(edits, steps_of(@model, planned), on_trial)
+  } else {
+    [nothing_done("a trial is open.")]
+  }
+
   old_record = copy @record
   made = with Hardware, Uptime, Storage = edit self {
     committer.commit(planned, now)
   } catch denial {
-    expect report_denial(denial).lines().sorted().join("\n") == reasons.sorted().join("\n")
+    expect refusals.has(with_sorted_complaints(report_denial(denial)))
     expect @calls == [] and @record == old_record
     return
   }
 
-  expect reasons == []
-  if not @is_dead and not @staying.is_empty() {
-    expect report_commit(planned, made).contains("This commit stays") == (@record != old_record)
+  expect refusals == []
+  if not @is_dead {
+    is_told_it_stays = report_commit(planned, made).contains("This commit stays, whatever")
+    expect is_told_it_stays == (@record != old_record)
     expect (made.fate is not none) == @calls.all(call => call.answer is :done)
   }
 }
