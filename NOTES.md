@@ -1,16 +1,10 @@
 # Notes
 
 ## Open questions
-- **Is it right to refuse a commit that the trial couldn't go back around?** It can have none of the
-  trial's paths, and still put a port on a virtual network that the trial created, or delete one that
-  the trial moved a port off. It couldn't stay without breaking rule 2, 7 or 9, so it's refused, and
-  she's told which settings would lack what. So is one that relies on what something else changed.
 - **Should a commit be refused if going back would then leave a required setting missing?** That can
   happen if the setting has two conditions, and the trial ends one and the commit meets the other.
   It goes ahead unless something depends on that setting, since the switch can still go back. Her
   next proposal then has to set it.
-- **Should an edit stay if it needs no step?** Say that a failed commit left the hostname as `depot`,
-  and she commits the same edits again. Only a commit's steps stay, so the hostname goes back.
 
 ## Rules that must always hold
 1. An invalid proposal never touches the hardware, and the complaint points to the setting at fault.
@@ -27,7 +21,8 @@
    commits that stay, or I'm told exactly what isn't back. That's so wherever the daemon dies.
 8. Once I'm told that a trial is confirmed, it's never undone.
 9. The order works at every step of going back, and a shortage of memory can't stop it half way.
-10. Once I'm told that a commit stays, going back never undoes it, even after a restart.
+10. Once I'm told that a commit stays, going back undoes nothing that I asked for in it, even after
+    a restart.
 11. A commit that's refused touches neither the hardware nor the record.
 
 ## Other rules
@@ -76,8 +71,9 @@
   again. If everything is back and it can't be dropped, each later check goes back again.
 - A commit that begins in time can stay, even if the trial's time runs out during its steps. It stays
   once its record is kept, even if the daemon dies before she's told.
-- During a trial, a commit with no steps gets a new record like any other, and she's told that going
-  back will undo as much as before. One that puts back what an earlier one changed counts as a change.
+- During a trial, a commit that changes nothing gets a new record like any other, and she's told that
+  going back will undo as much as before. Putting back what an earlier one changed counts as a change.
+- A commit can rely on what something else changed only if it asks for that too.
 - The demo only commits a plan that it has shown, and keeps her edits if the commit fails. It stops
   if its output can't be written, but goes on after a command that it doesn't know.
 - The demo keeps her plan if it's refused for an open trial, a bad limit or a record that can't be

@@ -153,8 +153,14 @@ The daemon has these duties too. demo/board.c simulates the first two.
 
 ## Commits during a trial
 While she could still confirm a trial, `Committer_commit` goes ahead, and the trial's limit doesn't
-move. A stale plan is called stale first. Otherwise it's refused, and touches nothing, in two cases.
-- **One of its steps has the same path as one of the trial's.** She's told the first in its plan.
+move. A commit **changes** each setting that her edits would alter, either on the switch or in what
+going back restores, and a removal reaches all that's in its entry in both. So it can change a setting
+with no step, as when she asks again for what a failed commit left in effect.
+
+A stale plan is called stale first. Otherwise a commit is refused, and touches nothing, for the first
+of these that applies.
+- **It changes a path that one of the trial's steps has.** She's told the first in its plan, or if
+  that has none, another that it changes.
 - **The trial couldn't go back if it stayed,** because a setting would lack what it depends on. That's
   so if it puts a port on a virtual network that the trial created, or deletes one that the trial
   moved a port off. She's told which settings, and what they'd lack.
@@ -163,7 +169,8 @@ After its last step, the daemon gets a new record in place of the old one. Once 
 commit's `fate` is `stays`. Going back then treats each setting that it changed as if it had been that
 way before the trial, and the latest commit wins. If the record isn't kept, the fate is `goes_back`.
 Its steps are then undone like any change that something else made, as are a failed commit's
-leftovers. Asking again for what's left in effect makes no step, so that doesn't make it stay.
+leftovers, unless a later commit asks for them. One that changes something counts as a later commit
+that was kept, even with no steps.
 
 This version reads an earlier one's record. An earlier one takes any of this one's for damaged, so
 end a trial before you downgrade.

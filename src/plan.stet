@@ -7,7 +7,7 @@ import ./complaints { Refusal }
 import ./hardware { Hardware }
 import ./ordering { are_the_changes, must_precede, share_a_circle }
 import ./paths { is_inside }
-import ./proposal { Batch, Edit }
+import ./proposal { Batch, Edit, Reach }
 import ./reading { Running }
 import ./schema { Schema }
 import ./settings { Items, Need, Settings, is_workable }
@@ -58,6 +58,8 @@ pub type Plan {
   pub readonly before: Settings,
   after: ProofOnly<Settings>,
   pub readonly steps: List<Step>,
+  // Which of the settings that have no step her edits ask for, just as they are already.
+  pub readonly restated: Reach,
   // The waits for the entries that come into use or go out of use.
   pub readonly barriers: Barriers,
   // Two steps have the same number here if they were found to be on a circle of waits together.
@@ -129,7 +131,8 @@ export fn Plan.new(running: Running, edits: [Edit]) -> Plan fails Refusal {
 
   var changed = ordering.changed_paths(before.items, after.items)
   changed.sort_by_int(path => batch.last_edit(path) else panic("only an edit changes a setting"))
-  Plan.between(running.schema, before, after, changed)
+  restated = batch.reach(before.items, after.items)
+  Plan.between(running.schema, before, after, changed, restated)
 }
 
 // Plans a step for each of the settings that differ, and keeps their order where the waits allow.
@@ -138,6 +141,7 @@ pub fn Plan.between(
   before: Settings,
   after: Settings,
   take changed: List<Text>,
+  take restated: Reach = Reach.nowhere(),
 ) -> Plan {
   proved require are_the_changes(changed, before.items, after.items)
   claim identical(result.before, before) and identical(result.after, after)
@@ -153,6 +157,7 @@ pub fn Plan.between(
     before,
     after: proof_only(after),
     steps: build_steps(changed, waits_for, schema, before, after),
+    restated,
     barriers: Barriers.of(untangled.barriers, changed.size),
     circles: untangled.circles,
   }

@@ -119,6 +119,23 @@ pub fn Batch.last_edit(self, path: Str) -> Size? {
   [@sets.get(path)?.edit_number, @last_removal(path)].filter_map(number => number).max()
 }
 
+// The paths that a batch reaches, among those where it leaves the running settings as they are.
+pub type Reach { pub readonly sets: Set<Text> = Set(), removals: Set<Text> = Set() }
+
+pub fn Reach.nowhere() -> Reach { Reach {} }
+
+pub fn Reach.has(self, path: Str) -> Bool {
+  @sets.has(path) or (paths.entries_around(path) + [path]).any(removed => @removals.has(removed))
+}
+
+// A plan keeps this and not the batch, which can be as large as all the settings.
+pub fn Batch.reach(self, before: Items, after: Items) -> Reach {
+  Reach {
+    sets: Set.of(@sets.keys()).filter(path => before.get(path) == after.get(path)),
+    removals: Set.of(@removals.keys()),
+  }
+}
+
 // Returns the settings that making these edits in turn would give. They're only checked at the end,
 // so she may put a port in a virtual network first, and create that afterward.
 pub fn Batch.propose(self, running: Running) -> Settings fails Refusal {

@@ -18,7 +18,7 @@ pub type BadRecord =
 
 // Why a commit couldn't stay if the trial went back.
 pub type Clash =
-  // This is the first path in its plan that one of the trial's steps has too.
+  // It changes this path, which one of the trial's steps has. That's the first in its plan, if any.
   | on_trial(Text)
   // The settings to go back to would have these faults, as when it puts a port on a virtual network
   // that the trial created.
@@ -54,53 +54,64 @@ pub fn read(schema: Schema, record: [u8]) -> Record fails BadRecord {
   fit(schema, saved) catch refusal { fail BadRecord.misfit(refusal) }
 }
 
-// Returns a record in which each setting that the plan changes was that way before the trial.
+// `has_changes` is false if the commit leaves both the switch and the old settings as they are.
+pub data Amended { record: List<u8>, has_changes: Bool }
+
+// Returns a record in which all that the plan's edits ask for was that way before the trial.
 // `record` has to have come from `write` or from here. One that's found at a start may be damaged,
 // but its trial can't be confirmed, so no commit gets this far.
-pub fn amend(schema: Schema, record: [u8], plan: Plan) -> List<u8> fails Clash {
-  // It's refused for the first path that's on trial, if any is.
+pub fn amend(schema: Schema, record: [u8], plan: Plan) -> Amended fails Clash {
+  // It's refused for the first path in its plan that's on trial, or else for another that it
+  // changes.
   claim if decoded(record) returns was {
     if plan.steps.first_where(step => was.is_on_trial(step.target.path)) is some(step) {
       fails clash and clash == :on_trial(step.target.path)
+    } else if was.changes_by(plan).first_where(change => was.is_on_trial(change.path))
+        is some(change) {
+      fails clash and clash == :on_trial(change.path)
     } else {
       never fails :on_trial(_)
     }
   }
 
   // No commit costs the trial its way back.
-  claim if succeeds { read(schema, result) succeeds }
+  claim if succeeds { read(schema, result.record) succeeds }
 
-  // The trial's steps are as they were, and its old settings have just the plan's changes.
+  // The trial's steps are as they were, and its old settings have just the commit's changes.
   claim if succeeds and decoded(record) returns was {
-    decoded(result) returns now and now.steps == was.steps and now.is_after(was, plan.steps)
+    decoded(result.record) returns now
+      and now.steps == was.steps
+      and now.is_after(was, was.changes_by(plan))
   }
 
   var saved = decoded(record) catch _ { panic("a record that was found at a start isn't amended") }
-  if saved.first_on_trial(plan.steps) is some(path) { fail Clash.on_trial(path) }
+  changes = saved.changes_by(plan)
+  if saved.first_on_trial(changes) is some(path) { fail Clash.on_trial(path) }
 
-  saved.add_commit(plan.steps)
+  saved.add_commit(changes)
   amended = framed(bytes.encode(saved))
 
   // Going back would refuse a record that doesn't fit, and the whole trial would then be left.
   _ = fit(schema, saved) catch refusal { fail Clash.no_way_back(refusal) }
-  amended
+  Amended { record: amended, has_changes: not changes.is_empty() }
 }
 
 // An amended record gives each setting that the commit changed as the commit left it, and every
 // other as the old record did.
 pub proof fn a_commit_stays(schema: Schema, record: [u8], plan: Plan, later_schema: Schema) {
   claim if amend(schema, record, plan) returns amended
-      and read(later_schema, amended) returns found {
+      and read(later_schema, amended.record) returns found {
     every step in plan.steps {
       are_spelled_alike(found.before.items.get(step.target.path)?.value, step.after)
     }
   }
 
   claim if amend(schema, record, plan) returns amended
-      and read(later_schema, amended) returns found
+      and read(later_schema, amended.record) returns found
       and read(schema, record) returns was {
     every path: Text {
       plan.steps.any(step => step.target.path == path)
+        or plan.restated.has(path)
         or are_spelled_alike(found.before.items.get(path)?.value, was.before.items.get(path)?.value)
     }
   }
@@ -119,21 +130,21 @@ spec fn Saved.is_on_trial(self, path: Text) -> Bool {
 }
 
 // It has the settings that the steps give, and the old ones that they don't touch, and no other.
-spec fn Saved.is_after(self, was: Saved, steps: [Step]) -> Bool {
+spec fn Saved.is_after(self, was: Saved, steps: [SavedStep]) -> Bool {
   (every setting in @before {
     (any step in steps { setting.is_given_by(step) })
-      or (was.before.has(setting) and every step in steps { step.target.path != setting.path })
+      or (was.before.has(setting) and every step in steps { step.path != setting.path })
   })
     and (every setting in was.before {
-      @before.has(setting) or any step in steps { step.target.path == setting.path }
+      @before.has(setting) or any step in steps { step.path == setting.path }
     })
     and every step in steps {
-      step.after is none or any setting in @before { setting.is_given_by(step) }
+      step.word is none or any setting in @before { setting.is_given_by(step) }
     }
 }
 
-spec fn SavedSetting.is_given_by(self, step: Step) -> Bool {
-  @path == step.target.path and step.after is some(value) and value.is_spelled(@word)
+spec fn SavedSetting.is_given_by(self, step: SavedStep) -> Bool {
+  @path == step.path and step.word == @word
 }
 
 // A record that's whole can only be refused by the schema. Otherwise it gives back each setting
@@ -173,30 +184,48 @@ fn Saved.of(plan: Plan) -> Saved {
 
   Saved {
     before: plan.before.items.map((path, item) => SavedSetting { path, word: item.value.word() }),
-    steps: plan.steps.map(step => SavedStep {
-      path: step.target.path,
-      word: step.after.map(value => value.word()),
-    }),
+    steps: plan.steps.map(step => SavedStep.of(step)),
   }
 }
 
-fn Saved.first_on_trial(self, steps: [Step]) -> Text? {
+fn SavedStep.of(step: Step) -> SavedStep {
+  SavedStep { path: step.target.path, word: step.after.map(value => value.word()) }
+}
+
+// Returns the plan's steps, and then what else its edits would alter in these old settings.
+fn Saved.changes_by(self, plan: Plan) -> List<SavedStep> {
+  var restated = copy plan.restated.sets
+  for setting in @before {
+    if plan.restated.has(setting.path) { restated.add(setting.path) }
+  }
+
+  for step in plan.steps { restated.swap_remove(step.target.path) }
+
+  words = Map.of(@before, setting => (copy setting.path, copy setting.word))
+  asked = restated.map(path => SavedStep {
+    path,
+    word: plan.before.items.get(path).map(item => item.value.word()),
+  })
+
+  plan.steps.map(step => SavedStep.of(step))
+    + asked.filter(step => words.get(step.path) != step.word)
+}
+
+fn Saved.first_on_trial(self, changes: [SavedStep]) -> Text? {
   on_trial = Set.of(@steps.map(step => copy step.path))
-  steps.first_where(step => on_trial.has(step.target.path))?.target.path
+  changes.first_where(change => on_trial.has(change.path))?.path
 }
 
-fn Saved.add_commit(edit self, steps: [Step]) {
-  claim @is_after(old self, steps) and @steps == old @steps
+fn Saved.add_commit(edit self, changes: [SavedStep]) {
+  claim @is_after(old self, changes) and @steps == old @steps
 
-  changed = Set.of(steps.map(step => copy step.target.path))
+  changed = Set.of(changes.map(change => copy change.path))
   @before.retain(setting => not changed.has(setting.path))
-  for step in steps {
-    if step.after is some(value) {
-      @before.push(SavedSetting { path: step.target.path, word: value.word() })
-    }
+  for change in changes {
+    if change.word is some(word) { @before.push(SavedSetting { path: change.path, word }) }
   }
 
-  if not steps.is_empty() { @later_commits += 1 }
+  if not changes.is_empty() { @later_commits += 1 }
 }
 
 fn fit(schema: Schema, take saved: Saved) -> Record fails Refusal {

@@ -82,7 +82,7 @@ fn office_with(changes: Str) -> Running {
 fn amended_record(tried: Str, edits: Str) -> Record {
   record = write(Plan.new(running_of(office), edits_of(tried)))
   later = Plan.new(office_with(tried), edits_of(edits))
-  read(switch_schema(), amend(switch_schema(), record, later))
+  read(switch_schema(), amend(switch_schema(), record, later).record)
 }
 
 test "an amended record has the commit's changes among its old settings, and the same steps" {
@@ -136,5 +136,5 @@ test "it's amended if a required setting would only be missing, since going back
 
   record = write(Plan.new(running_of("remote true", schema), edits_of("no remote")))
   amended = amend(schema, record, Plan.new(running_of("", schema), edits_of("secure true")))
-  expect read(schema, amended).before.items.keys() == ["remote", "secure"]
+  expect read(schema, amended.record).before.items.keys() == ["remote", "secure"]
 }

@@ -115,8 +115,13 @@ export fn Committer.new(found: [u8]?) -> Committer {
 
 export fn Committer.is_trial_open(self) -> Bool { @trial is not none }
 
-// `fate` is none unless every step was made while a trial was open.
-pub data CommitOutcome { outcome: Outcome, fate: Fate? = none }
+pub data CommitOutcome {
+  outcome: Outcome,
+  // This is none unless every step was made while a trial was open.
+  fate: Fate? = none,
+  // It stays, but changed nothing, either on the switch or in what going back restores.
+  has_changed_nothing: Bool = false,
+}
 
 // What becomes of a commit if the trial goes back.
 pub type Fate =
@@ -167,7 +172,8 @@ export fn Committer.commit(edit self, plan: Plan, now: Running) -> CommitOutcome
   }
 
   claim before Storage.keep(kept) {
-    commit.commit returned :committed and any record.amend(_, _, _) returned bytes { bytes == kept }
+    commit.commit returned :committed
+      and any record.amend(_, _, _) returned amended { amended.record == kept }
   }
 
   claim Storage.keep.calls.size
@@ -193,12 +199,12 @@ export fn Committer.commit(edit self, plan: Plan, now: Running) -> CommitOutcome
   amended = record.amend(now.schema, trial.record, plan) catch clash { fail :clash(clash) }
   outcome = commit.commit(plan, now)
   if outcome is not :committed { return CommitOutcome { outcome } }
-  if Storage.keep(amended) is :refused(code) {
+  if Storage.keep(amended.record) is :refused(code) {
     return CommitOutcome { outcome, fate: :goes_back(code) }
   }
 
-  trial.record = amended
-  CommitOutcome { outcome, fate: :stays }
+  trial.record = take amended.record
+  CommitOutcome { outcome, fate: :stays, has_changed_nothing: not amended.has_changes }
 }
 
 spec fn has_committed(plan: Plan, now: Running, outcome: Outcome) -> Bool {

@@ -311,7 +311,8 @@ const rename_and_trial_undos: List<Text> = ["system/hostname annex"] + replace_v
 
 // Returns the calls of a commit that has to stay.
 fn Committer.commit_to_stay(edit self, edits: Str) -> List<Text> {
-  expect @commit(plan_for(edits), running()) == CommitOutcome { outcome: :committed, fate: :stays }
+  expect @commit(plan_for(edits), running())
+    == CommitOutcome { outcome: :committed, fate: :stays, has_changed_nothing: edits.is_empty() }
   calls()
 }
 
@@ -432,7 +433,7 @@ test "a later commit that stays doesn't take that one with it" {
   var committer = on_trial()
   Storage.keep.answer_next(:refused(28))
   _ = committer.commit(plan_for(rename), running())
-  _ = committer.commit_to_stay("{rename}\nvlan[30]")
+  _ = committer.commit_to_stay("vlan[30]")
   _ = committer.cancel(running())
   expect calls() == rename_and_trial_undos and is_the_office_with("vlan[30]")
 }

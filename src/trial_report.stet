@@ -41,8 +41,7 @@ export fn report_commit(plan: Plan, made: CommitOutcome) -> Text {
 
   report(plan, made.outcome) + match made.fate {
     none => ""
-    // She may have asked for what's so already, but wasn't before the trial.
-    some(:stays) if plan.steps.is_empty() =>
+    some(:stays) if made.has_changed_nothing =>
       "\nThis commit stays, but it changed nothing, so going back will undo as much as before."
     some(:stays) => "\nThis commit stays, whatever becomes of the trial."
     some(:goes_back(code)) =>

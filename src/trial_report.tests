@@ -27,12 +27,15 @@ test "a commit's report says whether it stays, if it was made during a trial" {
   expect fate_line(office_plan(), :stays) == "This commit stays, whatever becomes of the trial."
   expect fate_line(office_plan(), :goes_back(28))
     == "The steps are made, but will go back with the trial, because keeping the record failed with code 28."
-  expect fate_line(Plan.new(running_of(office), []), :stays)
+
+  no_steps = Plan.new(running_of(office), [])
+  expect fate_line(no_steps, :stays) == "This commit stays, whatever becomes of the trial."
+  expect fate_line(no_steps, :stays, has_changed_nothing: true)
     == "This commit stays, but it changed nothing, so going back will undo as much as before."
 }
 
-fn fate_line(plan: Plan, fate: Fate) -> Text {
-  words = report_commit(plan, CommitOutcome { outcome: :committed, fate })
+fn fate_line(plan: Plan, fate: Fate, has_changed_nothing: Bool = false) -> Text {
+  words = report_commit(plan, CommitOutcome { outcome: :committed, fate, has_changed_nothing })
   words.strip_prefix("{report(plan, :committed)}\n") else panic("{words}")
 }
 
