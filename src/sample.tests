@@ -94,6 +94,25 @@ pub fn acl_schema() -> Schema {
   }
 }
 
+// A port here has to have a cost, but only while `stp` is on.
+pub fn stp_schema() -> Schema {
+  action = setting("action", Leaf { type: :choice(["permit", "deny"]), is_required: true })
+  Schema.new([
+    list("acl", label, [list("rule", :number(Range { min: 1, max: 9999 }), [action])]),
+    setting("stp", Leaf { type: :flag }),
+    list("port", :number(Range { min: 1, max: 48 }), [
+      setting("acl", Leaf { type: label, refers_to: "acl" }),
+      setting(
+        "cost",
+        Leaf { type: :number(Range { min: 1, max: 65_535 }), is_required: true },
+        [Condition { setting: "stp", one_of: ["true"] }],
+      ),
+    ]),
+  ]) catch e {
+    panic("{e.message()}")
+  }
+}
+
 pub const old_acl: Str = "acl[old]\nacl[old]/rule[10]\nacl[old]/rule[10]/action permit"
 pub const new_acl: Str = "acl[new]\nacl[new]/rule[10]\nacl[new]/rule[10]/action permit"
 pub const port_on_old_acl: Text = "{old_acl}\nport[1]\nport[1]/acl old"

@@ -3,7 +3,9 @@ import ./daemon { Stored }
 import ./fake_switch { FakeSwitch }
 import ./hardware { Answer, Hardware, Request }
 import ./record { BadRecord }
-import ./sample { edits_of, office, replace_vlan, replace_vlan_undos, running_of }
+import ./sample {
+  edits_of, new_acl, office, old_acl, replace_vlan, replace_vlan_undos, running_of, stp_schema,
+}
 import ./trial_report { report_denial }
 
 shared type FakeDaemon {
@@ -544,4 +546,43 @@ test "an edit of a setting that's on trial is refused even if it needs no step" 
 test "an edit that changes nothing doesn't hold up a commit, even around the trial's settings" {
   var committer = on_trial()
   expect committer.commit_to_stay("{rename}\nport[1/1]") == [rename]
+}
+
+const acls: Text = "{old_acl}\n{new_acl}\nacl[spare]"
+const acls_and_ports: Text = "{acls}\nport[1]\nport[1]/acl old\nport[2]"
+
+// Puts these edits on trial, on a switch that has access lists and `stp`.
+fn trial_of(edits: Str, settings: Str = acls_and_ports) -> Committer {
+  Hardware.switch = FakeSwitch.of(settings, stp_schema())
+  var committer = Committer.new(none)
+  expect committer.start_trial(plan_for(edits), running(), 60).outcome == :committed
+  _ = calls()
+  committer
+}
+
+test "a commit is refused if going back would then leave a required setting missing" {
+  var committer = trial_of("stp false", "{acls}\nstp true")
+  expect committer.refusal_of("port[3]\nport[4]") == """
+    Nothing was done, because going back from the trial would then leave these settings missing:
+      port[3]/cost: it's required
+      port[4]/cost: it's required
+    """
+
+  committer.confirm()
+  expect committer.commit(plan_for("port[3]"), running()) == for_good
+}
+
+test "it stays if that setting would have been missing anyway" {
+  var committer =
+    trial_of("acl[spare]/rule[10]/action deny", "{acls_and_ports}\nacl[spare]/rule[10]")
+
+  expect committer.commit_to_stay("port[3]") == ["port[3]"]
+}
+
+test "an entry that something else made can't stay without its required settings" {
+  var committer = trial_of("stp false")
+  Hardware.switch.change("acl[new]/rule[20]\nacl[new]/rule[20]/action deny")
+  expect committer.refusal_of("acl[new]/rule[20]")
+    .ends_with("missing:\n  acl[new]/rule[20]/action: it's required")
+  expect committer.commit_to_stay("acl[new]/rule[20]\nacl[new]/rule[20]/action deny") == []
 }
