@@ -75,7 +75,9 @@ World is Storage {
     if @is_reached() {
       expect after_changes(@model, @state, @staying) == @state
       @record = copy record
-      @before = after_changes(@model, @before, @staying)
+      way_back = after_changes(@model, @before, @staying)
+      @expect_to_be_as_safe(way_back)
+      @before = way_back
       if @has_changes { @later_commits += 1 }
     }
 
@@ -91,6 +93,11 @@ World is Storage {
 
     :done
   }
+}
+
+// Whatever a commit is refused for, the new way back is no worse than the old one.
+fn World.expect_to_be_as_safe(self, way_back: State) {
+  expect Set.of(@model.missing(@before)).has_all(Set.of(@model.missing(way_back)))
 }
 
 // Returns the settings with a few changes, which leave none without what it depends on.
