@@ -1,10 +1,7 @@
 # Notes
 
 ## Open questions
-- **Should a commit be refused if going back would then leave a required setting missing?** That can
-  happen if the setting has two conditions, and the trial ends one and the commit meets the other.
-  It goes ahead unless something depends on that setting, since the switch can still go back. Her
-  next proposal then has to set it.
+There are none.
 
 ## Rules that must always hold
 1. An invalid proposal never touches the hardware, and the complaint points to the setting at fault.

@@ -164,6 +164,8 @@ of these that applies.
 - **The trial couldn't go back if it stayed,** because a setting would lack what it depends on. That's
   so if it puts a port on a virtual network that the trial created, or deletes one that the trial
   moved a port off. She's told which settings, and what they'd lack.
+- **Going back would leave a required setting missing** that it otherwise wouldn't. That's so if the
+  trial turned a feature off, and she adds a port without that feature's settings. She's told each.
 
 After its last step, the daemon gets a new record in place of the old one. Once that's kept, the
 commit's `fate` is `stays`. Going back then treats each setting that it changed as if it had been that
@@ -268,8 +270,7 @@ going back.
 - **The switch works at every moment of going back,** in the same sense as in a commit, from any
   running settings that are accepted. Each call asks for a setting as the record has it, and is made
   at most once in a try, and only if the setting differs. A required setting can still be missing
-  at the end, as when the trial turned a feature off and a later commit added a port without that
-  feature's settings. The report doesn't mention it.
+  at the end if it was before the trial, or the schema has changed. The report doesn't mention it.
 - **What's left after going back is the truth.** With no leftovers, the switch has just the record's
   settings. Otherwise they're exactly the settings that may not be back, each with its true reason.
   The report has a line that names each, and only says that everything is back if there are none.

@@ -240,7 +240,7 @@ fn refusal_for(missing: Set<Text>, lacks: [Lack]) -> Refusal {
 }
 
 // Returns the paths of the required settings that aren't set.
-fn find_missing(schema: Schema, items: Items) -> Set<Text> {
+pub fn find_missing(schema: Schema, items: Items) -> Set<Text> {
   required = schema.definitions.values().filter(definition => definition.is_required)
   var missing = Set.of(missing_in(none, [], required, items))
   for path, item in items {

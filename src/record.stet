@@ -2,9 +2,9 @@
 
 import bytes { Bytes }
 import crc
-import ./complaints { Refusal }
+import ./complaints { Complaint, Refusal }
 import ./plan { Plan, Step }
-import ./proposal { Batch, Edit }
+import ./proposal { Batch, Edit, find_missing }
 import ./reading { Running, Setting }
 import ./schema { Schema }
 import ./settings { Items, Settings }
@@ -23,6 +23,8 @@ pub type Clash =
   // The settings to go back to would have these faults, as when it puts a port on a virtual network
   // that the trial created.
   | no_way_back(Refusal)
+  // The settings to go back to would lack these required ones, which they otherwise wouldn't.
+  | leaves_missing(Refusal)
 
 // Values are saved as she'd type them, so they're checked against whatever the schema is by then.
 data Saved { before: List<SavedSetting>, steps: List<SavedStep>, later_commits: Size = 0 }
@@ -92,8 +94,24 @@ pub fn amend(schema: Schema, record: [u8], plan: Plan) -> Amended fails Clash {
   amended = framed(bytes.encode(saved))
 
   // Going back would refuse a record that doesn't fit, and the whole trial would then be left.
-  _ = fit(schema, saved) catch refusal { fail Clash.no_way_back(refusal) }
+  way_back = fit(schema, saved) catch refusal { fail Clash.no_way_back(refusal) }
+  missing = newly_missing(schema, record, way_back.before.items)
+  if not missing.is_empty() {
+    complaints = missing.map(path => Complaint { path, problem: :missing })
+    fail Clash.leaves_missing(Refusal { complaints })
+  }
+
   Amended { record: amended, has_changes: not changes.is_empty() }
+}
+
+// Returns the required settings that these items lack, and that going back by the record wouldn't.
+fn newly_missing(schema: Schema, record: [u8], items: Items) -> Set<Text> {
+  missing = find_missing(schema, items)
+  if missing.is_empty() { return missing }
+
+  // If the schema has changed so that the record is refused, going back would remove nothing.
+  was = read(schema, record) catch _ { return missing }
+  missing.difference(find_missing(schema, was.before.items))
 }
 
 // An amended record gives each setting that the commit changed as the commit left it, and every

@@ -123,7 +123,7 @@ test "a record isn't amended if a setting would lack something once the trial we
   expect faults == [fault]
 }
 
-test "it's amended if a required setting would only be missing, since going back allows that" {
+test "nor if the trial ends one condition of a required setting, and the commit meets the other" {
   schema = Schema.new([
     Node { name: "remote", shape: :setting(Leaf { type: :flag }) },
     Node { name: "secure", shape: :setting(Leaf { type: :flag }) },
@@ -135,6 +135,7 @@ test "it's amended if a required setting would only be missing, since going back
   ])
 
   record = write(Plan.new(running_of("remote true", schema), edits_of("no remote")))
-  amended = amend(schema, record, Plan.new(running_of("", schema), edits_of("secure true")))
-  expect read(schema, amended.record).before.items.keys() == ["remote", "secure"]
+  later = Plan.new(running_of("", schema), edits_of("secure true"))
+  missing = Refusal { complaints: [Complaint { path: "strict", problem: :missing }] }
+  expect amend(schema, record, later) fails Clash.leaves_missing(missing)
 }

@@ -102,11 +102,9 @@ pub fn stp_schema() -> Schema {
     setting("stp", Leaf { type: :flag }),
     list("port", :number(Range { min: 1, max: 48 }), [
       setting("acl", Leaf { type: label, refers_to: "acl" }),
-      setting(
-        "cost",
-        Leaf { type: :number(Range { min: 1, max: 65_535 }), is_required: true },
-        [Condition { setting: "stp", one_of: ["true"] }],
-      ),
+      setting("cost", Leaf { type: :number(Range { min: 1, max: 65_535 }), is_required: true }, [
+        Condition { setting: "stp", one_of: ["true"] },
+      ]),
     ]),
   ]) catch e {
     panic("{e.message()}")

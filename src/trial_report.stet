@@ -21,6 +21,9 @@ export fn report_denial(denial: Denial) -> Text {
     :clash(:no_way_back(refusal)) =>
       "Nothing was done, because going back from the trial would then break these settings:"
         + complaint_lines(refusal)
+    :clash(:leaves_missing(refusal)) =>
+      "Nothing was done, because going back from the trial would then leave these settings missing:"
+        + complaint_lines(refusal)
     :not_kept(code) => "Nothing was done, because {keep_clause(code)}."
     :not_confirmed(code) => "The trial isn't confirmed, because {drop_clause(code)}."
     :not_abandoned(code) => "The trial is still open, because {drop_clause(code)}."

@@ -249,6 +249,14 @@ fn World.refusals(self, edits: [Change], steps: Steps, on_trial: Steps) -> List<
     return [nothing_done("going back from the trial would then break these settings:", lacks)]
   }
 
+  missing = Set.of(@model.missing(way_back)).difference(Set.of(@model.missing(@before)))
+  if not missing.is_empty() {
+    lines = @model.complaints(way_back, missing.keys())
+    return [
+      nothing_done("going back from the trial would then leave these settings missing:", lines),
+    ]
+  }
+
   []
 }
 
