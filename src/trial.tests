@@ -586,3 +586,66 @@ test "an entry that something else made can't stay without its required settings
     .ends_with("missing:\n  acl[new]/rule[20]/action: it's required")
   expect committer.commit_to_stay("acl[new]/rule[20]\nacl[new]/rule[20]/action deny") == []
 }
+
+const old_is_left: Str = "Nothing was done, because this changes what's in acl[old], which the trial moved something off and going back would use again."
+
+test "a commit can't change what's in an entry that the trial moved a port off" {
+  others = each("", "\nport[2]/acl old")
+  var committer = trial_of(each("port[1]/acl new", "no port[1]"), acls_and_ports + others)
+  edits = each(
+    "no acl[old]/rule[10]",
+    "acl[old]/rule[20]\nacl[old]/rule[20]/action deny",
+    "acl[old]/rule[10]/action deny",
+  )
+
+  expect committer.refusal_of(edits) == old_is_left
+  committer.confirm()
+  expect committer.commit(plan_for(edits), running()) == for_good
+}
+
+test "even if it only changes that on the switch, or only in what going back restores" {
+  var committer = trial_of("port[1]/acl new")
+  Hardware.switch.change("acl[old]/rule[10]/action deny")
+  expect committer.refusal_of("acl[old]/rule[10]/action {each("permit", "deny")}") == old_is_left
+}
+
+test "it can change the entry that the port is on now, and put another port on the old one" {
+  var committer = trial_of("port[1]/acl new")
+  expect committer.commit_to_stay("acl[new]/rule[20]\nacl[new]/rule[20]/action deny").size == 2
+  expect committer.commit_to_stay("port[2]/acl old\n{old_acl}") == ["port[2]/acl old"]
+  expect committer.cancel(running()) == all_back(:cancelled, later_commits: 2)
+  expect calls() == ["port[1]/acl old"]
+  expect Hardware.switch.lines.has("acl[old]/rule[10]/action permit")
+}
+
+fn refusal_to_use(entry: Str) -> Text {
+  "Nothing was done, because this starts using {entry}, and going back would change what's in it."
+}
+
+test "a commit can't put a port on a list that the trial filled, even with no step" {
+  var committer = trial_of("acl[spare]/rule[10]\nacl[spare]/rule[10]/action permit")
+  if each(false, true) { Hardware.switch.change("port[2]/acl spare") }
+  expect committer.refusal_of("port[2]/acl spare") == refusal_to_use("acl[spare]")
+}
+
+test "or on one that the trial emptied, so going back still refills that before the port returns" {
+  var committer = trial_of("port[1]/acl new\nno acl[old]/rule[10]")
+  expect committer.refusal_of("port[2]/acl old") == refusal_to_use("acl[old]")
+
+  Hardware.switch.answers[0] = :refused(5)
+  expect committer.cancel(running()).restoration is :partial(_)
+  expect calls() == ["acl[old]/rule[10]"] and Hardware.switch.lines.has("port[1]/acl new")
+}
+
+test "a commit is refused for a path, then for a lack, then for a required setting, and then an entry" {
+  var committer =
+    trial_of("stp false\nno port[1]", "{acls}\nstp true\nport[1]\nport[1]/acl old\nport[1]/cost 4")
+  expect committer.refusal_of("no acl[old]\nport[3]\nstp false")
+    == "Nothing was done, because stp is on trial."
+  expect committer.refusal_of("no acl[old]\nport[3]") == """
+    Nothing was done, because going back from the trial would then break these settings:
+      port[1]/acl: it needs acl[old] to exist
+    """
+  expect committer.refusal_of("no acl[old]/rule[10]\nport[3]")
+    .ends_with("missing:\n  port[3]/cost: it's required")
+}
