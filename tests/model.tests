@@ -76,6 +76,10 @@ pub fn Model.is_within(self, slot: Slot, outer: Slot) -> Bool {
   @line(slot.node).has(outer.node) and @beside(slot, outer.node) == outer
 }
 
+pub fn Model.is_inside(self, slot: Slot, entry: Slot) -> Bool {
+  slot != entry and @is_within(slot, entry)
+}
+
 // The nearest list around a node.
 fn Model.holder(self, node: Size) -> Size? { @lists(node).filter(list => list != node).last() }
 

@@ -13,13 +13,16 @@ import ./random_changes {
   Change, after_changes, as_requested, changes_between, is_harmful, plan_for, random_changes,
   running_of, slot_of,
 }
-import ./waits { Transition }
+import ./waits { Transition, uses_in }
 
 data Call { slot: Slot, value: Text?, answer: Answer }
 
 // All that's outside the library. Once the daemon has died, its calls reach nothing.
 data World {
   model: Model,
+  // The settings from before the trial, and those that it proposed.
+  original: State,
+  tried: State,
   // What going back has to lead to, and how many commits have changed that.
   before: State,
   later_commits: Int = 0,
@@ -98,6 +101,23 @@ World is Storage {
 // Whatever a commit is refused for, the new way back is no worse than the old one.
 fn World.expect_to_be_as_safe(self, way_back: State) {
   expect Set.of(@model.missing(@before)).has_all(Set.of(@model.missing(way_back)))
+
+  // What the trial moved off an entry finds it as it was.
+  old_uses = uses_in(@model, @original)
+  tried_uses = uses_in(@model, @tried)
+  for use in old_uses {
+    expect tried_uses.has(use) or @has_the_same_contents(use.1, way_back)
+  }
+
+  // No new user has an entry changed under it.
+  for use in uses_in(@model, way_back) {
+    expect old_uses.has(use) or @has_the_same_contents(use.1, @tried)
+  }
+}
+
+fn World.has_the_same_contents(self, entry: Slot, state: State) -> Bool {
+  @model.slots()
+    .all(slot => not @model.is_inside(slot, entry) or state.get(slot) == @original.get(slot))
 }
 
 // Returns the settings with a few changes, which leave none without what it depends on.
@@ -324,11 +344,14 @@ fn try_one_trial(model: Model, edit rng: random.Rng) {
   }
 
   steps = steps_of(model, planned)
+  goal = after_steps(before, steps)
   var world = World {
     model,
+    original: before,
+    tried: goal,
     before,
     state: before,
-    transition: Transition.of(model, before, after_steps(before, steps)),
+    transition: Transition.of(model, before, goal),
     rng: random.new(u64(rng.below(1_000_000))),
     is_flaky: rng.below(2) == 0,
   }

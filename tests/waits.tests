@@ -46,7 +46,7 @@ fn lacked_in(model: Model, take state: State, slot: Slot, value: Text?) -> List<
 }
 
 // Each slot that refers to an entry from outside it, with that entry.
-fn uses_in(model: Model, state: State) -> List<(Slot, Slot)> {
+pub fn uses_in(model: Model, state: State) -> List<(Slot, Slot)> {
   state.keys().filter_map(slot => {
     entry = try model.referent(state, slot)
     if model.is_within(slot, entry) { none } else { (copy slot, entry) }
