@@ -1,7 +1,8 @@
 # Notes
 
 ## Open questions
-There are none.
+- **Does an entry's reference to itself count in rule 12?** It doesn't now, as with `port[1]/peer 1`,
+  since an entry is only in use if something outside it refers to it.
 
 ## Rules that must always hold
 1. An invalid proposal never touches the hardware, and the complaint points to the setting at fault.
@@ -21,6 +22,8 @@ There are none.
 10. Once I'm told that a commit stays, going back undoes nothing that I asked for in it, even after
     a restart.
 11. A commit that's refused touches neither the hardware nor the record.
+12. No later commit alters an entry that the trial moved something off, or starts using one that the
+    trial altered.
 
 ## Other rules
 - Edits take effect in turn, so the last edit of a path wins. One that doesn't fit the schema

@@ -166,6 +166,13 @@ of these that applies.
   moved a port off. She's told which settings, and what they'd lack.
 - **Going back would leave a required setting missing** that it otherwise wouldn't. That's so if the
   trial turned a feature off, and she adds a port without that feature's settings. She's told each.
+- **It changes anything inside an entry that one of the trial's steps stopped referring to,** even if
+  others still use that entry. Going back could put a port on an access list that she'd emptied.
+- **It makes a reference to an entry that one of the trial's steps is inside.** Going back could empty
+  an access list that she'd put a port on.
+
+For those last two she's told the entry, and **only direct references count.** If the trial moves a
+port off a policy that refers to an access list, a commit can still change that list.
 
 After its last step, the daemon gets a new record in place of the old one. Once that's kept, the
 commit's `fate` is `stays`. Going back then treats each setting that it changed as if it had been that

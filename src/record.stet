@@ -8,6 +8,7 @@ import ./proposal { Batch, Edit, find_missing }
 import ./reading { Running, Setting }
 import ./schema { Schema }
 import ./settings { Items, Settings }
+import ./usage { entry_linking }
 import ./values { Value }
 
 pub type BadRecord =
@@ -25,6 +26,10 @@ pub type Clash =
   | no_way_back(Refusal)
   // The settings to go back to would lack these required ones, which they otherwise wouldn't.
   | leaves_missing(Refusal)
+  // It changes something inside this entry, which one of the trial's steps stopped referring to.
+  | alters_entry(Text)
+  // It makes a reference to this entry, which one of the trial's steps is inside.
+  | uses_entry(Text)
 
 // Values are saved as she'd type them, so they're checked against whatever the schema is by then.
 data Saved { before: List<SavedSetting>, steps: List<SavedStep>, later_commits: Size = 0 }
@@ -95,12 +100,18 @@ pub fn amend(schema: Schema, record: [u8], plan: Plan) -> Amended fails Clash {
 
   // Going back would refuse a record that doesn't fit, and the whole trial would then be left.
   way_back = fit(schema, saved) catch refusal { fail Clash.no_way_back(refusal) }
-  missing = newly_missing(schema, record, way_back.before.items)
+  restored = way_back.before.items
+  missing = newly_missing(schema, record, restored)
   if not missing.is_empty() {
     complaints = missing.map(path => Complaint { path, problem: :missing })
     fail Clash.leaves_missing(Refusal { complaints })
   }
 
+  // These settings have the references that the trial ended, and those that the commit makes.
+  tried = way_back.steps.map(step => copy step.path)
+  changed = changes.map(change => copy change.path)
+  if entry_linking(tried, changed, restored) is some(entry) { fail Clash.alters_entry(entry) }
+  if entry_linking(changed, tried, restored) is some(entry) { fail Clash.uses_entry(entry) }
   Amended { record: amended, has_changes: not changes.is_empty() }
 }
 

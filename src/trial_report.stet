@@ -24,6 +24,8 @@ export fn report_denial(denial: Denial) -> Text {
     :clash(:leaves_missing(refusal)) =>
       "Nothing was done, because going back from the trial would then leave these settings missing:"
         + complaint_lines(refusal)
+    :clash(:alters_entry(entry)) => "Nothing was done, because this changes what's in {entry}, which the trial moved something off and going back would use again."
+    :clash(:uses_entry(entry)) => "Nothing was done, because this starts using {entry}, and going back would change what's in it."
     :not_kept(code) => "Nothing was done, because {keep_clause(code)}."
     :not_confirmed(code) => "The trial isn't confirmed, because {drop_clause(code)}."
     :not_abandoned(code) => "The trial is still open, because {drop_clause(code)}."

@@ -75,6 +75,12 @@ fn users_before_contents(changed: [Text], home: Items, elsewhere: Items) -> List
   barriers
 }
 
+// Returns an entry that one of the `users` refers to, and that one of the `inner` paths is inside.
+pub fn entry_linking(users: [Text], inner: [Text], items: Items) -> Text? {
+  contents = contents_by_entry(inner)
+  users_by_entry(users, items).keys().first_where(entry => contents.has(entry))
+}
+
 fn entries_in_use(items: Items) -> Set<Text> {
   claim every entry: Text { result.has(entry) == is_in_use(entry, items) }
 

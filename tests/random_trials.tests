@@ -277,7 +277,21 @@ fn World.refusals(self, edits: [Change], steps: Steps, on_trial: Steps) -> List<
     ]
   }
 
-  []
+  left = uses_in(@model, @original)
+    .filter(use => not uses_in(@model, @tried).has(use))
+    .filter(use => changed.any(slot => @model.is_inside(slot, use.1)))
+  if not left.is_empty() {
+    why = "which the trial moved something off and going back would use again."
+    return left.map(use => nothing_done("this changes what's in {@model.path(use.1)}, {why}"))
+  }
+
+  uses_in(@model, after_changes(@model, @state, edits))
+    .filter(use => changed.has(use.0) and tried.any(slot => @model.is_inside(slot, use.1)))
+    .map(
+      use => nothing_done(
+        "this starts using {@model.path(use.1)}, and going back would change what's in it."
+      )
+    )
 }
 
 // Returns edits that lead to the goal. Some ask for what's so already, and an entry's removal is
