@@ -121,13 +121,12 @@ fn World.has_the_same_contents(self, entry: Slot, state: State) -> Bool {
 }
 
 // Returns the settings with a few changes, which leave none without what it depends on.
-fn World.nearby_state(edit self) -> State {
-  other = @model.random_state(edit @rng)
-  var state = @state
-  for slot in @rng.sample(@model.slots(), 4) {
+fn nearby_state(model: Model, take state: State, edit rng: random.Rng) -> State {
+  other = model.random_state(edit rng)
+  for slot in rng.sample(model.slots(), 4) {
     var changed = state
     if other.get(slot) is some(value) { changed[slot] = value } else { changed.swap_remove(slot) }
-    if @model.broken(changed).is_empty() { state = changed }
+    if model.broken(changed).is_empty() { state = changed }
   }
 
   state
@@ -319,7 +318,7 @@ fn World.edits_for(edit self, goal: State) -> List<Change> {
 fn World.try_committing(edit self, edit committer: Committer, on_trial: Steps, can_confirm: Bool) {
   if @is_dead { return }
   now = running_of(@model, @state)
-  goal = @nearby_state()
+  goal = nearby_state(@model, @state, edit @rng)
   edits = @edits_for(goal)
   planned = plan_for(@model, now, edits) catch Refusal(_) { return }
 
@@ -350,12 +349,9 @@ fn World.try_committing(edit self, edit committer: Committer, on_trial: Steps, c
   }
 }
 
-fn try_one_trial(model: Model, edit rng: random.Rng) {
-  before = model.random_state(edit rng)
+fn try_one_trial(model: Model, before: State, changes: [Change], edit rng: random.Rng) {
   running = running_of(model, before)
-  planned = plan_for(model, running, random_changes(model, before, edit rng)) catch Refusal(_) {
-    return
-  }
+  planned = plan_for(model, running, changes) catch Refusal(_) { return }
 
   steps = steps_of(model, planned)
   goal = after_steps(before, steps)
@@ -392,7 +388,7 @@ fn try_one_trial(model: Model, edit rng: random.Rng) {
     world.is_flaky = round < 5
     world.clock += if round < 5 { rng.below(3) * 20_000 } else { 60_000 }
     if world.clock >= 60_000 { can_confirm = false }
-    if rng.below(3) == 0 { world.state = world.nearby_state() }
+    if rng.below(3) == 0 { world.state = nearby_state(model, world.state, edit rng) }
     for _ in 0..rng.below(if can_confirm { 5 } else { 2 }) {
       world.try_committing(edit committer, steps, can_confirm)
     }
@@ -420,5 +416,20 @@ test "unless she ends a trial, the switch goes back in a working order, or she's
   set_time_limit(120s)
   var rng = random.new(seed)
   model = Model.random(edit rng)
-  for _ in 0..8 { try_one_trial(model, edit rng) }
+  for _ in 0..8 {
+    before = model.random_state(edit rng)
+    try_one_trial(model, before, random_changes(model, before, edit rng), edit rng)
+  }
+}
+
+// Most commits have one of a large trial's paths, and so never get as far as the other refusals.
+test "the same holds for small trials, among entries that refer to each other" (seed: u64) {
+  set_time_limit(120s)
+  var rng = random.new(seed)
+  model = Model.with_access_lists()
+  for _ in 0..8 {
+    before = model.random_state(edit rng)
+    changes = changes_between(model, before, nearby_state(model, before, edit rng))
+    try_one_trial(model, before, changes, edit rng)
+  }
 }
