@@ -56,6 +56,42 @@ for line in 'trial ' 'trial 60s' 'trial 1.5' 'trial 99999999999999999999' 'wait 
   rm "$work/no_trial.conf"
 done
 
+# Types these lines in the middle of a batch, and says whether the commit that ends it went ahead.
+commit_after() {
+  { echo 'set vlan[20]'; printf '%b\n' "$@" 'set vlan[30]' plan commit show; } \
+    | "$work/switchd" demo/office.conf > "$work/printed" || test $? = 1
+  if grep -qx 'vlan\[30\]' "$work/printed"; then echo made; else echo refused; fi
+}
+
+expect_commit() {
+  wanted=$1
+  shift
+  test "$(commit_after "$@")" = "$wanted" || { echo "the commit wasn't $wanted after: $*" >&2; return 1; }
+}
+
+# No command holds up a commit, even if it fails, but each does if it's mistyped in any way.
+for line in 'set vlan[21]' 'delete port[1]' plan commit discard show "save $work/typed.conf" help \
+  'trial 60' confirm cancel abandon 'wait 1' restart 'refuse 9' 'timeout 9' ''; do
+  expect_commit made "$line"
+  for mistyped in "x$line" " $line" "$(echo "$line" | sed 's/ \|$/x/')" "\0000$line"; do
+    expect_commit refused "$mistyped"
+  done
+done
+for command in trial wait refuse timeout; do
+  for number in '' ' ' ' 60s' ' 1.5' ' -1' ' 1 2' ' 99999999999999999999'; do
+    expect_commit refused plan "$command$number"
+  done
+done
+expect_commit refused plan 'trial 0'
+expect_commit refused plan 'trial 86401'
+
+# That lasts just until her edits are forgotten.
+for lines in plan show help commit 'plan\ncommit' confirm cancel abandon 'wait 1' 'trial 60' \
+  'plan\nrefuse 1\ntrial 60' "save $work/typed.conf"; do
+  expect_commit refused 'trail 60' "$lines"
+done
+for lines in discard restart 'plan\ntrial 60'; do expect_commit made 'trail 60' "$lines"; done
+
 # Saving one file doesn't cost her another.
 mkdir "$work/saves"
 printf 'save %s\n' "$work/saves/a.conf.new" "$work/saves/a.conf" | "$work/switchd" demo/office.conf > /dev/null
