@@ -3,6 +3,9 @@
 ## Open questions
 - **Does an entry's reference to itself count in rule 12?** It doesn't now, as with `port[1]/peer 1`,
   since an entry is only in use if something outside it refers to it.
+- **Should the demo refuse `commit` after a `trial` that failed for any other reason than its limit?**
+  It doesn't now. So if `trial 60` finds no plan or an open trial, or one of its steps fails, her edits
+  are kept, and the `commit` that ends the next pasted batch makes them too.
 
 ## Rules that must always hold
 1. An invalid proposal never touches the hardware, and the complaint points to the setting at fault.
@@ -75,7 +78,10 @@
   going back will undo as much as before. Putting back what an earlier one changed counts as a change.
 - A commit can rely on what something else changed only if it asks for that too.
 - The demo only commits a plan that it has shown, and keeps her edits if the commit fails. It stops
-  if its output can't be written, but goes on after a command that it doesn't know.
+  if its output can't be written.
+- A line that the demo answers with its help wasn't understood, even `wait -1` or a line of spaces.
+  Nor was a command with a zero byte. The refusal of `commit` that follows keeps her plan, and comes
+  even if she has none.
 - The demo keeps her plan if it's refused for an open trial, a bad limit or a record that can't be
   kept. It forgets her edits once a trial's steps are made, and going back leaves any new ones alone.
 - If a commit's steps will go back with the trial, the demo forgets her edits and counts it as failed.

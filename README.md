@@ -36,7 +36,9 @@ Step 5 (delete vlan[10]) failed with code 5. Everything is back as it was, excep
   Step 2 (change port[1]/vlan from 10 to 20) is still in effect: its undo was refused with code 5.
   Step 1 (create vlan[20]) is still in effect: step 2 can't work without it.
 ```
-The first line is from loading the saved file. `help` lists the commands.
+The first line is from loading the saved file. `help` lists the commands. After a line that the demo
+doesn't understand, or a trial that's refused for its limit, `commit` is refused until her edits are
+forgotten, as by `discard` or a trial whose steps are all made.
 
 Here she makes the same change on trial, and never confirms it. `wait` moves a simulated clock on,
 and checks. One undo is refused, so the next check tries again.

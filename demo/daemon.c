@@ -23,6 +23,9 @@ static switchset_Committer committer;
 static switchset_Edit *edits;
 static size_t edit_count;
 
+// Why her edits may not be the batch that she meant to commit, or NULL if there's no such doubt.
+static const char *doubt;
+
 // The plan that she has been shown, until she edits again.
 static switchset_Plan plan;
 static bool has_plan;
@@ -109,6 +112,7 @@ static bool discard(void) {
     switchset_Edit edit = edits[--edit_count];
     free((void *)(edit.kind == switchset_Edit_set ? edit.set.path : edit.remove).data);
   }
+  doubt = NULL;
   forget_plan();
   return true;
 }
@@ -138,6 +142,7 @@ static bool show_plan(void) {
 }
 
 static bool deny(switchset_Denial denial) {
+  if (denial.kind == switchset_Denial_bad_limit) doubt = "a trial was refused for its limit";
   print_line(switchset_report_denial(&denial));
   switchset_drop_Denial(&denial);
   return false;
@@ -225,6 +230,12 @@ static bool refuse_command(const char *reason) {
   return false;
 }
 
+// The line may have been one of her edits, or the trial that was meant to make them safe.
+static bool not_understood(const char *advice) {
+  doubt = "an earlier line wasn't understood";
+  return refuse_command(advice);
+}
+
 static mode_t new_file_mode(void) {
   mode_t mask = umask(0);
   umask(mask);
@@ -270,21 +281,27 @@ static bool read_number(const char *word, int64_t *number) {
 
 static bool add_fault(const char *word, Fault fault) {
   int64_t call;
-  if (!read_number(word, &call) || call < 1 || call > MAX_FAULT_CALL) return refuse_command(help);
+  if (!read_number(word, &call) || call < 1 || call > MAX_FAULT_CALL) return not_understood(help);
   hardware_add_fault(call, fault);
   return true;
 }
 
 static bool expect_plan(void) { return has_plan || refuse_command("There's no plan to commit."); }
 
+static bool expect_no_doubt(void) {
+  if (!doubt) return true;
+  printf("Nothing was done, because %s.\n", doubt);
+  return refuse_command("Type discard and give the edits again, or check the plan and put it on trial.");
+}
+
 static bool trial(const char *word) {
   int64_t seconds;
-  return read_number(word, &seconds) ? expect_plan() && start_trial(seconds) : refuse_command(help);
+  return read_number(word, &seconds) ? expect_plan() && start_trial(seconds) : not_understood(help);
 }
 
 static bool let_time_pass(const char *word) {
   int64_t seconds;
-  return read_number(word, &seconds) && board_wait(seconds) ? check() : refuse_command(help);
+  return read_number(word, &seconds) && board_wait(seconds) ? check() : not_understood(help);
 }
 
 static const char *after(const char *prefix, const char *line) {
@@ -295,14 +312,14 @@ static bool run_command(const char *line, size_t size) {
   const char *rest, *end = line + size;
   if ((rest = after("set ", line))) return add_edit(switchset_Edit_set, rest, end - rest);
   if ((rest = after("delete ", line))) return add_edit(switchset_Edit_remove, rest, end - rest);
-  if (strlen(line) < size) return refuse_command("A command can't have a zero byte.");
+  if (strlen(line) < size) return not_understood("A command can't have a zero byte.");
   if ((rest = after("save ", line))) return save(rest);
   if ((rest = after("refuse ", line))) return add_fault(rest, REFUSE);
   if ((rest = after("timeout ", line))) return add_fault(rest, TIME_OUT);
   if ((rest = after("trial ", line))) return trial(rest);
   if ((rest = after("wait ", line))) return let_time_pass(rest);
   if (strcmp(line, "plan") == 0) return show_plan();
-  if (strcmp(line, "commit") == 0) return expect_plan() && commit();
+  if (strcmp(line, "commit") == 0) return expect_no_doubt() && expect_plan() && commit();
   if (strcmp(line, "confirm") == 0) return end_trial(switchset_Committer_confirm(&committer), "The trial is confirmed.");
   if (strcmp(line, "abandon") == 0) return end_trial(switchset_Committer_abandon(&committer), "The trial is abandoned.");
   if (strcmp(line, "cancel") == 0) return cancel();
@@ -310,7 +327,7 @@ static bool run_command(const char *line, size_t size) {
   if (strcmp(line, "discard") == 0) return discard();
   if (strcmp(line, "show") == 0) hardware_print(stdout);
   else if (strcmp(line, "help") == 0) puts(help);
-  else return refuse_command(help);
+  else return not_understood(help);
   return true;
 }
 
