@@ -118,6 +118,26 @@ done
 (umask 027 && echo "save $work/masked.conf" | "$work/switchd")
 test "$(stat -c %a "$work/masked.conf")" = 640
 
+# Settings that wouldn't load aren't saved, and she can still mend them with the edits that she has.
+mkdir "$work/stuck"
+cp demo/office.conf "$work/stuck/my.conf"
+printf '%s\n' 'set port[3]' 'set port[3]/mode trunk' plan 'refuse 2' 'refuse 3' commit \
+  "save $work/stuck/my.conf" "save $work/stuck/new.conf" plan "save $work/stuck/new.conf" commit \
+  "save $work/mended.conf" | run_failing "$work/stuck/my.conf" | tail -n +6 > "$work/printed"
+diff -u - "$work/printed" <<'END'
+Can't save, because the daemon couldn't start from these settings:
+  port[3]/mode: it's required
+Can't save, because the daemon couldn't start from these settings:
+  port[3]/mode: it's required
+1. set port[3]/mode to trunk
+Can't save, because the daemon couldn't start from these settings:
+  port[3]/mode: it's required
+Committed 1 step.
+END
+cmp demo/office.conf "$work/stuck/my.conf"
+test "$(ls -A "$work/stuck")" = my.conf
+echo show | "$work/switchd" "$work/mended.conf" | grep -qx 'port\[3\]/mode trunk'
+
 # A plan that couldn't be shown isn't committed.
 printf 'set vlan[20]\nplan\ncommit\nsave %s\n' "$work/unseen.conf" | run_failing > /dev/full
 test ! -e "$work/unseen.conf"
