@@ -138,6 +138,30 @@ cmp demo/office.conf "$work/stuck/my.conf"
 test "$(ls -A "$work/stuck")" = my.conf
 echo show | "$work/switchd" "$work/mended.conf" | grep -qx 'port\[3\]/mode trunk'
 
+# Makes these calls of a commit go wrong, and saves. That has to work just if the demo can start from
+# the settings that are left, and otherwise to give the complaints that the start would.
+save_after() {
+  echo old > "$work/left.conf"
+  printf '%s\n' 'set port[3]' 'set port[3]/mode access' 'set port[3]/vlan 10' 'delete port[1]' \
+    'delete port[2]/tagged[10]' 'set port[2]/mode access' 'set port[2]/vlan 10' plan "$@" commit help \
+    "save $work/left.conf" show | run_failing demo/office.conf | sed '1,/timeout N\.$/d' > "$work/printed"
+  sed -n '/^system/,$p' "$work/printed" > "$work/shown.conf"
+  if "$work/switchd" "$work/shown.conf" < /dev/null > "$work/started"; then
+    cmp "$work/shown.conf" "$work/left.conf"
+  else
+    test "$(cat "$work/left.conf")" = old || { echo "it can't start from what it saved after: $*" >&2; return 1; }
+    test "$(grep '^  ' "$work/printed")" = "$(grep '^  ' "$work/started")"
+  fi
+}
+
+for step in $(seq 10); do
+  for undo in $(seq $((step + 1)) $((2 * step))); do
+    save_after "refuse $step" "refuse $undo"
+    save_after "timeout $step" "timeout $undo"
+    save_after "refuse $step" "$(seq -f 'refuse %.0f' "$undo" 20)"
+  done
+done
+
 # A plan that couldn't be shown isn't committed.
 printf 'set vlan[20]\nplan\ncommit\nsave %s\n' "$work/unseen.conf" | run_failing > /dev/full
 test ! -e "$work/unseen.conf"
