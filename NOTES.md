@@ -27,6 +27,7 @@
 11. A commit that's refused touches neither the hardware nor the record.
 12. No later commit alters an entry that the trial moved something off, or starts using one that the
     trial altered.
+13. Whatever the demo saves, it can start from.
 
 ## Other rules
 - Edits take effect in turn, so the last edit of a path wins. One that doesn't fit the schema

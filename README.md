@@ -38,7 +38,8 @@ Step 5 (delete vlan[10]) failed with code 5. Everything is back as it was, excep
 ```
 The first line is from loading the saved file. `help` lists the commands. After a line that the demo
 doesn't understand, or a trial that's refused for its limit, `commit` is refused until her edits are
-forgotten, as by `discard` or a trial whose steps are all made.
+forgotten, as by `discard` or a trial whose steps are all made. `save` writes nothing, and names each
+setting at fault, if the demo couldn't start from the file.
 
 Here she makes the same change on trial, and never confirms it. `wait` moves a simulated clock on,
 and checks. One undo is refused, so the next check tries again.
@@ -113,6 +114,9 @@ The daemon has three duties, and those under Trials.
 - **Give a commit the running settings as they are then.** If they've changed since the plan was
   made, it does nothing. The library never updates a `Running`, so make a new one after each commit.
 - **Run one commit at a time.** With several threads, hold a lock from reading `now` until it returns.
+
+A failed rollback can leave a required setting missing, and a file with those settings wouldn't load.
+`Plan_new` with no edits names each, so call that before saving.
 
 ## Trials
 | Call | What it does |

@@ -262,9 +262,24 @@ static const char *replace_file(const char *path) {
   return reason;
 }
 
+// A failed rollback can leave a required setting missing, and a start would refuse that. So does a
+// plan with no edits.
+static bool expect_loadable(void) {
+  switchset_Running running;
+  if (!read_running(&running)) return false;
+  switchset_PlanOrRefusal made = switchset_Plan_new(&running, (switchset_EditSlice){NULL, 0});
+  switchset_drop_Running(&running);
+
+  bool is_loadable = made.kind == switchset_PlanOrRefusal_ok;
+  if (is_loadable) switchset_drop_Plan(&made.ok);
+  else print_refusal("Can't save, because the daemon couldn't start from these settings:", made.failed);
+  return is_loadable;
+}
+
 // Settings that are on trial mustn't be saved, or loading the file would bring them back.
 static bool save(const char *path) {
   if (switchset_Committer_is_trial_open(&committer)) return refuse_command("Can't save while a trial is open.");
+  if (!expect_loadable()) return false;
   char *behind_links = realpath(path, NULL);
   const char *reason = replace_file(behind_links ? behind_links : path);
   if (reason) printf("Can't save %s: %s\n", path, reason);
