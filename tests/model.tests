@@ -277,17 +277,25 @@ pub fn Model.random(edit rng: random.Rng) -> Model {
 pub fn Model.with_access_lists() -> Model {
   (acl, rule, stp, port) = (0, 1, 3, 4)
   vocabulary = vocabularies[0]
-  Model { nodes: [
-    ModelNode { parent: none, kind: :list, vocabulary },
-    ModelNode { parent: acl, kind: :list, vocabulary },
-    ModelNode { parent: rule, kind: :setting, vocabulary },
-    ModelNode { parent: none, kind: :setting, vocabulary },
-    ModelNode { parent: none, kind: :list, vocabulary },
-    ModelNode { parent: port, kind: :setting, vocabulary, refers_to: acl },
-    ModelNode { parent: port, kind: :list, vocabulary, refers_to: acl },
-    ModelNode { parent: port, kind: :setting, vocabulary, refers_to: port },
-    ModelNode { parent: port, kind: :setting, vocabulary, is_required: true, conditions: [(stp, ["1"])] },
-  ] }
+  Model {
+    nodes: [
+      ModelNode { parent: none, kind: :list, vocabulary },
+      ModelNode { parent: acl, kind: :list, vocabulary },
+      ModelNode { parent: rule, kind: :setting, vocabulary },
+      ModelNode { parent: none, kind: :setting, vocabulary },
+      ModelNode { parent: none, kind: :list, vocabulary },
+      ModelNode { parent: port, kind: :setting, vocabulary, refers_to: acl },
+      ModelNode { parent: port, kind: :list, vocabulary, refers_to: acl },
+      ModelNode { parent: port, kind: :setting, vocabulary, refers_to: port },
+      ModelNode {
+        parent: port,
+        kind: :setting,
+        vocabulary,
+        is_required: true,
+        conditions: [(stp, ["1"])],
+      },
+    ],
+  }
 }
 
 pub fn Model.random_value(self, slot: Slot, edit rng: random.Rng) -> Text {
