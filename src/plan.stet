@@ -101,6 +101,12 @@ pub spec fn Plan.waits(self, later: Size, earlier: Size) -> Bool {
     and (@steps[later].waits_for.has(earlier) or @barriers.make_wait(later, earlier))
 }
 
+pub spec fn Plan.has_step_for(self, path: Text) -> Bool {
+  any step in @steps { step.target.path == path }
+}
+
+pub spec fn Plan.proposed_value(self, path: Text) -> Value? { @after.items.get(path)?.value }
+
 spec fn Plan.path_at(self, at: Int) -> Text {
   require 0 <= at < @steps.size
 

@@ -120,7 +120,7 @@ pub fn Batch.last_edit(self, path: Str) -> Size? {
 }
 
 // The paths that a batch reaches, among those where it leaves the running settings as they are.
-pub type Reach { pub readonly sets: Set<Text> = Set(), removals: Set<Text> = Set() }
+pub type Reach { sets: Set<Text> = Set(), removals: Set<Text> = Set() }
 
 pub fn Reach.nowhere() -> Reach { Reach {} }
 

@@ -68,14 +68,15 @@ pub data Amended { record: List<u8>, has_changes: Bool }
 // `record` has to have come from `write` or from here. One that's found at a start may be damaged,
 // but its trial can't be confirmed, so no commit gets this far.
 pub fn amend(schema: Schema, record: [u8], plan: Plan) -> Amended fails Clash {
-  // It's refused for the first path in its plan that's on trial, or else for another that it
-  // changes.
+  // It's refused for the first path in its plan that's on trial, or else for any that it changes.
   claim if decoded(record) returns was {
     if plan.steps.first_where(step => was.is_on_trial(step.target.path)) is some(step) {
       fails clash and clash == :on_trial(step.target.path)
-    } else if was.changes_by(plan).first_where(change => was.is_on_trial(change.path))
-        is some(change) {
-      fails clash and clash == :on_trial(change.path)
+    } else if any step in was.steps { was.is_changed_by(plan, step.path) } {
+      fails clash
+        and clash is :on_trial(path)
+        and was.is_on_trial(path)
+        and was.is_changed_by(plan, path)
     } else {
       never fails :on_trial(_)
     }
@@ -221,24 +222,59 @@ fn SavedStep.of(step: Step) -> SavedStep {
   SavedStep { path: step.target.path, word: step.after.map(value => value.word()) }
 }
 
+// The plan's edits would alter this setting, either on the switch or in these old settings.
+spec fn Saved.is_changed_by(self, plan: Plan, path: Text) -> Bool {
+  plan.has_step_for(path) or (plan.restated.has(path) and not @agrees_with(plan.before.items, path))
+}
+
+spec fn Saved.agrees_with(self, items: Items, path: Text) -> Bool {
+  if items.get(path) is some(item) {
+    any setting in @before { setting.path == path and item.value.is_spelled(setting.word) }
+  } else {
+    every setting in @before { setting.path != path }
+  }
+}
+
+spec fn SavedStep.gives(self, value: Value?) -> Bool {
+  if @word is some(word) { value is some(given) and given.is_spelled(word) } else { value is none }
+}
+
 // Returns the plan's steps, and then what else its edits would alter in these old settings.
 fn Saved.changes_by(self, plan: Plan) -> List<SavedStep> {
-  var restated = copy plan.restated.sets
-  for setting in @before {
-    if plan.restated.has(setting.path) { restated.add(setting.path) }
+  claim result.size >= plan.steps.size
+  claim every at in 0..plan.steps.size { result[at].path == plan.steps[at].target.path }
+  claim every change in result {
+    @is_changed_by(plan, change.path) and change.gives(plan.proposed_value(change.path))
   }
 
-  for step in plan.steps { restated.swap_remove(step.target.path) }
+  claim every path: Text {
+    if @is_changed_by(plan, path) {
+      any change in result { change.path == path }
+    }
+  }
 
-  words = Map.of(@before, setting => (copy setting.path, copy setting.word))
-  asked = restated.map(path => SavedStep {
-    path,
-    word: plan.before.items.get(path).map(item => item.value.word()),
-  })
-
+  running = plan.before.items
+  stepped = Set.of(plan.steps.map(step => copy step.target.path))
+  restated =
+    @paths_unlike(running).filter(path => not stepped.has(path) and plan.restated.has(path))
   plan.steps.map(step => SavedStep.of(step))
-    + asked.filter(step => words.get(step.path) != step.word)
+    + restated.map(path => SavedStep { path, word: word_at(running, path) })
 }
+
+fn Saved.paths_unlike(self, items: Items) -> List<Text> {
+  claim every path: Text { result.has(path) == not @agrees_with(items, path) }
+
+  alike = Set.of(
+    @before
+      .filter(setting => word_at(items, setting.path) == setting.word)
+      .map(setting => copy setting.path)
+  )
+
+  items.keys().filter(path => not alike.has(path))
+    + @before.map(setting => copy setting.path).filter(path => not items.has(path))
+}
+
+fn word_at(items: Items, path: Str) -> Text? { items.get(path).map(item => item.value.word()) }
 
 fn Saved.first_on_trial(self, changes: [SavedStep]) -> Text? {
   on_trial = Set.of(@steps.map(step => copy step.path))
