@@ -265,12 +265,16 @@ going back.
   commit is never refused, and has no record.
 - **A commit that's refused touches neither the hardware nor the record.**
 - **A commit only goes ahead during a trial if she could still confirm it,** and going back would
-  accept the new record under the same schema. Unless it's stale, it's refused for its first path
-  that the record lists as on trial. That the record lists just the trial's paths is only tested.
+  accept the new record under the same schema. Unless it's stale, it's refused for a path just if it
+  changes one that the record lists as on trial, and for the first in its plan if that has any. That
+  the record lists just the trial's paths is only tested.
+- **A commit that goes ahead leaves no more required settings missing** in what going back restores.
+- **It changes nothing inside an entry that a setting on trial will refer to again,** and makes no
+  reference to an entry that a setting on trial is inside. That's by direct references from outside.
 - **No commit moves the trial's limit.** Even after one fails, she can confirm until the time is up.
 - **She's told that a commit stays just if its new record was kept,** which is asked for once every
-  step is made. That record gives each setting that the commit changed as the commit left it, and
-  every other as the old record did. Going back goes by the last record that was kept.
+  step is made. That record gives each setting that her edits reach as she asked for it, with a
+  step or without, and every other as the old record did. Going back goes by the last one kept.
 - **A trial is open until its record is dropped.** That's only asked for when she confirms or
   abandons it, or when the rollback or going back has left nothing.
 - **She can only confirm if every step was made, going back hasn't begun and there's time left,**
@@ -305,7 +309,8 @@ touched the hardware.
 - That going back takes other changes first, and then the trial's steps, latest first.
 - That a record that's cut short or damaged is refused, which rests on its size and a CRC-64, and
   which records fit a schema.
-- That a commit with none of the trial's paths is only refused if a setting would lack something.
+- That a commit with none of the trial's paths is only refused for the other four reasons, the order
+  of those, and the settings or the entry that it names. Whether she's told that it changed nothing.
 - The cause that's given for going back, and whether the report says that later commits were kept or
   that the trial is still open.
 - That the switch goes back, and a commit stays, wherever the daemon dies. The proofs are about one
@@ -318,7 +323,8 @@ touched the hardware.
 tests/ tries random schemas, edits and failures against a plain model. Those schemas have up to ten
 nodes, of every type, with several conditions to a node and lists up to four deep. In its trials,
 she commits, other things change the switch, the storage fails, and the daemon dies at any call.
-test/hosts.sh runs the C. That includes 48 ports that each carry 4,094 VLANs, which is 205,000
+test/mishaps.sh tries the demo with mistyped lines, and saves after each way that one commit can fail.
+test/hosts.sh runs the rest of the C. That includes 48 ports that each carry 4,094 VLANs, which is 205,000
 settings. Loading those, deleting them all and rolling back takes the demo 2 to 4 seconds and about
 300 MB. It also moves 4,094 ports between two access lists of 9,999 rules.
 

@@ -126,6 +126,13 @@ export fn Plan.new(running: Running, edits: [Edit]) -> Plan fails Refusal {
     proposal.are_made(edits, running.settings.items, result.after.items)
   }
 
+  // It knows of every setting that her edits reach, whether or not that needs a step.
+  claim if succeeds {
+    every path: Text {
+      (result.has_step_for(path) or result.restated.has(path)) == proposal.are_about(edits, path)
+    }
+  }
+
   // Edits that fit the schema are only refused for the faults that `propose` finds.
   claim if Batch.read(running.schema, edits) returns given {
     if given.propose(running) fails refusal { fails refusal } else { succeeds }
@@ -151,6 +158,7 @@ pub fn Plan.between(
 ) -> Plan {
   proved require are_the_changes(changed, before.items, after.items)
   claim identical(result.before, before) and identical(result.after, after)
+  claim identical(result.restated, old restated)
   claim every state: Items {
     result.is_the_proposal(state) == every path: Text { state.get(path) == after.items.get(path) }
   }

@@ -25,13 +25,17 @@ spec fn Edit.reaches(self, path: Text) -> Bool {
   }
 }
 
+pub spec fn are_about(edits: [Edit], path: Text) -> Bool {
+  any change in edits { change.reaches(path) }
+}
+
 // This is what she asked for. The last edit that reaches a setting decides it, and a setting that
 // no edit reaches is left as it was.
 pub spec fn are_made(edits: [Edit], before: Items, after: Items) -> Bool {
   every path: Text { is_as_asked(path, edits, before, after) }
 }
 
-spec fn is_as_asked(path: Text, edits: [Edit], before: Items, after: Items) -> Bool {
+pub spec fn is_as_asked(path: Text, edits: [Edit], before: Items, after: Items) -> Bool {
   last = edits.find_last_where(change => change.reaches(path))
     else return after.get(path) == before.get(path)
   match edits[last] {
@@ -125,11 +129,21 @@ pub type Reach { sets: Set<Text> = Set(), removals: Set<Text> = Set() }
 pub fn Reach.nowhere() -> Reach { Reach {} }
 
 pub fn Reach.has(self, path: Str) -> Bool {
+  claim result == (@sets.has(path) or any removed in @removals { removes(removed, path) })
+
   @sets.has(path) or (paths.entries_around(path) + [path]).any(removed => @removals.has(removed))
 }
 
 // A plan keeps this and not the batch, which can be as large as all the settings.
 pub fn Batch.reach(self, before: Items, after: Items) -> Reach {
+  claim every edits: List<Edit> {
+    every path: Text {
+      if @holds(edits) and before.get(path) == after.get(path) {
+        result.has(path) == are_about(edits, path)
+      }
+    }
+  }
+
   Reach {
     sets: Set.of(@sets.keys()).filter(path => before.get(path) == after.get(path)),
     removals: Set.of(@removals.keys()),

@@ -3,12 +3,13 @@
 import bytes { Bytes }
 import crc
 import ./complaints { Complaint, Refusal }
+import ./paths { is_inside }
 import ./plan { Plan, Step }
 import ./proposal { Batch, Edit, find_missing }
 import ./reading { Running, Setting }
 import ./schema { Schema }
 import ./settings { Items, Settings }
-import ./usage { entry_linking }
+import ./usage { entry_linking, refers_to }
 import ./values { Value }
 
 pub type BadRecord =
@@ -84,6 +85,9 @@ pub fn amend(schema: Schema, record: [u8], plan: Plan) -> Amended fails Clash {
 
   // No commit costs the trial its way back.
   claim if succeeds { read(schema, result.record) succeeds }
+  claim if succeeds and decoded(record) returns was and read(schema, result.record) returns found {
+    was.has_safe_entries(plan, found.before.items)
+  }
 
   // The trial's steps are as they were, and its old settings have just the commit's changes.
   claim if succeeds and decoded(record) returns was {
@@ -93,6 +97,7 @@ pub fn amend(schema: Schema, record: [u8], plan: Plan) -> Amended fails Clash {
   }
 
   var saved = decoded(record) catch _ { panic("a record that was found at a start isn't amended") }
+  spec original = saved
   changes = saved.changes_by(plan)
   if saved.first_on_trial(changes) is some(path) { fail Clash.on_trial(path) }
 
@@ -113,6 +118,12 @@ pub fn amend(schema: Schema, record: [u8], plan: Plan) -> Amended fails Clash {
   changed = changes.map(change => copy change.path)
   if entry_linking(tried, changed, restored) is some(entry) { fail Clash.alters_entry(entry) }
   if entry_linking(changed, tried, restored) is some(entry) { fail Clash.uses_entry(entry) }
+  prove every step in original.steps { tried.has(step.path) }
+  prove every path: Text {
+    if original.is_changed_by(plan, path) { changed.has(path) }
+  }
+
+  prove original.has_safe_entries(plan, restored)
   Amended { record: amended, has_changes: not changes.is_empty() }
 }
 
@@ -137,12 +148,72 @@ pub proof fn a_commit_stays(schema: Schema, record: [u8], plan: Plan, later_sche
   }
 
   claim if amend(schema, record, plan) returns amended
+      and read(later_schema, amended.record) returns found {
+    every path: Text {
+      if plan.restated.has(path) {
+        are_spelled_alike(found.before.items.get(path)?.value, plan.proposed_value(path))
+      }
+    }
+  }
+
+  claim if amend(schema, record, plan) returns amended
       and read(later_schema, amended.record) returns found
       and read(schema, record) returns was {
     every path: Text {
       plan.steps.any(step => step.target.path == path)
         or plan.restated.has(path)
         or are_spelled_alike(found.before.items.get(path)?.value, was.before.items.get(path)?.value)
+    }
+  }
+}
+
+// Going back undoes nothing that she asked for in a commit that stays, and keeps nothing else of
+// it.
+pub proof fn her_edits_stay(
+  running: Running,
+  edits: [Edit],
+  schema: Schema,
+  record: [u8],
+  later_schema: Schema,
+) {
+  claim if Plan.new(running, edits) returns plan
+      and amend(schema, record, plan) returns amended
+      and read(later_schema, amended.record) returns found
+      and read(schema, record) returns was {
+    every path: Text {
+      if proposal.are_about(edits, path) {
+        proposal.is_as_asked(path, edits, was.before.items, found.before.items)
+      } else {
+        are_spelled_alike(found.before.items.get(path)?.value, was.before.items.get(path)?.value)
+      }
+    }
+  }
+
+  if Plan.new(running, edits) returns made { a_commit_stays(schema, record, made, later_schema) }
+}
+
+// No commit makes going back leave a required setting missing that it otherwise wouldn't.
+pub proof fn nothing_goes_missing(schema: Schema, record: [u8], plan: Plan) {
+  claim if amend(schema, record, plan) returns amended
+      and read(schema, amended.record) returns found
+      and read(schema, record) returns was {
+    every path in find_missing(schema, found.before.items) {
+      find_missing(schema, was.before.items).has(path)
+    }
+  }
+}
+
+// The plan changes nothing inside an entry that a setting on trial refers to in `restored`, and no
+// setting that it changes refers to an entry there that one on trial is inside.
+spec fn Saved.has_safe_entries(self, plan: Plan, restored: Items) -> Bool {
+  every step in @steps {
+    every path: Text {
+      every entry: Text {
+        if @is_changed_by(plan, path) {
+          not (refers_to(step.path, entry, restored) and is_inside(path, entry))
+            and not (refers_to(path, entry, restored) and is_inside(step.path, entry))
+        }
+      }
     }
   }
 }

@@ -75,8 +75,17 @@ fn users_before_contents(changed: [Text], home: Items, elsewhere: Items) -> List
   barriers
 }
 
-// Returns an entry that one of the `users` refers to, and that one of the `inner` paths is inside.
+// One of the `users` refers to the entry, and one of the `inner` paths is inside it.
+spec fn links(entry: Text, users: [Text], inner: [Text], items: Items) -> Bool {
+  (any user in users { refers_to(user, entry, items) })
+    and any path in inner { is_inside(path, entry) }
+}
+
 pub fn entry_linking(users: [Text], inner: [Text], items: Items) -> Text? {
+  claim if result is none {
+    every entry: Text { not links(entry, users, inner, items) }
+  }
+
   contents = contents_by_entry(inner)
   users_by_entry(users, items).keys().first_where(entry => contents.has(entry))
 }
