@@ -144,10 +144,17 @@ pub fn Batch.reach(self, before: Items, after: Items) -> Reach {
     }
   }
 
-  Reach {
-    sets: Set.of(@sets.keys()).filter(path => before.get(path) == after.get(path)),
-    removals: Set.of(@removals.keys()),
+  var sets = Set<Text>()
+  for path, _ in @sets {
+    invariant every other: Text {
+      sets.has(other)
+        == (@sets.has(other) and not _rest.has(other) and before.get(other) == after.get(other))
+    }
+
+    if before.get(path) == after.get(path) { sets.add(path) }
   }
+
+  Reach { sets, removals: Set.of(@removals.keys()) }
 }
 
 // Returns the settings that making these edits in turn would give. They're only checked at the end,
