@@ -72,6 +72,16 @@ test "a record from before commits could stay is still read" {
   expect record.steps == [SavedStep { path: "vlan[20]", word: "" }] and record.later_commits == 0
 }
 
+test "so is one from before an edit could stay with no step" {
+  digits =
+    "3c00000000000000ac3792dce950720583ba94019d7bc701a1026583b1c94048766c616e5b32305da1026583"
+      + "b1c9456465706f744f73797374656d2f686f73746e616d65bb59a6f52e09facc"
+
+  record = read(switch_schema(), codec.from_hex(digits) else panic("it isn't hex"))
+  expect record.before.items == running_of("system/hostname depot").settings.items
+  expect record.steps == [SavedStep { path: "vlan[20]", word: "" }] and record.later_commits == 1
+}
+
 fn office_with(changes: Str) -> Running {
   var switch = FakeSwitch.of(office)
   switch.change(changes)

@@ -50,3 +50,25 @@ Going back because the daemon restarted. Everything is back as it was.
 The later commit was kept.
 system/hostname core
 END
+
+# They stay too if a failed commit has left all but the last in effect, so that only one is needed.
+{
+  printf '%s\n' 'set system/hostname lab' plan 'trial 60'
+  seq -f 'delete vlan[%.0f]' 4094
+  seq -f 'delete port[%.0f]' 48
+  seq -f 'refuse %.0f' 204796 409591
+  printf '%s\n' plan commit plan commit restart show
+} | "$work/switchd" "$work/full.conf" | tail -n 5 > "$work/printed"
+diff -u - "$work/printed" <<'END'
+Committed 1 step.
+This commit stays, whatever becomes of the trial.
+Going back because the daemon restarted. Everything is back as it was.
+The later commit was kept.
+system/hostname core
+END
+
+# Once a trial has taken every port off every virtual network, none of those can be renamed.
+{
+  seq -f 'delete port[%.0f]' 48
+  printf '%s\n' plan 'trial 60' 'set vlan[4094]/name last' plan commit
+} | "$work/switchd" "$work/full.conf" | tail -n 1 | grep -q "because this changes what's in vlan\[4094\],"
