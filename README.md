@@ -187,8 +187,8 @@ Its steps are then undone like any change that something else made, as are a fai
 leftovers, unless a later commit asks for them. One that changes something counts as a later commit
 that was kept, even with no steps.
 
-This version reads an earlier one's record. An earlier one takes any of this one's for damaged, so
-end a trial before you downgrade.
+This version reads an earlier one's record. One from before commits could stay takes any of this
+one's for damaged, so end a trial before you downgrade.
 
 ## Schemas
 A schema is a tree of groups, lists and settings, as in demo/schema.c. A path such as
@@ -270,7 +270,7 @@ going back.
   the record lists just the trial's paths is only tested.
 - **A commit that goes ahead leaves no more required settings missing** in what going back restores.
 - **It changes nothing inside an entry that a setting on trial will refer to again,** and makes no
-  reference to an entry that a setting on trial is inside. That's by direct references from outside.
+  reference to an entry that a setting on trial is inside. Only direct references from outside count.
 - **No commit moves the trial's limit.** Even after one fails, she can confirm until the time is up.
 - **She's told that a commit stays just if its new record was kept,** which is asked for once every
   step is made. That record gives each setting that her edits reach as she asked for it, with a

@@ -69,7 +69,7 @@ pub data Amended { record: List<u8>, has_changes: Bool }
 // `record` has to have come from `write` or from here. One that's found at a start may be damaged,
 // but its trial can't be confirmed, so no commit gets this far.
 pub fn amend(schema: Schema, record: [u8], plan: Plan) -> Amended fails Clash {
-  // It's refused for the first path in its plan that's on trial, or else for any that it changes.
+  // It's refused for the first path in its plan that's on trial, or else any other it changes.
   claim if decoded(record) returns was {
     if plan.steps.first_where(step => was.is_on_trial(step.target.path)) is some(step) {
       fails clash and clash == :on_trial(step.target.path)
@@ -167,8 +167,7 @@ pub proof fn a_commit_stays(schema: Schema, record: [u8], plan: Plan, later_sche
   }
 }
 
-// Going back undoes nothing that she asked for in a commit that stays, and keeps nothing else of
-// it.
+// An amended record has all that she asked for, and each setting that she didn't reach as it was.
 pub proof fn her_edits_stay(
   running: Running,
   edits: [Edit],

@@ -1,7 +1,7 @@
 #!/bin/sh
 # Deletes every port and virtual network of the largest settings on trial, and goes back after a
-# restart. Then it deletes them during another trial. It's built without the sanitizers, which
-# hosts.sh has and which would take a minute here.
+# restart. Then it tries the largest commits during other trials. It's built without the sanitizers,
+# which hosts.sh has and which would take a minute here.
 set -eu
 
 work=$(mktemp -d)
