@@ -1,17 +1,5 @@
-import ./fake_switch { line_for }
-import ./hardware { Request }
+import ./fake_switch { FakeSwitch }
 import ./sample { acl_schema, edits_of, new_acl, office, port_on_old_acl, running_of }
-
-// Gives the answers that it's told to, by the number of the call, and otherwise says `done`.
-type ScriptedHardware { answers: Map<Int, Answer>, log: List<Text> = [] }
-
-ScriptedHardware is Hardware {
-  fn apply(edit self, request: Request) -> Answer {
-    answer = @answers.get(@log.size) else :done
-    @log.push(line_for(request))
-    answer
-  }
-}
 
 const steps: List<Text> = [
   "vlan[20]",
@@ -23,13 +11,14 @@ const steps: List<Text> = [
 data Run { outcome: Outcome, calls: List<Text> }
 
 fn commit_with(answers: [(Int, Answer)], now: Str = office) -> Run {
-  run_plan(Plan.new(running_of(office), edits_of(steps.join("\n"))), running_of(now), answers)
+  run_plan(Plan.new(running_of(office), edits_of(steps.join("\n"))), FakeSwitch.of(now), answers)
 }
 
-fn run_plan(planned: Plan, now: Running, answers: [(Int, Answer)]) -> Run {
-  var hardware = ScriptedHardware { answers: Map.of_pairs(answers) }
-  outcome = with Hardware = edit hardware { commit(planned, now) }
-  Run { outcome, calls: hardware.log }
+fn run_plan(planned: Plan, take switch: FakeSwitch, answers: [(Int, Answer)]) -> Run {
+  now = switch.running()
+  switch.answers = Map.of_pairs(answers)
+  outcome = with Hardware = edit switch { commit(planned, now) }
+  Run { outcome, calls: switch.calls }
 }
 
 fn stuck_at(step: Size, leftovers: [(Size, Reason)]) -> Outcome {
@@ -91,9 +80,9 @@ test "the order of the running settings doesn't make a plan stale" {
 
 // Steps 0 to 2 write acl[new], step 3 moves the port, and steps 4 to 6 take acl[old] apart.
 fn replace_acl_with(answers: [(Int, Answer)]) -> Run {
-  running = running_of(port_on_old_acl, acl_schema())
-  planned = Plan.new(running, edits_of("{new_acl}\nport[1]/acl new\nno acl[old]"))
-  run_plan(planned, running, answers)
+  switch = FakeSwitch.of(port_on_old_acl, acl_schema())
+  planned = Plan.new(switch.running(), edits_of("{new_acl}\nport[1]/acl new\nno acl[old]"))
+  run_plan(planned, switch, answers)
 }
 
 const new_acl_is_kept: List<(Size, Reason)> = [

@@ -23,7 +23,7 @@ pub FakeSwitch is Hardware {
   }
 }
 
-pub fn line_for(request: Request) -> Text {
+fn line_for(request: Request) -> Text {
   match request.wanted {
     :removed => "no {request.path}"
     :entry => "{request.path}"

@@ -1,4 +1,4 @@
-// Two small switches for the tests.
+// Two small switches for the tests: an office with virtual networks, and one with access lists.
 
 import ./nodes { Condition, Entries, Leaf, Node }
 import ./proposal { Edit }
@@ -78,30 +78,21 @@ fn list(name: Str, key: Type, children: [Node]) -> Node {
   Node { name, shape: :list(Entries { key, children }) }
 }
 
-// An access list here can be valid and still be half made, since it needn't have any rules.
+// An access list here can be valid and still be half made, since it needn't have any rules. A port
+// can use one directly or through a policy. It has to have a cost, but only while `stp` is on.
 pub fn acl_schema() -> Schema {
   port_id = Type.number(Range { min: 1, max: 48 })
   action = setting("action", Leaf { type: :choice(["permit", "deny"]), is_required: true })
+  acl = setting("acl", Leaf { type: label, refers_to: "acl" })
   Schema.new([
     list("acl", label, [list("rule", :number(Range { min: 1, max: 9999 }), [action])]),
+    list("policy", label, [acl]),
+    setting("stp", Leaf { type: :flag }),
     list("port", port_id, [
-      setting("acl", Leaf { type: label, refers_to: "acl" }),
+      acl,
+      setting("policy", Leaf { type: label, refers_to: "policy" }),
       setting("peer", Leaf { type: port_id, refers_to: "port" }),
       setting("speed", Leaf { type: :number(Range { min: 1, max: 100_000 }) }),
-    ]),
-  ]) catch e {
-    panic("{e.message()}")
-  }
-}
-
-// A port here has to have a cost, but only while `stp` is on.
-pub fn stp_schema() -> Schema {
-  action = setting("action", Leaf { type: :choice(["permit", "deny"]), is_required: true })
-  Schema.new([
-    list("acl", label, [list("rule", :number(Range { min: 1, max: 9999 }), [action])]),
-    setting("stp", Leaf { type: :flag }),
-    list("port", :number(Range { min: 1, max: 48 }), [
-      setting("acl", Leaf { type: label, refers_to: "acl" }),
       setting("cost", Leaf { type: :number(Range { min: 1, max: 65_535 }), is_required: true }, [
         Condition { setting: "stp", one_of: ["true"] },
       ]),

@@ -4,7 +4,7 @@ import ./fake_switch { FakeSwitch }
 import ./hardware { Answer, Hardware, Request }
 import ./record { BadRecord }
 import ./sample {
-  edits_of, new_acl, office, old_acl, replace_vlan, replace_vlan_undos, running_of, stp_schema,
+  edits_of, new_acl, office, old_acl, replace_vlan, replace_vlan_undos, running_of, acl_schema,
 }
 import ./trial_report { report_denial }
 
@@ -553,7 +553,7 @@ const acls_and_ports: Text = "{acls}\nport[1]\nport[1]/acl old\nport[2]"
 
 // Puts these edits on trial, on a switch that has access lists and `stp`.
 fn trial_of(edits: Str, settings: Str = acls_and_ports) -> Committer {
-  Hardware.switch = FakeSwitch.of(settings, stp_schema())
+  Hardware.switch = FakeSwitch.of(settings, acl_schema())
   var committer = Committer.new(none)
   expect committer.start_trial(plan_for(edits), running(), 60).outcome == :committed
   _ = calls()
