@@ -649,3 +649,31 @@ test "a commit is refused for a path, then for a lack, then for a required setti
   expect committer.refusal_of("no acl[old]/rule[10]\nport[3]")
     .ends_with("missing:\n  port[3]/cost: it's required")
 }
+
+test "an entry that the trial altered can come to refer to itself, but no other can refer to it" {
+  var committer = trial_of("port[1]/speed 100", "port[1]\nport[2]")
+  expect committer.refusal_of("port[2]/peer 1") == refusal_to_use("port[1]")
+  expect committer.commit_to_stay("port[1]/peer 1") == ["port[1]/peer 1"]
+
+  expect committer.cancel(running()) == all_back(:cancelled, later_commits: 1)
+  expect calls() == ["no port[1]/speed"]
+  expect Hardware.switch.has_just("port[1]\nport[1]/peer 1\nport[2]")
+}
+
+test "a commit can't change a policy that the trial left, but can empty the list behind it" {
+  others = "acl[a]\npolicy[p]\npolicy[p]/acl a\npolicy[q]\nport[1]\nport[1]/policy p"
+  var committer =
+    trial_of("port[1]/policy q", "{others}\nacl[a]/rule[10]\nacl[a]/rule[10]/action permit")
+  expect committer.refusal_of("no policy[p]/acl") == old_is_left.replace("acl[old]", "policy[p]")
+  expect committer.commit_to_stay("no acl[a]/rule[10]")
+    == ["no acl[a]/rule[10]/action", "no acl[a]/rule[10]"]
+
+  expect committer.cancel(running()) == all_back(:cancelled, later_commits: 1)
+  expect calls() == ["port[1]/policy p"] and Hardware.switch.has_just(others)
+}
+
+test "a commit that alters one entry and starts using another is only refused for the first" {
+  var committer =
+    trial_of("port[1]/acl new\nacl[spare]/rule[10]\nacl[spare]/rule[10]/action permit")
+  expect committer.refusal_of("port[2]/acl spare\nacl[old]/rule[10]/action deny") == old_is_left
+}

@@ -27,6 +27,16 @@ done
 echo "save $work/saved.conf" | "$work/switchd" demo/office.conf > /dev/null
 echo show | "$work/switchd" "$work/saved.conf" | tail -n +2 | diff -u demo/office.conf -
 
+# A file that's cut short is loaded if what's left is valid.
+head -c 48 demo/office.conf > "$work/short.conf"
+echo show | "$work/switchd" "$work/short.conf" > "$work/printed"
+diff -u - "$work/printed" <<'END'
+Committed 3 steps.
+system/hostname annex
+vlan[10]
+vlan[10]/name sta
+END
+
 # Runs the demo, which has to say that a command failed.
 run_failing() {
   status=0
