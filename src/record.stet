@@ -1,8 +1,8 @@
 // What the daemon keeps during a trial, so that the switch can go back even after a restart.
 
 import bytes { Bytes }
-import crc
 import ./complaints { Complaint, Refusal }
+import ./framing { framed, unframed }
 import ./paths { is_inside }
 import ./plan { Plan, Step }
 import ./proposal { Batch, Edit, find_missing }
@@ -49,11 +49,6 @@ pub data Record {
   // How many of those later commits changed a setting.
   later_commits: Size,
 }
-
-// The header is the size of what's saved. Each of the two is followed by its own checksum, so a
-// damaged size isn't taken for a record that's cut short.
-const checksum_size = 8
-const header_size = 8 + checksum_size
 
 pub fn write(plan: Plan) -> List<u8> { framed(bytes.encode(Saved.of(plan))) }
 
@@ -380,34 +375,9 @@ fn SavedStep.as_edit(self) -> Edit {
 }
 
 fn decoded(record: [u8]) -> Saved fails BadRecord {
-  bytes.try_decode<Saved>(unframed(record)) else fail BadRecord.damaged
-}
+  contents = unframed(record) catch bad {
+    fail if bad is :cut_short { BadRecord.cut_short } else { BadRecord.damaged }
+  }
 
-fn framed(take contents: List<u8>) -> List<u8> {
-  claim unframed(result) == old contents
-
-  body = sealed(contents)
-  sealed(u64(body.size).le_bytes()) + body
-}
-
-fn unframed(record: [u8]) -> [u8] fails BadRecord {
-  if record.size < header_size { fail BadRecord.cut_short }
-  body = record[header_size..]
-  size = unsealed(record[..header_size])?.le64(0) else fail BadRecord.damaged
-  if u64(body.size) < size { fail BadRecord.cut_short }
-  if u64(body.size) > size { fail BadRecord.damaged }
-  unsealed(body) else fail BadRecord.damaged
-}
-
-fn sealed(take contents: List<u8>) -> List<u8> {
-  claim result.size == old contents.size + checksum_size and unsealed(result) == old contents
-
-  contents.put_le64(crc.crc64(0, contents))
-  contents
-}
-
-fn unsealed(stored: [u8]) -> [u8]? {
-  size = stored.size - checksum_size
-  checksum = try stored.le64(size)
-  if checksum == crc.crc64(0, stored[..size]) { stored[..size] } else { none }
+  bytes.try_decode<Saved>(contents) else fail BadRecord.damaged
 }
