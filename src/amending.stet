@@ -4,6 +4,7 @@ part of record
 
 import ./complaints { Complaint }
 import ./proposal { find_missing }
+import ./settings { word_at }
 import ./usage { entry_linking }
 
 // Why a commit couldn't stay if the trial went back.
@@ -19,6 +20,9 @@ pub type Clash =
   | alters_entry(Text)
   // It makes a reference to this entry, which one of the trial's steps is inside.
   | uses_entry(Text)
+
+// A setting that a commit changes, which may be with no step. `word` is none if it's removed.
+data Change { path: Text, word: Text? }
 
 // `has_changes` is false if the commit leaves both the switch and the old settings as they are.
 pub data Amended { record: List<u8>, has_changes: Bool }
@@ -95,8 +99,9 @@ fn newly_missing(schema: Schema, record: [u8], items: Items) -> Set<Text> {
   missing.difference(find_missing(schema, was.before.items))
 }
 
-// Returns the plan's steps, and then what else its edits would alter in these old settings.
-fn Saved.changes_by(self, plan: Plan) -> List<SavedStep> {
+// Returns a change for each of the plan's steps, and then for what else its edits would alter in
+// these old settings.
+fn Saved.changes_by(self, plan: Plan) -> List<Change> {
   claim result.size >= plan.steps.size
   claim every at in 0..plan.steps.size { result[at].path == plan.steps[at].target.path }
   claim every change in result {
@@ -113,8 +118,8 @@ fn Saved.changes_by(self, plan: Plan) -> List<SavedStep> {
   stepped = Set.of(plan.steps.map(step => copy step.target.path))
   restated =
     @paths_unlike(running).filter(path => not stepped.has(path) and plan.restated.has(path))
-  plan.steps.map(step => SavedStep.of(step))
-    + restated.map(path => SavedStep { path, word: word_at(running, path) })
+  plan.steps.map(step => Change { path: step.target.path, word: word_after(step) })
+    + restated.map(path => Change { path, word: word_at(running, path) })
 }
 
 fn Saved.paths_unlike(self, items: Items) -> List<Text> {
@@ -130,14 +135,12 @@ fn Saved.paths_unlike(self, items: Items) -> List<Text> {
     + @before.map(setting => copy setting.path).filter(path => not items.has(path))
 }
 
-fn word_at(items: Items, path: Str) -> Text? { items.get(path).map(item => item.value.word()) }
-
-fn Saved.first_on_trial(self, changes: [SavedStep]) -> Text? {
+fn Saved.first_on_trial(self, changes: [Change]) -> Text? {
   on_trial = Set.of(@steps.map(step => copy step.path))
   changes.first_where(change => on_trial.has(change.path))?.path
 }
 
-fn Saved.add_commit(edit self, changes: [SavedStep]) {
+fn Saved.add_commit(edit self, changes: [Change]) {
   claim @is_after(old self, changes) and @steps == old @steps
 
   changed = Set.of(changes.map(change => copy change.path))

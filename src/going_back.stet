@@ -10,6 +10,7 @@ import ./ordering
 import ./plan { Plan, Step }
 import ./reading { Running }
 import ./record { BadRecord, Record }
+import ./settings { word_at }
 
 pub type Restoration =
   // Everything is back as it was before the trial, apart from the commits that stay.
@@ -76,7 +77,7 @@ fn changes_since(trial: Record, now: Running) -> Plan {
 
   var turns = Map<Text, Size>()
   for turn, step in trial.steps {
-    is_in_effect = now.settings.items.get(step.path).map(item => item.value.word()) == step.word
+    is_in_effect = word_at(now.settings.items, step.path) == step.word
     if is_in_effect { turns[step.path] = turn }
   }
 

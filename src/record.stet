@@ -23,7 +23,7 @@ Saved is Bytes
 
 data SavedSetting { path: Text, word: Text }
 
-// `word` is none if the step removes the setting.
+// One of the trial's own steps. `word` is none if it removes the setting.
 pub data SavedStep { path: Text, word: Text? }
 
 pub data Record {
@@ -48,13 +48,11 @@ fn Saved.of(plan: Plan) -> Saved {
 
   Saved {
     before: plan.before.items.map((path, item) => SavedSetting { path, word: item.value.word() }),
-    steps: plan.steps.map(step => SavedStep.of(step)),
+    steps: plan.steps.map(step => SavedStep { path: step.target.path, word: word_after(step) }),
   }
 }
 
-fn SavedStep.of(step: Step) -> SavedStep {
-  SavedStep { path: step.target.path, word: step.after.map(value => value.word()) }
-}
+fn word_after(step: Step) -> Text? { step.after.map(value => value.word()) }
 
 fn fit(schema: Schema, take saved: Saved) -> Record fails Refusal {
   claim if succeeds { (old saved).holds(result.before.items) }

@@ -11,6 +11,9 @@ pub data Item { value: Value, needs: List<Need> = [] }
 // Items by their paths.
 pub type Items = Map<Text, Item>
 
+// Returns a setting's value as she'd type it, or none if it isn't there.
+pub fn word_at(items: Items, path: Str) -> Text? { items.get(path).map(item => item.value.word()) }
+
 pub fn Need.is_met_in(self, items: Items) -> Bool {
   claim if not items.has(@path) { not result }
   claim if items.get(@path) is some(found) {

@@ -6,6 +6,68 @@ import ./paths { is_inside }
 import ./usage { refers_to }
 import ./values { Value }
 
+spec fn Saved.is_on_trial(self, path: Text) -> Bool {
+  any step in @steps { step.path == path }
+}
+
+// The plan's edits would alter this setting, either on the switch or in these old settings.
+spec fn Saved.is_changed_by(self, plan: Plan, path: Text) -> Bool {
+  plan.has_step_for(path) or (plan.restated.has(path) and not @agrees_with(plan.before.items, path))
+}
+
+spec fn Saved.agrees_with(self, items: Items, path: Text) -> Bool {
+  if items.get(path) is some(item) {
+    any setting in @before { setting.path == path and item.value.is_spelled(setting.word) }
+  } else {
+    every setting in @before { setting.path != path }
+  }
+}
+
+spec fn Change.gives(self, value: Value?) -> Bool {
+  if @word is some(word) { value is some(given) and given.is_spelled(word) } else { value is none }
+}
+
+// It has the settings that the changes give, and the old ones that they don't touch, and no other.
+spec fn Saved.is_after(self, was: Saved, changes: [Change]) -> Bool {
+  (every setting in @before {
+    (any change in changes { setting.is_given_by(change) })
+      or (was.before.has(setting) and every change in changes { change.path != setting.path })
+  })
+    and (every setting in was.before {
+      @before.has(setting) or any change in changes { change.path == setting.path }
+    })
+    and every change in changes {
+      change.word is none or any setting in @before { setting.is_given_by(change) }
+    }
+}
+
+spec fn SavedSetting.is_given_by(self, change: Change) -> Bool {
+  @path == change.path and change.word == @word
+}
+
+// The plan changes nothing inside an entry that a setting on trial refers to in `restored`, and no
+// setting that it changes refers to an entry there that one on trial is inside.
+spec fn Saved.has_safe_entries(self, plan: Plan, restored: Items) -> Bool {
+  every step in @steps {
+    every path: Text {
+      every entry: Text {
+        if @is_changed_by(plan, path) {
+          not (refers_to(step.path, entry, restored) and is_inside(path, entry))
+            and not (refers_to(path, entry, restored) and is_inside(step.path, entry))
+        }
+      }
+    }
+  }
+}
+
+spec fn are_spelled_alike(one: Value?, other: Value?) -> Bool {
+  match (one, other) {
+    (some(a), some(b)) => any word: Text { a.is_spelled(word) and b.is_spelled(word) }
+    (none, none) => true
+    else => false
+  }
+}
+
 // An amended record gives each setting that the commit changed as the commit left it, and every
 // other as the old record did.
 pub proof fn a_commit_stays(schema: Schema, record: [u8], plan: Plan, later_schema: Schema) {
@@ -69,66 +131,4 @@ pub proof fn nothing_goes_missing(schema: Schema, record: [u8], plan: Plan) {
       find_missing(schema, was.before.items).has(path)
     }
   }
-}
-
-// The plan changes nothing inside an entry that a setting on trial refers to in `restored`, and no
-// setting that it changes refers to an entry there that one on trial is inside.
-spec fn Saved.has_safe_entries(self, plan: Plan, restored: Items) -> Bool {
-  every step in @steps {
-    every path: Text {
-      every entry: Text {
-        if @is_changed_by(plan, path) {
-          not (refers_to(step.path, entry, restored) and is_inside(path, entry))
-            and not (refers_to(path, entry, restored) and is_inside(step.path, entry))
-        }
-      }
-    }
-  }
-}
-
-spec fn are_spelled_alike(one: Value?, other: Value?) -> Bool {
-  match (one, other) {
-    (some(a), some(b)) => any word: Text { a.is_spelled(word) and b.is_spelled(word) }
-    (none, none) => true
-    else => false
-  }
-}
-
-spec fn Saved.is_on_trial(self, path: Text) -> Bool {
-  any step in @steps { step.path == path }
-}
-
-// It has the settings that the steps give, and the old ones that they don't touch, and no other.
-spec fn Saved.is_after(self, was: Saved, steps: [SavedStep]) -> Bool {
-  (every setting in @before {
-    (any step in steps { setting.is_given_by(step) })
-      or (was.before.has(setting) and every step in steps { step.path != setting.path })
-  })
-    and (every setting in was.before {
-      @before.has(setting) or any step in steps { step.path == setting.path }
-    })
-    and every step in steps {
-      step.word is none or any setting in @before { setting.is_given_by(step) }
-    }
-}
-
-spec fn SavedSetting.is_given_by(self, step: SavedStep) -> Bool {
-  @path == step.path and step.word == @word
-}
-
-// The plan's edits would alter this setting, either on the switch or in these old settings.
-spec fn Saved.is_changed_by(self, plan: Plan, path: Text) -> Bool {
-  plan.has_step_for(path) or (plan.restated.has(path) and not @agrees_with(plan.before.items, path))
-}
-
-spec fn Saved.agrees_with(self, items: Items, path: Text) -> Bool {
-  if items.get(path) is some(item) {
-    any setting in @before { setting.path == path and item.value.is_spelled(setting.word) }
-  } else {
-    every setting in @before { setting.path != path }
-  }
-}
-
-spec fn SavedStep.gives(self, value: Value?) -> Bool {
-  if @word is some(word) { value is some(given) and given.is_spelled(word) } else { value is none }
 }
