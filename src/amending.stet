@@ -61,32 +61,37 @@ pub fn amend(schema: Schema, record: [u8], plan: Plan) -> Amended fails Clash {
   var saved = decoded(record) catch _ { panic("a record that was found at a start isn't amended") }
   spec original = saved
   changes = saved.changes_by(plan)
-  if saved.first_on_trial(changes) is some(path) { fail Clash.on_trial(path) }
+  refuse_paths_on_trial(saved, changes)
 
+  // The other refusals judge what going back would restore if the commit stayed.
   saved.add_commit(changes)
   amended = encoded(saved)
+  way_back = fit_or_refuse(schema, saved)
+  refuse_missing_settings(schema, record, way_back)
+  refuse_unsafe_entries(way_back, changes)
+  prove original.has_safe_entries(plan, way_back.before.items)
 
-  // Going back would refuse a record that doesn't fit, and the whole trial would then be left.
-  way_back = fit(schema, saved) catch refusal { fail Clash.no_way_back(refusal) }
-  restored = way_back.before.items
-  missing = newly_missing(schema, record, restored)
-  if not missing.is_empty() {
-    complaints = missing.map(path => Complaint { path, problem: :missing })
-    fail Clash.leaves_missing(Refusal { complaints })
-  }
-
-  // These settings have the references that the trial ended, and those that the commit makes.
-  tried = way_back.steps.map(step => copy step.path)
-  changed = changes.map(change => copy change.path)
-  if entry_linking(tried, changed, restored) is some(entry) { fail Clash.alters_entry(entry) }
-  if entry_linking(changed, tried, restored) is some(entry) { fail Clash.uses_entry(entry) }
-  prove every step in original.steps { tried.has(step.path) }
-  prove every path: Text {
-    if original.is_changed_by(plan, path) { changed.has(path) }
-  }
-
-  prove original.has_safe_entries(plan, restored)
   Amended { record: amended, has_changes: not changes.is_empty() }
+}
+
+fn refuse_paths_on_trial(saved: Saved, changes: [Change]) fails Clash {
+  on_trial = Set.of(saved.steps.map(step => copy step.path))
+  if changes.first_where(change => on_trial.has(change.path)) is some(change) {
+    fail Clash.on_trial(change.path)
+  }
+}
+
+// Going back would refuse a record that doesn't fit, and the whole trial would then be left.
+fn fit_or_refuse(schema: Schema, take saved: Saved) -> Record fails Clash {
+  fit(schema, saved) catch refusal { fail Clash.no_way_back(refusal) }
+}
+
+fn refuse_missing_settings(schema: Schema, old_record: [u8], way_back: Record) fails Clash {
+  missing = newly_missing(schema, old_record, way_back.before.items)
+  if missing.is_empty() { return }
+
+  complaints = missing.map(path => Complaint { path, problem: :missing })
+  fail Clash.leaves_missing(Refusal { complaints })
 }
 
 // Returns the required settings that these items lack, and that going back by the record wouldn't.
@@ -97,6 +102,26 @@ fn newly_missing(schema: Schema, record: [u8], items: Items) -> Set<Text> {
   // If the schema has changed so that the record is refused, going back would remove nothing.
   was = read(schema, record) catch _ { return missing }
   missing.difference(find_missing(schema, was.before.items))
+}
+
+// Both kinds of reference can be read from the settings that going back would restore, because no
+// path is both on trial and changed by the commit, and a setting refers to at most one entry.
+fn refuse_unsafe_entries(way_back: Record, changes: [Change]) fails Clash {
+  restored = way_back.before.items
+  on_trial = way_back.steps.map(step => copy step.path)
+  changed = changes.map(change => copy change.path)
+  prove every step in way_back.steps { on_trial.has(step.path) }
+  prove every change in changes { changed.has(change.path) }
+
+  // A setting on trial has its old value there, so any reference is one that its step ended.
+  if entry_linking(users: on_trial, inner: changed, restored) is some(entry) {
+    fail Clash.alters_entry(entry)
+  }
+
+  // One that the commit changes has its new value there, so any reference is one that it makes.
+  if entry_linking(users: changed, inner: on_trial, restored) is some(entry) {
+    fail Clash.uses_entry(entry)
+  }
 }
 
 // Returns a change for each of the plan's steps, and then for what else its edits would alter in
@@ -133,11 +158,6 @@ fn Saved.paths_unlike(self, items: Items) -> List<Text> {
 
   items.keys().filter(path => not alike.has(path))
     + @before.map(setting => copy setting.path).filter(path => not items.has(path))
-}
-
-fn Saved.first_on_trial(self, changes: [Change]) -> Text? {
-  on_trial = Set.of(@steps.map(step => copy step.path))
-  changes.first_where(change => on_trial.has(change.path))?.path
 }
 
 fn Saved.add_commit(edit self, changes: [Change]) {

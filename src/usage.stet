@@ -81,7 +81,7 @@ spec fn links(entry: Text, users: [Text], inner: [Text], items: Items) -> Bool {
     and any path in inner { is_inside(path, entry) }
 }
 
-// Returns an entry that links them, if any does.
+// Returns any entry that one of the `users` refers to and one of the `inner` paths is inside.
 pub fn entry_linking(users: [Text], inner: [Text], items: Items) -> Text? {
   claim if result is none {
     every entry: Text { not links(entry, users, inner, items) }
