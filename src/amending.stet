@@ -140,9 +140,7 @@ fn Saved.changes_by(self, plan: Plan) -> List<Change> {
   }
 
   running = plan.before.items
-  stepped = Set.of(plan.steps.map(step => copy step.target.path))
-  restated =
-    @paths_unlike(running).filter(path => not stepped.has(path) and plan.restated.has(path))
+  restated = plan.restated_among(@paths_unlike(running))
   plan.steps.map(step => Change { path: step.target.path, word: word_after(step) })
     + restated.map(path => Change { path, word: word_at(running, path) })
 }

@@ -58,8 +58,8 @@ pub type Plan {
   pub readonly before: Settings,
   after: ProofOnly<Settings>,
   pub readonly steps: List<Step>,
-  // Which of the settings that have no step her edits ask for, just as they are already.
-  pub readonly restated: Reach,
+  // What her edits reach. Unless a setting has a step, only this shows that she asked for it.
+  reach: Reach,
   // The waits for the entries that come into use or go out of use.
   pub readonly barriers: Barriers,
   // Two steps have the same number here if they were found to be on a circle of waits together.
@@ -105,6 +105,9 @@ pub spec fn Plan.has_step_for(self, path: Text) -> Bool {
   any step in @steps { step.target.path == path }
 }
 
+// Her edits ask for this setting just as it is already, so it has no step.
+pub spec fn Plan.restates(self, path: Text) -> Bool { @reach.has(path) and not @has_step_for(path) }
+
 pub spec fn Plan.proposed_value(self, path: Text) -> Value? { @after.items.get(path)?.value }
 
 spec fn Plan.path_at(self, at: Int) -> Text {
@@ -129,7 +132,7 @@ export fn Plan.new(running: Running, edits: [Edit]) -> Plan fails Refusal {
   // It knows of every setting that her edits reach, whether or not that needs a step.
   claim if succeeds {
     every path: Text {
-      (result.has_step_for(path) or result.restated.has(path)) == proposal.are_about(edits, path)
+      (result.has_step_for(path) or result.restates(path)) == proposal.are_about(edits, path)
     }
   }
 
@@ -144,8 +147,8 @@ export fn Plan.new(running: Running, edits: [Edit]) -> Plan fails Refusal {
 
   var changed = ordering.changed_paths(before.items, after.items)
   changed.sort_by_int(path => batch.last_edit(path) else panic("only an edit changes a setting"))
-  restated = batch.reach(before.items, after.items)
-  Plan.between(running.schema, before, after, changed, restated)
+  reach = batch.reach(before.items, after.items)
+  Plan.between(running.schema, before, after, changed, reach)
 }
 
 // Plans a step for each of the settings that differ, and keeps their order where the waits allow.
@@ -154,11 +157,11 @@ pub fn Plan.between(
   before: Settings,
   after: Settings,
   take changed: List<Text>,
-  take restated: Reach = Reach.nowhere(),
+  take reach: Reach = Reach.nowhere(),
 ) -> Plan {
   proved require are_the_changes(changed, before.items, after.items)
   claim identical(result.before, before) and identical(result.after, after)
-  claim identical(result.restated, old restated)
+  claim identical(result.reach, old reach)
   claim every state: Items {
     result.is_the_proposal(state) == every path: Text { state.get(path) == after.items.get(path) }
   }
@@ -171,7 +174,7 @@ pub fn Plan.between(
     before,
     after: proof_only(after),
     steps: build_steps(changed, waits_for, schema, before, after),
-    restated,
+    reach,
     barriers: Barriers.of(untangled.barriers, changed.size),
     circles: untangled.circles,
   }
@@ -228,6 +231,15 @@ export fn Plan.planned_steps(self) -> [Step] {
   claim result == @steps
 
   @steps
+}
+
+// Returns those of the paths that her edits ask for with no step. The plan can't list them all,
+// since a removal also reaches settings that only a trial's record has.
+pub fn Plan.restated_among(self, paths: [Text]) -> List<Text> {
+  claim every path: Text { result.has(path) == (paths.has(path) and @restates(path)) }
+
+  stepped = Set.of(@steps.map(step => copy step.target.path))
+  paths.filter(path => not stepped.has(path) and @reach.has(path))
 }
 
 // Gives up the plan for its steps, which takes no memory.

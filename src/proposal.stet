@@ -123,7 +123,8 @@ pub fn Batch.last_edit(self, path: Str) -> Size? {
   [@sets.get(path)?.edit_number, @last_removal(path)].filter_map(number => number).max()
 }
 
-// The paths that a batch reaches, among those where it leaves the running settings as they are.
+// Says whether a batch reaches a setting that it leaves as it is. It can't be trusted for one that
+// the batch changes, since it has every removal, and only the `sets` that change nothing.
 pub type Reach { sets: Set<Text> = Set(), removals: Set<Text> = Set() }
 
 pub fn Reach.nowhere() -> Reach { Reach {} }

@@ -12,7 +12,7 @@ spec fn Saved.is_on_trial(self, path: Text) -> Bool {
 
 // The plan's edits would alter this setting, either on the switch or in these old settings.
 spec fn Saved.is_changed_by(self, plan: Plan, path: Text) -> Bool {
-  plan.has_step_for(path) or (plan.restated.has(path) and not @agrees_with(plan.before.items, path))
+  plan.has_step_for(path) or (plan.restates(path) and not @agrees_with(plan.before.items, path))
 }
 
 spec fn Saved.agrees_with(self, items: Items, path: Text) -> Bool {
@@ -81,7 +81,7 @@ pub proof fn a_commit_stays(schema: Schema, record: [u8], plan: Plan, later_sche
   claim if amend(schema, record, plan) returns amended
       and read(later_schema, amended.record) returns found {
     every path: Text {
-      if plan.restated.has(path) {
+      if plan.has_step_for(path) or plan.restates(path) {
         are_spelled_alike(found.before.items.get(path)?.value, plan.proposed_value(path))
       }
     }
@@ -92,7 +92,7 @@ pub proof fn a_commit_stays(schema: Schema, record: [u8], plan: Plan, later_sche
       and read(schema, record) returns was {
     every path: Text {
       plan.steps.any(step => step.target.path == path)
-        or plan.restated.has(path)
+        or plan.restates(path)
         or are_spelled_alike(found.before.items.get(path)?.value, was.before.items.get(path)?.value)
     }
   }
