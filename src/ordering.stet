@@ -56,7 +56,7 @@ pub fn changed_paths(before: Items, after: Items) -> List<Text> {
 }
 
 // For each of the changed paths, returns the positions of the changes that have to be made first.
-pub fn prerequisites(changed: [Text], before: Settings, after: Settings) -> List<List<Size>> {
+fn prerequisites(changed: [Text], before: Settings, after: Settings) -> List<List<Size>> {
   proved require has_no_repeats(changed)
   claim result.size == changed.size
   claim every i in 0..changed.size {
@@ -133,19 +133,20 @@ pub spec fn share_a_circle(circles: [u32], i: Size, j: Size) -> Bool {
   circles.get(i) is some(circle) and circles.get(j) == circle
 }
 
-pub data Untangled { barriers: List<Barrier>, circles: ProofOnly<List<u32>> }
+// All that some changes wait for, by their positions.
+pub data Waits {
+  prerequisites: List<List<Size>>,
+  barriers: List<Barrier>,
+  circles: ProofOnly<List<u32>>,
+}
 
-// Returns the barriers for the entries that come into use or go out of use, without the waits that
-// lie on a circle, whether of their own or with the prerequisites.
-pub fn barriers_among(
-  changed: [Text],
-  waits_for: [List<Size>],
-  before: Items,
-  after: Items,
-) -> Untangled {
+// The barriers are those for the entries that come into use or go out of use, without the waits
+// that lie on a circle, whether of their own or with the prerequisites.
+pub fn waits_among(changed: [Text], before: Settings, after: Settings) -> Waits {
+  proved require has_no_repeats(changed)
   claim every i in 0..changed.size {
     every j in 0..changed.size {
-      if should_precede(changed[i], changed[j], before, after) {
+      if should_precede(changed[i], changed[j], before.items, after.items) {
         separate(result.barriers, i, j) or share_a_circle(result.circles, i, j)
       } else {
         not separate(result.barriers, i, j)
@@ -153,8 +154,12 @@ pub fn barriers_among(
     }
   }
 
-  barriers = usage.find_barriers(changed, before, after)
-  if barriers.is_empty() { return Untangled { barriers, circles: proof_only([]) } }
+  waits_for = prerequisites(changed, before, after)
+  barriers = usage.find_barriers(changed, before.items, after.items)
+  if barriers.is_empty() {
+    return Waits { prerequisites: waits_for, barriers, circles: proof_only([]) }
+  }
+
   circles = find_circles(with_barriers(waits_for, barriers))
 
   var kept = List<Barrier>()
@@ -172,7 +177,7 @@ pub fn barriers_among(
     kept.append(without_circle(barrier, circles[changed.size + number], circles))
   }
 
-  Untangled { barriers: kept, circles: proof_only(circles) }
+  Waits { prerequisites: waits_for, barriers: kept, circles: proof_only(circles) }
 }
 
 // A wait lies on a circle if both of its ends are on the one that its barrier is on.
@@ -226,12 +231,11 @@ pub fn put_in_order(edit changed: List<Text>, before: Settings, after: Settings)
   proved require has_no_repeats(changed)
   claim is_permutation(changed, old changed)
 
-  waits_for = prerequisites(changed, before, after)
-  barriers = barriers_among(changed, waits_for, before.items, after.items).barriers
+  waits = waits_among(changed, before, after)
 
   // The barriers count as the latest of all, so passing one has no effect on the order.
   var ranks = Map<Text, Size>()
-  for rank, at in find_order(with_barriers(waits_for, barriers)) {
+  for rank, at in find_order(with_barriers(take waits.prerequisites, waits.barriers)) {
     if at < changed.size { ranks[changed[at]] = rank }
   }
 

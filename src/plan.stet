@@ -168,15 +168,16 @@ pub fn Plan.between(
 
   ordering.put_in_order(edit changed, before, after)
 
-  waits_for = ordering.prerequisites(changed, before, after)
-  untangled = ordering.barriers_among(changed, waits_for, before.items, after.items)
+  // That found the waits too, but by positions that it has since changed. They're found again and
+  // not renumbered, so that nothing that's proved of them rests on the search, which isn't proved.
+  waits = ordering.waits_among(changed, before, after)
   Plan {
     before,
     after: proof_only(after),
-    steps: build_steps(changed, waits_for, schema, before, after),
+    steps: build_steps(changed, waits.prerequisites, schema, before, after),
     reach,
-    barriers: Barriers.of(untangled.barriers, changed.size),
-    circles: untangled.circles,
+    barriers: Barriers.of(waits.barriers, changed.size),
+    circles: waits.circles,
   }
 }
 
