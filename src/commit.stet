@@ -146,10 +146,7 @@ pub fn commit(plan: Plan, now: Running) -> Outcome {
 
   if first_change(plan, now) is some(path) { return :stale(path) }
 
-  // Running out of memory would stop the call, so a rollback's is set aside before the first step.
-  var needed_by = List<Size?>.filled(plan.steps.size, none), leftovers = List<Leftover>()
-  leftovers.reserve(plan.steps.size)
-
+  memory = set_memory_aside(plan)
   for at in 0..plan.steps.size {
     invariant undo never called and make.calls.size == at
     invariant every step: Size { (make(at: step) returned :done) == (step < at) }
@@ -164,8 +161,9 @@ pub fn commit(plan: Plan, now: Running) -> Outcome {
     (:refused(code) | :unsure(code)) = answer else continue
 
     count = if answer is :unsure(_) { at + 1 } else { at }
+    in_doubt: Size? = if answer is :unsure(_) { at } else { none }
     prove every step: Size { may_be_in_effect(step) == (step < count) }
-    roll_back(plan, count, at, edit needed_by, edit leftovers)
+    leftovers = roll_back(plan, count, in_doubt, memory)
 
     prove if leftovers.is_empty() {
       every step: Size { not may_be_in_effect(step) }
@@ -200,16 +198,20 @@ pub fn undo_all(plan: Plan) -> List<Leftover> {
   // The switch works before, during and after each undo, however those in doubt have gone.
   claim before undo(_, at) {
     every state: Items {
-      if could_be_left(plan, state, plan.steps.size, plan.steps.size, at) { plan.works_in(state) }
+      if could_be_left(plan, state, plan.steps.size, in_doubt: none, under_way: at) {
+        plan.works_in(state)
+      }
     }
   }
 
   claim every state: Items {
-    if could_be_left(plan, state, plan.steps.size, plan.steps.size, none) { plan.works_in(state) }
+    if could_be_left(plan, state, plan.steps.size, in_doubt: none, under_way: none) {
+      plan.works_in(state)
+    }
   }
 
   // The leftovers are the truth, and with none, the switch has just the old settings.
-  claim every leftover in result { was_left(leftover, plan, plan.steps.size, plan.steps.size) }
+  claim every leftover in result { was_left(leftover, plan, plan.steps.size, in_doubt: none) }
   claim every step: Size {
     result.any(leftover => leftover.step == step)
       == (step < plan.steps.size and not undo(at: step) returned :done)
@@ -217,28 +219,39 @@ pub fn undo_all(plan: Plan) -> List<Leftover> {
 
   claim if result.is_empty() {
     every state: Items {
-      could_be_left(plan, state, plan.steps.size, plan.steps.size, none) == plan.is_the_start(state)
+      could_be_left(plan, state, plan.steps.size, in_doubt: none, under_way: none)
+        == plan.is_the_start(state)
     }
   }
 
-  count = plan.steps.size
-  var needed_by = List<Size?>.filled(count, none), leftovers = List<Leftover>()
-  leftovers.reserve(count)
-
-  roll_back(plan, count, failed: count, edit needed_by, edit leftovers)
-  leftovers
+  roll_back(plan, plan.steps.size, in_doubt: none, set_memory_aside(plan))
 }
 
-// Undoes the first `count` steps, latest first. That includes the failed one if it's in doubt.
+// All the memory that a rollback needs. Running out would stop the call half way, so this is set
+// aside before the hardware is touched.
+data RollbackMemory {
+  // For each step, a leftover that waits for it, once there is one.
+  needed_by: List<Size?>,
+  leftovers: List<Leftover>,
+}
+
+fn set_memory_aside(plan: Plan) -> RollbackMemory {
+  var leftovers = List<Leftover>()
+  leftovers.reserve(plan.steps.size)
+  RollbackMemory { needed_by: List.filled(plan.steps.size, none), leftovers }
+}
+
+// Undoes the first `count` steps, latest first, and returns those that are left. They were all
+// made, except that the last may be `in_doubt`.
 fn roll_back(
   plan: Plan,
   count: Size,
-  failed: Size,
-  edit needed_by: [Size?],
-  edit leftovers: List<Leftover>,
-) {
-  proved require count <= plan.steps.size, count <= failed + 1, needed_by.size == plan.steps.size
-  proved require leftovers.is_empty(), every later in needed_by { later is none }
+  in_doubt: Size?,
+  take memory: RollbackMemory,
+) -> List<Leftover> {
+  proved require count <= plan.steps.size, in_doubt is none or in_doubt == count - 1
+  proved require memory.needed_by.size == plan.steps.size, memory.leftovers.is_empty()
+  proved require every later in memory.needed_by { later is none }
   claim never panics
   claim before undo(_, at) {
     at < count and not undo(at: at) called and every later: Size {
@@ -248,20 +261,21 @@ fn roll_back(
 
   claim before undo(_, at) {
     every state: Items {
-      if could_be_left(plan, state, count, failed, at) { plan.works_in(state) }
+      if could_be_left(plan, state, count, in_doubt, at) { plan.works_in(state) }
     }
   }
 
   claim every state: Items {
-    if could_be_left(plan, state, count, failed, none) { plan.works_in(state) }
+    if could_be_left(plan, state, count, in_doubt, none) { plan.works_in(state) }
   }
 
-  claim every leftover in leftovers { was_left(leftover, plan, count, failed) }
+  claim every leftover in result { was_left(leftover, plan, count, in_doubt) }
   claim every step: Size {
-    leftovers.any(leftover => leftover.step == step)
+    result.any(leftover => leftover.step == step)
       == (step < count and not undo(at: step) returned :done)
   }
 
+  var needed_by = take memory.needed_by, leftovers = take memory.leftovers
   for at in reverse 0..count {
     invariant is_undone_in_order(plan, count)
     invariant every step: Size {
@@ -292,12 +306,12 @@ fn roll_back(
     } else {
       // Nothing that's left waits for this step, so `every_stage_works` applies.
       prove every state: Items {
-        if could_be_left(plan, state, count, failed, at) { plan.has_prerequisites_in(state) }
+        if could_be_left(plan, state, count, in_doubt, at) { plan.has_prerequisites_in(state) }
       }
 
       match undo(plan, at) {
         :done => continue
-        :refused(code) if at != failed => :undo_refused(code)
+        :refused(code) if at != in_doubt => :undo_refused(code)
         :refused(code) | :unsure(code) => :unknown(code)
       }
     }
@@ -305,6 +319,8 @@ fn roll_back(
     leftovers.push(Leftover { step: at, reason })
     mark_awaited(edit needed_by, plan, at)
   }
+
+  leftovers
 }
 
 // Marks each step that this one waits for as needed by it.
@@ -345,7 +361,7 @@ spec fn could_be_left(
   plan: Plan,
   state: Items,
   count: Size,
-  failed: Size,
+  in_doubt: Size?,
   under_way: Size?,
 ) -> Bool {
   plan.is_stage(state) and every step: Size {
@@ -354,18 +370,18 @@ spec fn could_be_left(
       or if plan.is_made_in(step, state) {
         step < count and not undo(at: step) returned :done
       } else {
-        step >= failed or undo(at: step) called
+        step >= count or step == in_doubt or undo(at: step) called
       }
   }
 }
 
 // What `is_true` says, in terms of just the rollback's own calls.
-spec fn was_left(leftover: Leftover, plan: Plan, count: Size, failed: Size) -> Bool {
+spec fn was_left(leftover: Leftover, plan: Plan, count: Size, in_doubt: Size?) -> Bool {
   step = leftover.step
   step < count and match leftover.reason {
-    :undo_refused(code) => step != failed and undo(at: step) returned :refused(code)
+    :undo_refused(code) => step != in_doubt and undo(at: step) returned :refused(code)
     :unknown(code) => undo(at: step) returned :unsure(code)
-      or (step == failed and undo(at: step) returned :refused(code))
+      or (step == in_doubt and undo(at: step) returned :refused(code))
     :needed_by(later) => not undo(at: step) called
       and step < later < count
       and plan.waits(later, step)
