@@ -1,77 +1,20 @@
 import ./commit { Failure }
-import ./daemon { Stored }
-import ./fake_switch { FakeSwitch }
-import ./hardware { Answer, Hardware, Request }
-import ./record { BadRecord }
-import ./sample {
-  edits_of, new_acl, office, old_acl, replace_vlan, replace_vlan_undos, running_of, acl_schema,
+import ./fake_daemon {
+  FakeDaemon, all_back, calls, commit_to_stay, for_good, has_ended, is_open, on_trial, plan_for,
+  rename, restarted, running, stuck_on_trial, wait,
 }
+import ./fake_switch { FakeSwitch }
+import ./hardware { Answer, Hardware }
+import ./record { BadRecord }
+import ./sample { acl_schema, new_acl, office, old_acl, replace_vlan, replace_vlan_undos }
 import ./trial_report { report_denial }
 
-shared type FakeDaemon {
-  switch: FakeSwitch = FakeSwitch.of(office),
-  record: List<u8>? = none,
-  is_storage_broken: Bool = false,
-  clock: Int = 5000,
-  ms_per_call: Int = 0,
-}
-
-FakeDaemon is Hardware {
-  fn apply(edit self, request: Request) -> Answer {
-    @clock += @ms_per_call
-    with Hardware = edit @switch { Hardware.apply(request) }
-  }
-}
-
-FakeDaemon is Uptime {
-  fn milliseconds(self) -> Int { @clock }
-}
-
-FakeDaemon is Storage {
-  fn keep(edit self, record: [u8]) -> Stored {
-    if @is_storage_broken { return :refused(28) }
-    expect @record is not none or @switch.calls == []
-    @record = copy record
-    :done
-  }
-
-  fn drop(edit self) -> Stored {
-    if @is_storage_broken { return :refused(30) }
-    @record = none
-    :done
-  }
-}
-
 with Hardware, Uptime, Storage = FakeDaemon {}
-
-fn running() -> Running { Hardware.switch.running() }
-
-fn plan_for(edits: Str) -> Plan {
-  Plan.new(running(), edits_of(edits)) catch _ { panic("refused") }
-}
-
-fn calls() -> List<Text> { Hardware.switch.take_calls() }
-
-fn on_trial(seconds: Int = 60) -> Committer {
-  var committer = Committer.new(none)
-  expect committer.start_trial(plan_for(replace_vlan), running(), seconds)
-    == TrialOutcome { outcome: :committed, seconds }
-  expect calls().size == 5 and Storage.record is not none
-  committer
-}
-
-fn has_ended(committer: Committer) -> Bool {
-  not committer.is_trial_open() and Storage.record is none
-}
-
-fn is_open(committer: Committer) -> Bool {
-  committer.is_trial_open() and Storage.record is not none
-}
 
 test "she can confirm until the limit, which is counted from the last step" {
   Hardware.ms_per_call = each(0, 20_000)
   seconds = each(1, 60, 86_400)
-  var committer = on_trial(seconds)
+  var committer = on_trial(seconds: seconds)
   Uptime.clock += seconds * 1000 - 1
   committer.confirm()
   expect has_ended(committer) and calls() == []
@@ -111,8 +54,6 @@ test "nor does a record that can't be kept" {
   expect has_ended(committer) and calls() == []
 }
 
-const for_good = CommitOutcome { outcome: :committed }
-
 test "an ordinary commit has no record" {
   var committer = Committer.new(none)
   expect committer.commit(plan_for(replace_vlan), running()) == for_good
@@ -120,7 +61,7 @@ test "an ordinary commit has no record" {
 }
 
 test "a second trial, or a commit of a setting that's on trial, is refused until the trial ends" {
-  var committer = on_trial(86_400)
+  var committer = on_trial(seconds: 86_400)
   kept = copy Storage.record
   planned = plan_for("vlan[10]")
   expect committer.commit(planned, running()) fails :clash(:on_trial("vlan[10]"))
@@ -173,16 +114,6 @@ test "it stays open if its record can't be dropped then, and can't be confirmed"
   expect is_open(committer)
 }
 
-// Step 5 is refused, and then the undo of step 2.
-fn stuck_on_trial() -> Committer {
-  var committer = Committer.new(none)
-  Hardware.switch.answers = Map.of_pairs([(4, Answer.refused(5)), (7, Answer.refused(5))])
-  :stuck(stuck) = committer.start_trial(plan_for(replace_vlan), running(), 60).outcome
-    else panic("it isn't stuck")
-  expect stuck.leftovers.map(leftover => leftover.step) == [1, 0] and calls().size == 8
-  committer
-}
-
 test "a trial whose rollback is stuck can't be confirmed, but can be abandoned" {
   var committer = stuck_on_trial()
   expect committer.confirm() fails :too_late(:step_failed)
@@ -192,29 +123,14 @@ test "a trial whose rollback is stuck can't be confirmed, but can be abandoned" 
   expect has_ended(committer) and calls() == []
 }
 
-fn restarted() -> Committer { Committer.new(Storage.record) }
-
-// Moves the clock on, and checks.
-fn Committer.wait(edit self, seconds: Int) -> Reversal? {
-  Uptime.clock += seconds * 1000
-  is_due = @is_due()
-  reversal = @check(running())
-  expect is_due == (reversal is not none)
-  reversal
-}
-
-fn all_back(cause: Cause, later_commits: Size = 0) -> Reversal {
-  Reversal { cause, restoration: :complete, later_commits }
-}
-
 test "a trial that's confirmed or abandoned is never undone" {
   var committer = on_trial()
-  expect committer.wait(59) is none
+  expect wait(edit committer, 59) is none
   if each(true, false) { committer.confirm() } else { committer.abandon() }
-  expect committer.wait(600) is none
+  expect wait(edit committer, 600) is none
 
   committer = restarted()
-  expect committer.wait(0) is none and calls() == []
+  expect wait(edit committer, 0) is none and calls() == []
 }
 
 test "the switch goes back when the time is up, when she cancels, or when the daemon restarts" {
@@ -223,8 +139,8 @@ test "the switch goes back when the time is up, when she cancels, or when the da
   if cause is :restarted { committer = restarted() }
   reversal: Reversal? = match cause {
     :cancelled => committer.cancel(running())
-    :time_ran_out => committer.wait(60)
-    else => committer.wait(0)
+    :time_ran_out => wait(edit committer, 60)
+    else => wait(edit committer, 0)
   }
 
   expect reversal == all_back(cause) and calls() == replace_vlan_undos
@@ -236,8 +152,8 @@ test "it goes back when the time is up if a confirm couldn't drop the record" {
   var committer = on_trial()
   Storage.drop.answer_next(:refused(30))
   expect committer.confirm() fails :not_confirmed(30)
-  expect committer.wait(59) is none
-  expect committer.wait(1) == all_back(:time_ran_out) and calls() == replace_vlan_undos
+  expect wait(edit committer, 59) is none
+  expect wait(edit committer, 1) == all_back(:time_ran_out) and calls() == replace_vlan_undos
 }
 
 test "a start undoes just what's in effect, wherever the daemon died" {
@@ -247,7 +163,7 @@ test "a start undoes just what's in effect, wherever the daemon died" {
   Hardware.switch.change(in_effect)
 
   var committer = restarted()
-  expect committer.wait(0) == all_back(:restarted)
+  expect wait(edit committer, 0) == all_back(:restarted)
   expect calls() == replace_vlan_undos[5 - undo_count..] and has_ended(committer)
 }
 
@@ -270,7 +186,7 @@ test "if anything is left, the trial stays open, and each check, cancel or start
   reversal: Reversal? = if way == "cancel" {
     committer.cancel(running())
   } else {
-    committer.wait(1)
+    wait(edit committer, 1)
   }
 
   expect reversal == all_back(if way == "start" { :restarted } else { :cancelled })
@@ -279,16 +195,18 @@ test "if anything is left, the trial stays open, and each check, cancel or start
 
 test "the next check tries again after a rollback that's stuck" {
   var committer = stuck_on_trial()
-  expect committer.wait(1) == all_back(:step_failed) and calls() == replace_vlan_undos[3..]
+  expect wait(edit committer, 1) == all_back(:step_failed) and calls() == replace_vlan_undos[3..]
   expect has_ended(committer)
 }
 
 test "if the record can't be dropped once everything is back, the next check tries again" {
   var committer = on_trial()
   Storage.drop.answer_next(:refused(30))
-  expect committer.wait(60) == Reversal { ..all_back(:time_ran_out), drop_code: 30 }
+  expect wait(edit committer, 60) == Reversal { ..all_back(:time_ran_out), drop_code: 30 }
   expect calls() == replace_vlan_undos and is_open(committer)
-  expect committer.wait(1) == all_back(:time_ran_out) and calls() == [] and has_ended(committer)
+  expect wait(edit committer, 1) == all_back(:time_ran_out)
+    and calls() == []
+    and has_ended(committer)
 }
 
 test "a bad record touches nothing, and commits are refused until she abandons the trial" {
@@ -300,7 +218,7 @@ test "a bad record touches nothing, and commits are refused until she abandons t
 
   var committer = Committer.new(kept)
   refused = Reversal { cause: :restarted, restoration: :bad_record(bad) }
-  expect committer.wait(0) == refused and committer.cancel(running()) == refused
+  expect wait(edit committer, 0) == refused and committer.cancel(running()) == refused
   expect committer.commit(plan_for("vlan[30]"), running()) fails :trial_is_open
   expect is_open(committer) and calls() == []
 
@@ -308,15 +226,7 @@ test "a bad record touches nothing, and commits are refused until she abandons t
   expect committer.commit(plan_for("vlan[30]"), running()) == for_good
 }
 
-const rename: Str = "system/hostname depot"
 const rename_and_trial_undos: List<Text> = ["system/hostname annex"] + replace_vlan_undos
-
-// Returns the calls of a commit that has to stay.
-fn Committer.commit_to_stay(edit self, edits: Str) -> List<Text> {
-  expect @commit(plan_for(edits), running())
-    == CommitOutcome { outcome: :committed, fate: :stays, has_changed_nothing: edits.is_empty() }
-  calls()
-}
 
 fn is_the_office_with(changes: Str) -> Bool {
   var expected = FakeSwitch.of(office)
@@ -326,16 +236,16 @@ fn is_the_office_with(changes: Str) -> Bool {
 
 test "a commit during a trial stays, however the trial goes back, and doesn't move its limit" {
   var committer = on_trial()
-  expect committer.wait(30) is none
-  expect committer.commit_to_stay(rename) == [rename]
-  expect committer.wait(29) is none
+  expect wait(edit committer, 30) is none
+  expect commit_to_stay(edit committer, rename) == [rename]
+  expect wait(edit committer, 29) is none
 
   cause = each(Cause.time_ran_out, Cause.cancelled, Cause.restarted)
   if cause is :restarted { committer = restarted() }
   reversal: Reversal? = if cause is :cancelled {
     committer.cancel(running())
   } else {
-    committer.wait(1)
+    wait(edit committer, 1)
   }
 
   expect reversal == all_back(cause, later_commits: 1) and calls() == replace_vlan_undos
@@ -344,7 +254,7 @@ test "a commit during a trial stays, however the trial goes back, and doesn't mo
 
 test "she can still confirm the trial after it" {
   var committer = on_trial()
-  _ = committer.commit_to_stay(rename)
+  _ = commit_to_stay(edit committer, rename)
   committer.confirm()
   expect has_ended(committer) and calls() == []
   expect Hardware.switch.lines.has(rename) and Hardware.switch.lines.has("port[1/1]/vlan 20")
@@ -353,12 +263,12 @@ test "she can still confirm the trial after it" {
 test "several commits can build on each other, and the latest wins" {
   var committer = on_trial()
   port = "port[1/3]\nport[1/3]/mode access\nport[1/3]/vlan 30"
-  expect committer.commit_to_stay("vlan[30]\nvlan[30]/name guests\nvlan[40]").size == 3
-  expect committer.commit_to_stay(port).size == 3
-  expect committer.commit_to_stay("vlan[30]/name visitors\nno vlan[40]").size == 2
+  expect commit_to_stay(edit committer, "vlan[30]\nvlan[30]/name guests\nvlan[40]").size == 3
+  expect commit_to_stay(edit committer, port).size == 3
+  expect commit_to_stay(edit committer, "vlan[30]/name visitors\nno vlan[40]").size == 2
 
   committer = restarted()
-  expect committer.wait(0) == all_back(:restarted, later_commits: 3)
+  expect wait(edit committer, 0) == all_back(:restarted, later_commits: 3)
   expect calls() == replace_vlan_undos
   expect is_the_office_with("vlan[30]\nvlan[30]/name visitors\n{port}")
 }
@@ -366,17 +276,18 @@ test "several commits can build on each other, and the latest wins" {
 test "only the commits that changed a setting are counted, even if one put back another's" {
   var committer = on_trial()
   (batches, count): (List<Text>, Size) = each(([""], 0), ([rename, "", "system/hostname annex"], 2))
-  for edits in batches { _ = committer.commit_to_stay(edits) }
+  for edits in batches { _ = commit_to_stay(edit committer, edits) }
   expect committer.cancel(running()) == all_back(:cancelled, later_commits: count)
   expect calls() == replace_vlan_undos
 }
 
 test "each try at going back says that the commit was kept" {
   var committer = on_trial()
-  _ = committer.commit_to_stay(rename)
+  _ = commit_to_stay(edit committer, rename)
   Hardware.switch.answers[3] = :refused(5)
   expect committer.cancel(running()).later_commits == 1 and calls() == replace_vlan_undos[..4]
-  expect committer.wait(1) == all_back(:cancelled, later_commits: 1) and is_the_office_with(rename)
+  expect wait(edit committer, 1) == all_back(:cancelled, later_commits: 1)
+    and is_the_office_with(rename)
 }
 
 test "a commit that has one of the trial's paths touches nothing, and is called stale first" {
@@ -422,7 +333,7 @@ test "so does a commit whose record is refused, or whose daemon dies before keep
 
   if has_died {
     committer = restarted()
-    expect committer.wait(0) == all_back(:restarted)
+    expect wait(edit committer, 0) == all_back(:restarted)
   } else {
     expect made == CommitOutcome { outcome: :committed, fate: :goes_back(28) }
     expect committer.cancel(running()) == all_back(:cancelled)
@@ -435,14 +346,14 @@ test "a later commit that stays doesn't take that one with it" {
   var committer = on_trial()
   Storage.keep.answer_next(:refused(28))
   _ = committer.commit(plan_for(rename), running())
-  _ = committer.commit_to_stay("vlan[30]")
+  _ = commit_to_stay(edit committer, "vlan[30]")
   _ = committer.cancel(running())
   expect calls() == rename_and_trial_undos and is_the_office_with("vlan[30]")
 }
 
 test "if something else changes what she committed, it goes back to what she committed" {
   var committer = on_trial()
-  _ = committer.commit_to_stay(rename)
+  _ = commit_to_stay(edit committer, rename)
   Hardware.switch.change("system/hostname lab\nvlan[30]")
   _ = committer.cancel(running())
   undos = calls()
@@ -478,8 +389,8 @@ test "a commit that begins in time stays, even if the time runs out during its s
   var committer = on_trial()
   Uptime.clock += 59_999
   Hardware.ms_per_call = 20_000
-  _ = committer.commit_to_stay(rename)
-  expect committer.wait(0) is not none and is_the_office_with(rename)
+  _ = commit_to_stay(edit committer, rename)
+  expect wait(edit committer, 0) is not none and is_the_office_with(rename)
 }
 
 // The second step is refused, and then the undo of the first.
@@ -492,17 +403,17 @@ test "an edit stays even if a failed commit has left it in effect, so that it ne
   var committer = on_trial()
   committer.commit_just_one_step("{rename}\nvlan[30]")
   (edits, steps): (Text, List<Text>) = each(("{rename}\nvlan[30]", ["vlan[30]"]), (rename, []))
-  expect committer.commit_to_stay(edits) == steps
+  expect commit_to_stay(edit committer, edits) == steps
 
   committer = restarted()
-  expect committer.wait(0) == all_back(:restarted, later_commits: 1)
+  expect wait(edit committer, 0) == all_back(:restarted, later_commits: 1)
   expect calls() == replace_vlan_undos and is_the_office_with(edits)
 }
 
 test "what it has left goes back if she doesn't ask for that again" {
   var committer = on_trial()
   committer.commit_just_one_step("{rename}\nvlan[30]")
-  expect committer.commit_to_stay("vlan[30]") == ["vlan[30]"]
+  expect commit_to_stay(edit committer, "vlan[30]") == ["vlan[30]"]
   _ = committer.cancel(running())
   expect calls() == rename_and_trial_undos and is_the_office_with("vlan[30]")
 }
@@ -510,9 +421,10 @@ test "what it has left goes back if she doesn't ask for that again" {
 test "she can finish an entry that a failed commit left half made, or half deleted" {
   var committer = on_trial()
   committer.commit_just_one_step("vlan[30]\nvlan[30]/name guests")
-  expect committer.commit_to_stay("vlan[30]\nvlan[30]/name guests") == ["vlan[30]/name guests"]
+  expect commit_to_stay(edit committer, "vlan[30]\nvlan[30]/name guests")
+    == ["vlan[30]/name guests"]
   committer.commit_just_one_step("no vlan[30]")
-  expect committer.commit_to_stay("no vlan[30]") == ["no vlan[30]"]
+  expect commit_to_stay(edit committer, "no vlan[30]") == ["no vlan[30]"]
 
   expect committer.cancel(running()) == all_back(:cancelled, later_commits: 2)
   expect calls() == replace_vlan_undos and Hardware.switch.has_just(office)
@@ -545,23 +457,18 @@ test "an edit of a setting that's on trial is refused even if it needs no step" 
 
 test "an edit that changes nothing doesn't hold up a commit, even around the trial's settings" {
   var committer = on_trial()
-  expect committer.commit_to_stay("{rename}\nport[1/1]") == [rename]
+  expect commit_to_stay(edit committer, "{rename}\nport[1/1]") == [rename]
+}
+
+fn acl_switch(settings: Str = acls_and_ports) -> FakeSwitch {
+  FakeSwitch.of(settings, acl_schema())
 }
 
 const acls: Text = "{old_acl}\n{new_acl}\nacl[spare]"
 const acls_and_ports: Text = "{acls}\nport[1]\nport[1]/acl old\nport[2]"
 
-// Puts these edits on trial, on a switch that has access lists and `stp`.
-fn trial_of(edits: Str, settings: Str = acls_and_ports) -> Committer {
-  Hardware.switch = FakeSwitch.of(settings, acl_schema())
-  var committer = Committer.new(none)
-  expect committer.start_trial(plan_for(edits), running(), 60).outcome == :committed
-  _ = calls()
-  committer
-}
-
 test "a commit is refused if going back would then leave a required setting missing" {
-  var committer = trial_of("stp false", "{acls}\nstp true")
+  var committer = on_trial("stp false", acl_switch("{acls}\nstp true"))
   expect committer.refusal_of("port[3]\nport[4]") == """
     Nothing was done, because going back from the trial would then leave these settings missing:
       port[3]/cost: it's required
@@ -574,24 +481,25 @@ test "a commit is refused if going back would then leave a required setting miss
 
 test "it stays if that setting would have been missing anyway" {
   var committer =
-    trial_of("acl[spare]/rule[10]/action deny", "{acls_and_ports}\nacl[spare]/rule[10]")
+    on_trial("acl[spare]/rule[10]/action deny", acl_switch("{acls_and_ports}\nacl[spare]/rule[10]"))
 
-  expect committer.commit_to_stay("port[3]") == ["port[3]"]
+  expect commit_to_stay(edit committer, "port[3]") == ["port[3]"]
 }
 
 test "an entry that something else made can't stay without its required settings" {
-  var committer = trial_of("stp false")
+  var committer = on_trial("stp false", acl_switch())
   Hardware.switch.change("acl[new]/rule[20]\nacl[new]/rule[20]/action deny")
   expect committer.refusal_of("acl[new]/rule[20]")
     .ends_with("missing:\n  acl[new]/rule[20]/action: it's required")
-  expect committer.commit_to_stay("acl[new]/rule[20]\nacl[new]/rule[20]/action deny") == []
+  expect commit_to_stay(edit committer, "acl[new]/rule[20]\nacl[new]/rule[20]/action deny") == []
 }
 
 const old_is_left: Str = "Nothing was done, because this changes what's in acl[old], which the trial moved something off and going back would use again."
 
 test "a commit can't change what's in an entry that the trial moved a port off" {
   others = each("", "\nport[2]/acl old")
-  var committer = trial_of(each("port[1]/acl new", "no port[1]"), acls_and_ports + others)
+  var committer =
+    on_trial(each("port[1]/acl new", "no port[1]"), acl_switch(acls_and_ports + others))
   edits = each(
     "no acl[old]/rule[10]",
     "acl[old]/rule[20]\nacl[old]/rule[20]/action deny",
@@ -604,15 +512,16 @@ test "a commit can't change what's in an entry that the trial moved a port off" 
 }
 
 test "even if it only changes that on the switch, or only in what going back restores" {
-  var committer = trial_of("port[1]/acl new")
+  var committer = on_trial("port[1]/acl new", acl_switch())
   Hardware.switch.change("acl[old]/rule[10]/action deny")
   expect committer.refusal_of("acl[old]/rule[10]/action {each("permit", "deny")}") == old_is_left
 }
 
 test "it can change the entry that the port is on now, and put another port on the old one" {
-  var committer = trial_of("port[1]/acl new")
-  expect committer.commit_to_stay("acl[new]/rule[20]\nacl[new]/rule[20]/action deny").size == 2
-  expect committer.commit_to_stay("port[2]/acl old\n{old_acl}") == ["port[2]/acl old"]
+  var committer = on_trial("port[1]/acl new", acl_switch())
+  expect commit_to_stay(edit committer, "acl[new]/rule[20]\nacl[new]/rule[20]/action deny").size
+    == 2
+  expect commit_to_stay(edit committer, "port[2]/acl old\n{old_acl}") == ["port[2]/acl old"]
   expect committer.cancel(running()) == all_back(:cancelled, later_commits: 2)
   expect calls() == ["port[1]/acl old"]
   expect Hardware.switch.lines.has("acl[old]/rule[10]/action permit")
@@ -623,13 +532,13 @@ fn refusal_to_use(entry: Str) -> Text {
 }
 
 test "a commit can't put a port on a list that the trial filled, even with no step" {
-  var committer = trial_of("acl[spare]/rule[10]\nacl[spare]/rule[10]/action permit")
+  var committer = on_trial("acl[spare]/rule[10]\nacl[spare]/rule[10]/action permit", acl_switch())
   if each(false, true) { Hardware.switch.change("port[2]/acl spare") }
   expect committer.refusal_of("port[2]/acl spare") == refusal_to_use("acl[spare]")
 }
 
 test "or on one that the trial emptied, so going back still refills that before the port returns" {
-  var committer = trial_of("port[1]/acl new\nno acl[old]/rule[10]")
+  var committer = on_trial("port[1]/acl new\nno acl[old]/rule[10]", acl_switch())
   expect committer.refusal_of("port[2]/acl old") == refusal_to_use("acl[old]")
 
   Hardware.switch.answers[0] = :refused(5)
@@ -638,8 +547,10 @@ test "or on one that the trial emptied, so going back still refills that before 
 }
 
 test "a commit is refused for a path, then for a lack, then for a required setting, and then an entry" {
-  var committer =
-    trial_of("stp false\nno port[1]", "{acls}\nstp true\nport[1]\nport[1]/acl old\nport[1]/cost 4")
+  var committer = on_trial(
+    "stp false\nno port[1]",
+    acl_switch("{acls}\nstp true\nport[1]\nport[1]/acl old\nport[1]/cost 4"),
+  )
   expect committer.refusal_of("no acl[old]\nport[3]\nstp false")
     == "Nothing was done, because stp is on trial."
   expect committer.refusal_of("no acl[old]\nport[3]") == """
@@ -651,9 +562,9 @@ test "a commit is refused for a path, then for a lack, then for a required setti
 }
 
 test "an entry that the trial altered can come to refer to itself, but no other can refer to it" {
-  var committer = trial_of("port[1]/speed 100", "port[1]\nport[2]")
+  var committer = on_trial("port[1]/speed 100", acl_switch("port[1]\nport[2]"))
   expect committer.refusal_of("port[2]/peer 1") == refusal_to_use("port[1]")
-  expect committer.commit_to_stay("port[1]/peer 1") == ["port[1]/peer 1"]
+  expect commit_to_stay(edit committer, "port[1]/peer 1") == ["port[1]/peer 1"]
 
   expect committer.cancel(running()) == all_back(:cancelled, later_commits: 1)
   expect calls() == ["no port[1]/speed"]
@@ -662,10 +573,12 @@ test "an entry that the trial altered can come to refer to itself, but no other 
 
 test "a commit can't change a policy that the trial left, but can empty the list behind it" {
   others = "acl[a]\npolicy[p]\npolicy[p]/acl a\npolicy[q]\nport[1]\nport[1]/policy p"
-  var committer =
-    trial_of("port[1]/policy q", "{others}\nacl[a]/rule[10]\nacl[a]/rule[10]/action permit")
+  var committer = on_trial(
+    "port[1]/policy q",
+    acl_switch("{others}\nacl[a]/rule[10]\nacl[a]/rule[10]/action permit"),
+  )
   expect committer.refusal_of("no policy[p]/acl") == old_is_left.replace("acl[old]", "policy[p]")
-  expect committer.commit_to_stay("no acl[a]/rule[10]")
+  expect commit_to_stay(edit committer, "no acl[a]/rule[10]")
     == ["no acl[a]/rule[10]/action", "no acl[a]/rule[10]"]
 
   expect committer.cancel(running()) == all_back(:cancelled, later_commits: 1)
@@ -673,7 +586,9 @@ test "a commit can't change a policy that the trial left, but can empty the list
 }
 
 test "a commit that alters one entry and starts using another is only refused for the first" {
-  var committer =
-    trial_of("port[1]/acl new\nacl[spare]/rule[10]\nacl[spare]/rule[10]/action permit")
+  var committer = on_trial(
+    "port[1]/acl new\nacl[spare]/rule[10]\nacl[spare]/rule[10]/action permit",
+    acl_switch(),
+  )
   expect committer.refusal_of("port[2]/acl spare\nacl[old]/rule[10]/action deny") == old_is_left
 }
