@@ -53,7 +53,7 @@ test "a record isn't amended if a setting would lack something once the trial we
   expect faults == [fault]
 }
 
-test "nor if the trial ends one condition of a required setting, and the commit meets the other" {
+test "a commit can't meet one condition of a required setting while the trial ends the other" {
   schema = Schema.new([
     Node { name: "remote", shape: :setting(Leaf { type: :flag }) },
     Node { name: "secure", shape: :setting(Leaf { type: :flag }) },

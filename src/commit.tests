@@ -55,7 +55,7 @@ test "a virtual network is kept for a port that's stuck in it, and the rest is u
   expect run.calls == steps + ["port[1/1]/vlan 10", "system/hostname annex"]
 }
 
-test "it's kept for a port that only may be in it" {
+test "a virtual network is kept for a port that only may be in it" {
   expect commit_with([(3, :refused(5)), (4, :unsure(110))]).outcome
     == stuck_at(3, [(2, :unknown(110)), (0, :needed_by(2))])
 }
@@ -107,7 +107,7 @@ test "a port isn't moved back to an access list that couldn't be restored" {
   expect run.calls[5..] == ["no acl[old]/rule[10]", "acl[old]/rule[10]/action permit"]
 }
 
-test "it's moved back once the old list is whole, and before the new one is taken apart" {
+test "a port is moved back once its old list is whole, and before the new one is taken apart" {
   run = replace_acl_with([(6, :refused(5))])
   expect run.outcome == :rolled_back(Failure { step: 6, code: 5 })
   expect run.calls[7..] == [

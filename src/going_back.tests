@@ -60,7 +60,7 @@ test "after a failed undo, the next try makes just what's left" {
   expect scene.switch.has_just(office)
 }
 
-test "it goes on after a failed undo wherever that's safe" {
+test "going back goes on after a failed undo wherever that's safe" {
   var scene = office_after(5)
   expect scene.go_back([(2, :refused(5))])
     == Try { calls: replace_vlan_undos, left: [("port[1/2]/tagged[10]", :undo_refused(5))] }
@@ -75,7 +75,7 @@ test "what something else has changed is undone first" {
   expect scene.switch.has_just(office)
 }
 
-test "a setting that both have changed is undone once, with the other changes" {
+test "a setting that the trial and something else both changed is undone once, as another change" {
   var scene = after_steps(FakeSwitch.of(office), "system/hostname lab\nvlan[20]")
   scene.switch.change("system/hostname depot")
   expect scene.go_back() == Try { calls: ["system/hostname annex", "no vlan[20]"] }
@@ -109,7 +109,7 @@ test "a port goes back once its old access list is whole, and before the new one
   }
 }
 
-test "it stays on the new list, and that stays whole, if the old one can't be restored" {
+test "a port stays on its new list, and that stays whole, if the old one can't be restored" {
   var scene = half_replaced_acl()
   expect scene.go_back([(0, :refused(5))]) == Try {
     calls: ["acl[old]/rule[10]/action permit"],

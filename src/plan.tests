@@ -123,7 +123,7 @@ test "an entry that stays in use is edited in place" {
   ]
 }
 
-test "it stays in use even if all its users are replaced" {
+test "an entry stays in use even if all its users are replaced" {
   expect acl_steps_for("acl[old]/rule[10]/action deny\nno port[1]/acl\nport[2]\nport[2]/acl old")
     == [
       "change acl[old]/rule[10]/action from permit to deny",

@@ -56,7 +56,7 @@ test "a required setting may be missing from the running settings" {
   expect complaints_with("acl[a]") == []
 }
 
-test "it may not be missing while a running setting depends on it" {
+test "a required setting may not be missing while a running setting depends on it" {
   action = Node { name: "action", shape: :setting(Leaf { type: :flag, is_required: true }) }
   log = Node { ..action, name: "log", needs: [Condition { setting: "acl/action" }] }
   schema = Schema.new([

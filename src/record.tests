@@ -70,7 +70,7 @@ test "a record from before commits could stay is still read" {
   expect record.steps == [SavedStep { path: "vlan[20]", word: "" }] and record.later_commits == 0
 }
 
-test "so is one from before an edit could stay with no step" {
+test "a record from before an edit could stay with no step is still read" {
   digits =
     "3c00000000000000ac3792dce950720583ba94019d7bc701a1026583b1c94048766c616e5b32305da1026583"
       + "b1c9456465706f744f73797374656d2f686f73746e616d65bb59a6f52e09facc"

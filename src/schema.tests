@@ -88,7 +88,7 @@ test "a reference needs an entry, with the settings that it always must have" {
   expect targets.map(target => target.fill(["3"])) == ["acl[3]", "acl[3]/permit"]
 }
 
-test "it needs all of those, however many there are, and in groups too" {
+test "a reference needs all that its entry must have, however many settings, and in groups too" {
   acl = list("acl", [required("a"), group("b", [required("c"), required("d")]), required("e")])
   expect Schema.new([reference("filter", "acl"), acl]).definitions["filter"].targets
       .map(target => target.name())

@@ -423,7 +423,9 @@ test "unless she ends a trial, the switch goes back in a working order, or she's
 }
 
 // Most commits have one of a large trial's paths, and so never get as far as the other refusals.
-test "the same holds for small trials, among entries that refer to each other" (seed: u64) {
+test "a small trial goes back in a working order, among entries that refer to each other" (
+  seed: u64,
+) {
   set_time_limit(120s)
   var rng = random.new(seed)
   model = Model.with_access_lists()
