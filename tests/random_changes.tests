@@ -5,115 +5,15 @@ import random
 import /src/commit { Outcome, commit }
 import /src/complaints { Refusal }
 import /src/hardware { Answer, Hardware, Request }
-import /src/plan { Plan, Step }
-import /src/proposal { Edit }
-import /src/reading { Running, Setting }
+import /src/plan { Plan }
 import /src/report { report }
-import /src/schema { Schema }
-import /src/values { Value }
+import ./changes { Change, after_changes, changes_between, random_changes }
 import ./model { Model, Slot, State }
-import ./waits { Transition, Wait }
-
-// With no value, it's a removal.
-pub data Change { slot: Slot, value: Text? }
-
-pub fn changes_between(model: Model, from: State, goal: State) -> List<Change> {
-  model.slots()
-    .filter(slot => from.get(slot) != goal.get(slot))
-    .map(slot => Change { slot, value: goal.get(slot) })
-}
-
-// Returns edits that lead to other random settings, in a random order, with a few stray ones.
-pub fn random_changes(model: Model, from: State, edit rng: random.Rng) -> List<Change> {
-  slots = model.slots()
-  var changes = changes_between(model, from, model.random_state(edit rng))
-  while rng.below(3) == 0 and rng.choice(slots) is some(slot) {
-    value = model.random_value(slot, edit rng)
-    changes.push(Change { slot, value: if rng.below(2) == 0 { value } else { none } })
-  }
-
-  rng.shuffle(edit changes)
-  changes
-}
-
-pub fn after_changes(model: Model, take state: State, changes: [Change]) -> State {
-  for change in changes {
-    if change.value is some(value) {
-      state[change.slot] = value
-    } else {
-      state.retain((slot, _) => not model.is_within(slot, change.slot))
-    }
-  }
-
-  state
-}
-
-pub fn running_of(model: Model, state: State) -> Running {
-  lines = state.map((slot, value) => (model.path(slot), copy value))
-  Running.new(Schema.new(model.tree()), lines.map(line => Setting { path: line.0, value: line.1 }))
-}
-
-pub fn plan_for(model: Model, running: Running, changes: [Change]) -> Plan {
-  lines = changes.map(change => (model.path(change.slot), copy change.value))
-  Plan.new(running, lines.map(line => {
-    if line.1 is some(value) {
-      Edit.set(Setting { path: line.0, value })
-    } else {
-      Edit.remove(line.0)
-    }
-  }))
-}
+import ./translation { as_requested, plan_for, running_of, slot_of, with_step }
+import ./waits { Transition, Wait, is_harmful }
 
 fn messages(refusal: Refusal) -> List<Text> {
   refusal.complaints.map(complaint => complaint.message()).sorted()
-}
-
-// Returns the slot that a daemon would find by an id and keys, which has to be the one at `path`.
-fn slot_at(model: Model, path: Str, id: Int, keys: [Value]) -> Slot {
-  lists = model.lists(id)
-  words = List.filled_by(keys.size, at => model.nodes[lists[at]].vocabulary.word_for(keys[at]))
-  slot = Slot { node: id, keys: words }
-  expect keys.size == lists.size and model.path(slot) == path
-  slot
-}
-
-fn with_value(model: Model, take state: State, slot: Slot, value: Value?) -> State {
-  node = model.nodes[slot.node]
-  match value {
-    none => state.swap_remove(slot)
-    some(:entry) if node.kind is :list => state[slot] = ""
-    some(given) => state[slot] = node.vocabulary.word_for(given)
-  }
-
-  state
-}
-
-pub fn slot_of(model: Model, step: Step) -> Slot {
-  slot_at(model, step.target.path, step.target.id, step.target.keys)
-}
-
-fn with_step(model: Model, state: State, step: Step, is_made: Bool) -> State {
-  with_value(model, state, slot_of(model, step), if is_made { step.after } else { step.before })
-}
-
-// Returns the slot that a request is for, and the settings once it's done.
-pub fn as_requested(model: Model, state: State, request: Request) -> (Slot, State) {
-  slot = slot_at(model, request.path, request.id, request.keys)
-  changed = with_value(model, state, slot, match request.wanted {
-    :removed => none
-    :entry => :entry
-    :flag(is_on) => :flag(is_on)
-    :number(number) => :number(number)
-    :text(text) => :text(text)
-  })
-
-  (slot, changed)
-}
-
-// A setting lacks what it depends on, or uses an entry that's half made.
-pub fn is_harmful(model: Model, transition: Transition, state: State) -> Bool {
-  not model.broken(state).is_empty()
-    or not transition.users_of_half_made_entries(model, state).is_empty()
 }
 
 // Fails at random, and more often once it has failed. It notes any call that would do harm.

@@ -8,12 +8,10 @@ import /src/hardware { Answer, Hardware, Request }
 import /src/plan { Plan }
 import /src/trial { Committer, Denial, Reversal }
 import /src/trial_report { report_commit, report_denial, report_reversal }
+import ./changes { Change, after_changes, changes_between, random_changes }
 import ./model { Model, Slot, State }
-import ./random_changes {
-  Change, after_changes, as_requested, changes_between, is_harmful, plan_for, random_changes,
-  running_of, slot_of,
-}
-import ./waits { Transition, uses_in }
+import ./translation { as_requested, plan_for, running_of, slot_of }
+import ./waits { Transition, is_harmful, uses_in }
 
 data Call { slot: Slot, value: Text?, answer: Answer }
 

@@ -67,9 +67,15 @@ fn is_on_a_circle(wait: Wait, waits: Set<Wait>) -> Bool {
     .has(wait.later)
 }
 
+// A setting lacks what it depends on, or uses an entry that's half made.
+pub fn is_harmful(model: Model, transition: Transition, state: State) -> Bool {
+  not model.broken(state).is_empty()
+    or not transition.users_of_half_made_entries(model, state).is_empty()
+}
+
 // The slots that use an entry in this state, though it's coming into use and isn't finished, or is
 // going out of use and has been touched. Only a wait that was given up excuses that.
-pub fn Transition.users_of_half_made_entries(self, model: Model, state: State) -> List<Slot> {
+fn Transition.users_of_half_made_entries(self, model: Model, state: State) -> List<Slot> {
   var users = List<Slot>()
   for (user, entry) in uses_unlike(model, state, @before) {
     for inner in differences(model, entry, state, @goal) {
