@@ -5,12 +5,11 @@ import random
 import /src/complaints { Refusal }
 import /src/daemon { Storage, Stored, Uptime }
 import /src/hardware { Answer, Hardware, Request }
-import /src/plan { Plan }
 import /src/trial { Committer, Denial, Reversal }
 import /src/trial_report { report_commit, report_denial, report_reversal }
 import ./changes { Change, after_changes, changes_between, random_changes }
 import ./model { Model, Slot, State }
-import ./translation { as_requested, plan_for, running_of, slot_of }
+import ./translation { as_requested, plan_for, running_of, steps_of }
 import ./waits { Transition, is_harmful, uses_in }
 
 data Call { slot: Slot, value: Text?, answer: Answer }
@@ -22,7 +21,7 @@ data World {
   original: State,
   tried: State,
   // What going back has to lead to, and how many commits have changed that.
-  before: State,
+  way_back: State,
   later_commits: Int = 0,
   // Her edits in the commit that's under way, which stay once its record is kept.
   staying: List<Change> = [],
@@ -76,9 +75,9 @@ World is Storage {
     if @is_reached() {
       expect after_changes(@model, @state, @staying) == @state
       @record = copy record
-      way_back = after_changes(@model, @before, @staying)
-      @expect_to_be_as_safe(way_back)
-      @before = way_back
+      amended = after_changes(@model, @way_back, @staying)
+      @expect_to_be_as_safe(amended)
+      @way_back = amended
       if @has_changes { @later_commits += 1 }
     }
 
@@ -88,7 +87,7 @@ World is Storage {
   fn drop(edit self) -> Stored {
     if @goes_wrong(4) { return :refused(4) }
     if @is_reached() {
-      expect @is_asked_to_end or @state == @before
+      expect @is_asked_to_end or @state == @way_back
       @record = none
     }
 
@@ -97,18 +96,18 @@ World is Storage {
 }
 
 // Whatever a commit is refused for, the new way back is no worse than the old one.
-fn World.expect_to_be_as_safe(self, way_back: State) {
-  expect Set.of(@model.missing(@before)).has_all(Set.of(@model.missing(way_back)))
+fn World.expect_to_be_as_safe(self, amended: State) {
+  expect Set.of(@model.missing(@way_back)).has_all(Set.of(@model.missing(amended)))
 
   // What the trial moved off an entry finds it as it was.
   old_uses = uses_in(@model, @original)
   tried_uses = uses_in(@model, @tried)
   for use in old_uses {
-    expect tried_uses.has(use) or @has_the_same_contents(use.1, way_back)
+    expect tried_uses.has(use) or @has_the_same_contents(use.1, amended)
   }
 
   // No new user has an entry changed under it.
-  for use in uses_in(@model, way_back) {
+  for use in uses_in(@model, amended) {
     expect old_uses.has(use) or @has_the_same_contents(use.1, @tried)
   }
 }
@@ -130,34 +129,19 @@ fn nearby_state(model: Model, take state: State, edit rng: random.Rng) -> State 
   state
 }
 
-// Each step of a plan, with the value that it gives.
-type Steps = List<(Slot, Text?)>
-
-fn steps_of(model: Model, plan: Plan) -> Steps {
-  plan.steps.map(step => (slot_of(model, step), step.after.map(value => value.word())))
-}
-
-fn after_steps(take state: State, steps: Steps) -> State {
-  for (slot, value) in steps {
-    if value is some(word) { state[slot] = word } else { state.swap_remove(slot) }
-  }
-
-  state
-}
-
-// Checks that each call put back a setting that differed and had nothing left to wait for, that
-// those came in the order that the ticket gives, and that none was left untried.
-fn World.expect_the_right_calls(self, steps: Steps) {
+// Checks that each call put back a setting that differed and had nothing left to wait for, and that
+// none was left untried. Other changes have to come before the trial's steps, which are reversed.
+fn World.expect_the_right_calls(self, steps: [Change]) {
   start = @transition.before
   urgency = Map.of(@model.slots(), slot => {
-    (copy slot, steps.find((copy slot, start.get(slot))) else steps.size)
+    (copy slot, steps.find(Change { slot, value: start.get(slot) }) else steps.size)
   })
 
-  var untried = @model.slots().filter(slot => start.get(slot) != @before.get(slot))
+  var untried = @model.slots().filter(slot => start.get(slot) != @way_back.get(slot))
   var undone = Set<Slot>()
   for call in @calls {
     ready = untried.filter(slot => @is_ready(slot, undone))
-    expect ready.has(call.slot) and call.value == @before.get(call.slot)
+    expect ready.has(call.slot) and call.value == @way_back.get(call.slot)
     expect ready.all(slot => urgency[slot] <= urgency[call.slot])
     untried.retain(slot => slot != call.slot)
     if call.answer is :done { undone.add(call.slot) }
@@ -179,7 +163,7 @@ fn World.expect_the_truth(self, words: Str) {
     is_left = lines.any(line => line.starts_with("{name} isn't back ("))
     is_in_doubt = lines.any(line => line.starts_with("{name} may or may not be back ("))
     expect is_in_doubt == @calls.any(call => call.slot == slot and call.answer is :unsure(_))
-    expect is_in_doubt or is_left == (@state.get(slot) != @before.get(slot))
+    expect is_in_doubt or is_left == (@state.get(slot) != @way_back.get(slot))
     if is_left or is_in_doubt { named_count += 1 }
   }
 
@@ -194,11 +178,11 @@ fn World.expect_the_truth(self, words: Str) {
 fn World.try_going_back(
   edit self,
   edit committer: Committer,
-  steps: Steps,
+  steps: [Change],
   is_cancel: Bool,
 ) -> Bool {
   now = running_of(@model, @state)
-  @transition = Transition.of(@model, @state, @before)
+  @transition = Transition.of(@model, @state, @way_back)
   @calls.clear()
   reversal: Reversal? = with Hardware, Uptime, Storage = edit self {
     if is_cancel { committer.cancel(now) } else { committer.check(now) }
@@ -231,9 +215,9 @@ fn World.try_ending(edit self, edit committer: Committer, is_confirm: Bool) -> D
 // The settings that her edits would alter, either on the switch or in what going back restores.
 fn World.changed_by(self, edits: [Change]) -> List<Slot> {
   goal = after_changes(@model, @state, edits)
-  way_back = after_changes(@model, @before, edits)
+  amended = after_changes(@model, @way_back, edits)
   @model.slots()
-    .filter(slot => goal.get(slot) != @state.get(slot) or way_back.get(slot) != @before.get(slot))
+    .filter(slot => goal.get(slot) != @state.get(slot) or amended.get(slot) != @way_back.get(slot))
 }
 
 // A refusal's words, with its complaints in sorted order.
@@ -247,11 +231,11 @@ fn with_sorted_complaints(words: Str) -> Text {
 }
 
 // A commit during the trial should be refused in one of these ways, or go ahead if there are none.
-fn World.refusals(self, edits: [Change], steps: Steps, on_trial: Steps) -> List<Text> {
+fn World.refusals(self, edits: [Change], steps: [Change], on_trial: [Change]) -> List<Text> {
   changed = @changed_by(edits)
-  tried = on_trial.map(step => copy step.0)
-  clashes: List<Slot> = if steps.first_where(step => tried.has(step.0)) is some(step) {
-    [step.0]
+  tried = on_trial.map(step => copy step.slot)
+  clashes: List<Slot> = if steps.first_where(step => tried.has(step.slot)) is some(step) {
+    [step.slot]
   } else {
     changed.filter(slot => tried.has(slot))
   }
@@ -260,15 +244,15 @@ fn World.refusals(self, edits: [Change], steps: Steps, on_trial: Steps) -> List<
     return clashes.map(slot => nothing_done("{@model.path(slot)} is on trial."))
   }
 
-  way_back = after_changes(@model, @before, edits)
-  lacks = @model.complaints(way_back, missing: [])
+  amended = after_changes(@model, @way_back, edits)
+  lacks = @model.complaints(amended, missing: [])
   if not lacks.is_empty() {
     return [nothing_done("going back from the trial would then break these settings:", lacks)]
   }
 
-  missing = Set.of(@model.missing(way_back)).difference(Set.of(@model.missing(@before)))
+  missing = Set.of(@model.missing(amended)).difference(Set.of(@model.missing(@way_back)))
   if not missing.is_empty() {
-    lines = @model.complaints(way_back, missing.keys())
+    lines = @model.complaints(amended, missing.keys())
     return [
       nothing_done("going back from the trial would then leave these settings missing:", lines),
     ]
@@ -295,7 +279,7 @@ fn World.refusals(self, edits: [Change], steps: Steps, on_trial: Steps) -> List<
 // often left to reach what's in it.
 fn World.edits_for(edit self, goal: State) -> List<Change> {
   var edits = changes_between(@model, @state, goal)
-  drifted = changes_between(@model, @before, goal).map(change => copy change.slot)
+  drifted = changes_between(@model, @way_back, goal).map(change => copy change.slot)
   for slot in @rng.sample(drifted, @rng.below(3)) + @rng.sample(@model.slots(), @rng.below(2)) {
     edits.push(Change { slot, value: goal.get(slot) })
   }
@@ -313,7 +297,12 @@ fn World.edits_for(edit self, goal: State) -> List<Change> {
 }
 
 // Commits a few changes while the trial is open.
-fn World.try_committing(edit self, edit committer: Committer, on_trial: Steps, can_confirm: Bool) {
+fn World.try_committing(
+  edit self,
+  edit committer: Committer,
+  on_trial: [Change],
+  can_confirm: Bool,
+) {
   if @is_dead { return }
   now = running_of(@model, @state)
   goal = nearby_state(@model, @state, edit @rng)
@@ -352,12 +341,14 @@ fn try_one_trial(model: Model, before: State, changes: [Change], edit rng: rando
   planned = plan_for(model, running, changes) catch Refusal(_) { return }
 
   steps = steps_of(model, planned)
-  goal = after_steps(before, steps)
+  goal = after_changes(model, before, changes)
+  expect after_changes(model, before, steps) == goal
+
   var world = World {
     model,
     original: before,
     tried: goal,
-    before,
+    way_back: before,
     state: before,
     transition: Transition.of(model, before, goal),
     rng: random.new(u64(rng.below(1_000_000))),

@@ -49,6 +49,14 @@ pub fn slot_of(model: Model, step: Step) -> Slot {
   slot_at(model, step.target.path, step.target.id, step.target.keys)
 }
 
+// Returns each of a plan's steps, with the value that it gives.
+pub fn steps_of(model: Model, plan: Plan) -> List<Change> {
+  plan.steps.map(step => Change {
+    slot: slot_of(model, step),
+    value: step.after.map(value => value.word()),
+  })
+}
+
 // Returns the settings with this step made, or with it undone.
 pub fn with_step(model: Model, state: State, step: Step, is_made: Bool) -> State {
   with_value(model, state, slot_of(model, step), if is_made { step.after } else { step.before })
