@@ -23,8 +23,8 @@ static switchset_Committer committer;
 static switchset_Edit *edits;
 static size_t edit_count;
 
-// Why her edits may not be the batch that she meant to commit, or NULL if there's no such doubt.
-static const char *doubt;
+// Why `commit` is held up until her edits are forgotten, or NULL if it isn't.
+static const char *hold_reason;
 
 // The plan that she has been shown, until she edits again.
 static switchset_Plan plan;
@@ -112,21 +112,25 @@ static bool discard(void) {
     switchset_Edit edit = edits[--edit_count];
     free((void *)(edit.kind == switchset_Edit_set ? edit.set.path : edit.remove).data);
   }
-  doubt = NULL;
+  hold_reason = NULL;
   forget_plan();
   return true;
 }
 
-static bool make_plan(void) {
+// Plans these edits from the running settings, or prints the complaints under this heading.
+static bool plan_edits(switchset_EditSlice wanted, const char *heading, switchset_Plan *planned) {
   switchset_Running running;
-  forget_plan();
   if (!read_running(&running)) return false;
-  switchset_PlanOrRefusal made = switchset_Plan_new(&running, (switchset_EditSlice){edits, edit_count});
+  switchset_PlanOrRefusal made = switchset_Plan_new(&running, wanted);
   switchset_drop_Running(&running);
+  if (made.kind == switchset_PlanOrRefusal_ok) *planned = made.ok;
+  else print_refusal(heading, made.failed);
+  return made.kind == switchset_PlanOrRefusal_ok;
+}
 
-  has_plan = made.kind == switchset_PlanOrRefusal_ok;
-  if (has_plan) plan = made.ok;
-  else print_refusal("Refused:", made.failed);
+static bool make_plan(void) {
+  forget_plan();
+  has_plan = plan_edits((switchset_EditSlice){edits, edit_count}, "Refused:", &plan);
   return has_plan;
 }
 
@@ -142,7 +146,6 @@ static bool show_plan(void) {
 }
 
 static bool deny(switchset_Denial denial) {
-  if (denial.kind == switchset_Denial_bad_limit) doubt = "a trial was refused for its limit";
   print_line(switchset_report_denial(&denial));
   switchset_drop_Denial(&denial);
   return false;
@@ -174,7 +177,11 @@ static bool start_trial(int64_t seconds) {
   if (!read_running(&now)) return false;
   switchset_TrialOutcomeOrDenial tried = switchset_Committer_start_trial(&committer, &plan, &now, seconds);
   switchset_drop_Running(&now);
-  if (tried.kind == switchset_TrialOutcomeOrDenial_failed) return deny(tried.failed);
+  if (tried.kind == switchset_TrialOutcomeOrDenial_failed) {
+    // She meant these edits to be on trial, so a later commit mustn't make them for good.
+    if (tried.failed.kind == switchset_Denial_bad_limit) hold_reason = "a trial was refused for its limit";
+    return deny(tried.failed);
+  }
   print_line(switchset_report_trial(&plan, &tried.ok));
   return finish_commit(tried.ok.outcome);
 }
@@ -232,7 +239,7 @@ static bool refuse_command(const char *reason) {
 
 // The line may have been one of her edits, or the trial that was meant to make them safe.
 static bool not_understood(const char *advice) {
-  doubt = "an earlier line wasn't understood";
+  hold_reason = "an earlier line wasn't understood";
   return refuse_command(advice);
 }
 
@@ -265,15 +272,11 @@ static const char *replace_file(const char *path) {
 // A failed rollback can leave a required setting missing, and a start would refuse that. So does a
 // plan with no edits.
 static bool expect_loadable(void) {
-  switchset_Running running;
-  if (!read_running(&running)) return false;
-  switchset_PlanOrRefusal made = switchset_Plan_new(&running, (switchset_EditSlice){NULL, 0});
-  switchset_drop_Running(&running);
-
-  bool is_loadable = made.kind == switchset_PlanOrRefusal_ok;
-  if (is_loadable) switchset_drop_Plan(&made.ok);
-  else print_refusal("Can't save, because the daemon couldn't start from these settings:", made.failed);
-  return is_loadable;
+  switchset_Plan empty;
+  const char *heading = "Can't save, because the daemon couldn't start from these settings:";
+  if (!plan_edits((switchset_EditSlice){NULL, 0}, heading, &empty)) return false;
+  switchset_drop_Plan(&empty);
+  return true;
 }
 
 // Settings that are on trial mustn't be saved, or loading the file would bring them back.
@@ -303,9 +306,9 @@ static bool add_fault(const char *word, Fault fault) {
 
 static bool expect_plan(void) { return has_plan || refuse_command("There's no plan to commit."); }
 
-static bool expect_no_doubt(void) {
-  if (!doubt) return true;
-  printf("Nothing was done, because %s.\n", doubt);
+static bool expect_no_hold(void) {
+  if (!hold_reason) return true;
+  printf("Nothing was done, because %s.\n", hold_reason);
   return refuse_command("Type discard and give the edits again, or check the plan and put it on trial.");
 }
 
@@ -334,7 +337,7 @@ static bool run_command(const char *line, size_t size) {
   if ((rest = after("trial ", line))) return trial(rest);
   if ((rest = after("wait ", line))) return let_time_pass(rest);
   if (strcmp(line, "plan") == 0) return show_plan();
-  if (strcmp(line, "commit") == 0) return expect_no_doubt() && expect_plan() && commit();
+  if (strcmp(line, "commit") == 0) return expect_no_hold() && expect_plan() && commit();
   if (strcmp(line, "confirm") == 0) return end_trial(switchset_Committer_confirm(&committer), "The trial is confirmed.");
   if (strcmp(line, "abandon") == 0) return end_trial(switchset_Committer_abandon(&committer), "The trial is abandoned.");
   if (strcmp(line, "cancel") == 0) return cancel();
