@@ -324,7 +324,7 @@ tests/ tries random schemas, edits and failures against a plain model. Those sch
 nodes, of every type, with several conditions to a node and lists up to four deep. In its trials,
 she commits, other things change the switch, the storage fails, and the daemon dies at any call.
 test/mishaps.sh tries the demo with mistyped lines, and saves after each way that one commit can fail.
-test/hosts.sh runs the rest of the C. That includes 48 ports that each carry 4,094 VLANs, which is 205,000
+The other scripts run the rest of the C. That includes 48 ports that each carry 4,094 VLANs, which is 205,000
 settings. Loading those, deleting them all and rolling back takes the demo 2 to 4 seconds and about
 300 MB. It also moves 4,094 ports between two access lists of 9,999 rules.
 

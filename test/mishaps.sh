@@ -1,13 +1,8 @@
 #!/bin/sh
 # Tries the demo's commit after every kind of mistyped line, and its save after every kind of failed
-# commit. That's hundreds of runs, so it's built without the sanitizers, which hosts.sh has.
-set -eu
-
-work=$(mktemp -d)
-trap 'rm -rf "$work"' EXIT
-
-stet build --lib c switchset.stet -o "$work/c"
-cc -O2 -iquote "$work/c" demo/*.c "$work/c/switchset_rt.c" "$work/c/libswitchset.a" -pthread -o "$work/switchd"
+# commit. That's hundreds of runs, so it's built without the sanitizers.
+. test/common/setup.sh
+build_demo -O2
 
 # Types these lines in the middle of a batch, and says whether the commit that ends it went ahead.
 commit_after() {
