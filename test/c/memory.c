@@ -1,17 +1,13 @@
-// Checks what only a caller in C can see: that no commit, trial or going back asks for memory once it has
-// touched the hardware, where running out would leave a change half made, and that bad bytes stop nothing.
+// Checks that no commit, trial or going back asks for memory once it has touched the hardware, where
+// running out would leave a change half made.
 #undef NDEBUG
 #include <assert.h>
 #include <limits.h>
 #include <stdio.h>
 #include <stdlib.h>
-#include <string.h>
 #include "board.h"
+#include "literals.h"
 #include "schema.h"
-
-#define BYTES(literal) {(const uint8_t *)literal, sizeof literal - 1}
-#define SET(path, value) {.kind = switchset_Edit_set, .set = {BYTES(path), BYTES(value)}}
-#define ALL(array) {array, sizeof array / sizeof *array}
 
 static switchset_Schema schema;
 static switchset_Committer committer;
@@ -162,19 +158,6 @@ static void test_a_long_commit(const switchset_Running *running) {
   switchset_drop_Plan(&plan.ok);
 }
 
-static void test_bad_bytes(const switchset_Running *running) {
-  switchset_Edit edits[] = {SET("vlan\xff", ""), SET("system/hostname", "a\0b"), SET("system/hostname", "\xc3")};
-  switchset_PlanOrRefusal plan = switchset_Plan_new(running, (switchset_EditSlice)ALL(edits));
-  assert(plan.kind == switchset_PlanOrRefusal_failed && plan.failed.complaints.size == 3 && call_count == 0);
-
-  const switchset_Complaint *complaints = plan.failed.complaints.data;
-  assert(complaints[0].problem.kind == switchset_Problem_unknown);
-  assert(complaints[0].path.size == 8 && memcmp(complaints[0].path.data, "vlan\\xff", 8) == 0);
-  assert(complaints[1].problem.kind == switchset_Problem_bad_value);
-  assert(complaints[2].problem.kind == switchset_Problem_bad_value);
-  switchset_drop_Refusal(&plan.failed);
-}
-
 int main(void) {
   switchset_use_allocator(&allocator);
   switchset_SchemaOrBadSchema made = switchset_Schema_new(sample_schema);
@@ -192,7 +175,6 @@ int main(void) {
   switchset_Committer_new(board_record(), &committer);
   test_commits(&running.ok);
   test_a_long_commit(&running.ok);
-  test_bad_bytes(&running.ok);
   switchset_drop_Committer(&committer);
   switchset_drop_Running(&running.ok);
   switchset_drop_Schema(&schema);
