@@ -107,6 +107,12 @@ fn newly_missing(schema: Schema, record: [u8], items: Items) -> Set<Text> {
 // Both kinds of reference can be read from the settings that going back would restore, because no
 // path is both on trial and changed by the commit, and a setting refers to at most one entry.
 fn refuse_unsafe_entries(way_back: Record, changes: [Change]) fails Clash {
+  claim if succeeds {
+    every step in way_back.steps {
+      every change in changes { are_unlinked(step.path, change.path, way_back.before.items) }
+    }
+  }
+
   restored = way_back.before.items
   on_trial = way_back.steps.map(step => copy step.path)
   changed = changes.map(change => copy change.path)

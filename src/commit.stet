@@ -150,6 +150,8 @@ pub fn commit(plan: Plan, now: Running) -> Outcome {
   for at in 0..plan.steps.size {
     invariant undo never called and make.calls.size == at
     invariant every step: Size { (make(at: step) returned :done) == (step < at) }
+
+    // No earlier step is in doubt, so only the one that fails can be.
     invariant every step: Size { not make(at: step) returned :unsure(_) }
 
     // This is what `every_stage_works` requires. The rollback shows the same before each undo.

@@ -50,13 +50,16 @@ spec fn SavedSetting.is_given_by(self, change: Change) -> Bool {
 spec fn Saved.has_safe_entries(self, plan: Plan, restored: Items) -> Bool {
   every step in @steps {
     every path: Text {
-      every entry: Text {
-        if @is_changed_by(plan, path) {
-          not (refers_to(step.path, entry, restored) and is_inside(path, entry))
-            and not (refers_to(path, entry, restored) and is_inside(step.path, entry))
-        }
-      }
+      if @is_changed_by(plan, path) { are_unlinked(step.path, path, restored) }
     }
+  }
+}
+
+// Neither setting refers to an entry that the other is inside.
+spec fn are_unlinked(one: Text, other: Text, items: Items) -> Bool {
+  every entry: Text {
+    not (refers_to(one, entry, items) and is_inside(other, entry))
+      and not (refers_to(other, entry, items) and is_inside(one, entry))
   }
 }
 
