@@ -5,7 +5,7 @@ part stages
 import ./barriers { Barriers }
 import ./complaints { Refusal }
 import ./hardware { Hardware }
-import ./ordering { are_the_changes, must_precede, share_a_circle }
+import ./ordering { Waits, are_the_changes, must_precede, share_a_circle }
 import ./paths { is_inside }
 import ./proposal { Batch, Edit, Reach }
 import ./reading { Running }
@@ -170,14 +170,15 @@ pub fn Plan.between(
 
   // That found the waits too, but by positions that it has since changed. They're found again and
   // not renumbered, so that nothing that's proved of them rests on the search, which isn't proved.
-  waits = ordering.waits_among(changed, before, after)
+  // They're taken apart so that the prerequisites can be freed as soon as the steps are built.
+  Waits { prerequisites, barriers, circles } = ordering.waits_among(changed, before, after)
   Plan {
     before,
     after: proof_only(after),
-    steps: build_steps(changed, waits.prerequisites, schema, before, after),
+    steps: build_steps(changed, prerequisites, schema, before, after),
     reach,
-    barriers: Barriers.of(waits.barriers, changed.size),
-    circles: waits.circles,
+    barriers: Barriers.of(barriers, changed.size),
+    circles,
   }
 }
 
