@@ -116,8 +116,6 @@ fn refuse_unsafe_entries(way_back: Record, changes: [Change]) fails Clash {
   restored = way_back.before.items
   on_trial = way_back.steps.map(step => copy step.path)
   changed = changes.map(change => copy change.path)
-  prove every step in way_back.steps { on_trial.has(step.path) }
-  prove every change in changes { changed.has(change.path) }
 
   // A setting on trial has its old value there, so any reference is one that its step ended.
   if entry_linking(users: on_trial, inner: changed, restored) is some(entry) {
