@@ -75,6 +75,12 @@ pub fn amend(schema: Schema, record: [u8], plan: Plan) -> Amended fails Clash {
 }
 
 fn refuse_paths_on_trial(saved: Saved, changes: [Change]) fails Clash {
+  claim if changes.first_where(change => saved.is_on_trial(change.path)) is some(first) {
+    fails clash and clash == :on_trial(first.path)
+  } else {
+    succeeds
+  }
+
   on_trial = Set.of(saved.steps.map(step => copy step.path))
   if changes.first_where(change => on_trial.has(change.path)) is some(change) {
     fail Clash.on_trial(change.path)
